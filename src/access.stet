@@ -6,6 +6,7 @@ import keys
 import sql { Row }
 import server/auth
 import server/http { Staff }
+import server/row_ids
 import server/tables
 
 // ## Callers
@@ -44,4 +45,19 @@ Accounts is tables.Shared { name = "account" }
 
 pub fn accounts_for_admin(_: Staff<Text>) -> sql.Writable<Accounts, sql.Everyone> {
   Accounts.rows()
+}
+
+pub type Instruments {}
+Instruments is tables.Shared { name = "instrument" }
+
+// This allows an `Id<Instruments>`, which a change's reply needs if it's to be repeated.
+pub Instruments is row_ids.Table {
+  Key = Int
+  fn column() -> row_ids.Column { Instruments.whole().ids_in("id") }
+}
+
+pub fn instruments() -> sql.Rows<Instruments> { Instruments.rows().read_only() }
+
+pub fn instruments_for_admin(_: Staff<Text>) -> sql.Writable<Instruments, sql.Everyone> {
+  Instruments.rows()
 }

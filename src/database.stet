@@ -22,5 +22,18 @@ pub Migrations is db.Schema {
         insert into account (name, role) values ('admin', 'admin')
         """,
     ),
+    db.step(
+      "create_instrument",
+      """
+        create table instrument (
+          id bigserial primary key,
+          name text not null unique,
+          lead_email text not null,
+          allowed_seconds bigint not null,
+          standards jsonb not null,
+          due_at timestamptz not null,
+          closes_at timestamptz not null)
+        """,
+    ),
   ]
 }

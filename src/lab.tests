@@ -1,7 +1,8 @@
 // Helpers for the tests that run the real server, on a simulated network and clock.
 import json
+import time
 import server/db { Schema }
-import server/scenarios { TestClient, as_user }
+import server/scenarios { Reply, TestClient, as_user, checkpoint }
 import server/test_db
 import ./database
 import ./main
@@ -21,4 +22,28 @@ pub fn admin() -> TestClient { with_token("admin", admin_token) }
 pub fn add_account(name: Str, role: Str) -> TestClient {
   body = json.object().put("name", name).put("role", role).finish()
   with_token(name, admin().post("/accounts", body).text_at("token"))
+}
+
+pub fn now() -> Moment { Moment.from_ms(checkpoint().at) }
+
+pub fn moment_at(reply: Reply, field: Str) -> Moment {
+  time.parse(reply.text_at(field)) else panic("that isn't a time")
+}
+
+pub const holmium: Str =
+  `[{"reference_pm":241130,"tolerance_pm":1000},{"reference_pm":536640,"tolerance_pm":3000}]`
+
+pub const dichromate: Str = `[{"wavelength_pm":235000,"certified":0.748,"tolerance":0.01}]`
+
+// An instrument whose checks are good for 26 hours.
+pub fn profile(name: Str) -> Text {
+  """
+    \{"name":{json.quote(name)},"lead_email":"lead@lab.example","allowed_seconds":93600,
+    "standards":\{"holmium":{holmium},"dichromate":{dichromate}}}
+    """
+}
+
+// Returns the new instrument's path.
+pub fn register(name: Str) -> Text {
+  "/instruments/{admin().post("/instruments", profile(name)).int_at("id")}"
 }
