@@ -1,13 +1,16 @@
 // Who is calling, and which tables they may write. A statement can only take a table from one of
 // these functions.
 
+import error
 import json { Json }
 import keys
 import sql { Row }
 import server/auth
-import server/http { Staff }
+import server/http { SignedIn, Staff }
 import server/row_ids
 import server/tables
+import server/verbs
+import ./turns { Turn }
 
 // ## Callers
 
@@ -37,6 +40,24 @@ pub fn sign_in(request: http.SignInRequest, admin_token: keys.Key) -> auth.SignI
   })
 }
 
+// No role includes another's work, so that each record shows who was responsible for it. Returns
+// the account's id.
+fn require_role(by: SignedIn<Text>, role: Role) -> Int {
+  claim succeeds == (by.role == Int(role))
+
+  if by.role != Int(role) { fail error.forbidden() }
+  by.id.to_int() else panic("sign_in gives an account's number")
+}
+
+pub check Technician { pub readonly account_id: Int }
+
+pub Technician is verbs.Caller<Text> {
+  checks = ["technician"]
+  fn admit(take by: SignedIn<Text>, _given: (), edit _tx: verbs.NoDatabase) -> Technician {
+    Technician { account_id: require_role(by, :technician) }
+  }
+}
+
 // ## Tables
 // They all belong to one laboratory, so no row has an owner.
 
@@ -61,3 +82,17 @@ pub fn instruments() -> sql.Rows<Instruments> { Instruments.rows().read_only() }
 pub fn instruments_for_admin(_: Staff<Text>) -> sql.Writable<Instruments, sql.Everyone> {
   Instruments.rows()
 }
+
+// package.stet lets only turns.stet call this.
+pub fn instruments_for_turn() -> sql.Writable<Instruments, sql.Everyone> { Instruments.rows() }
+
+pub type Checks {}
+Checks is tables.Shared { name = "daily_check" }
+
+pub Checks is row_ids.Table {
+  Key = Int
+  fn column() -> row_ids.Column { Checks.whole().ids_in("id") }
+}
+
+pub fn checks() -> sql.Rows<Checks> { Checks.rows().read_only() }
+pub fn checks_for_turn(_: Turn) -> sql.Writable<Checks, sql.Everyone> { Checks.rows() }

@@ -35,5 +35,27 @@ pub Migrations is db.Schema {
           closes_at timestamptz not null)
         """,
     ),
+    db.step(
+      "create_daily_check",
+      """
+        alter table instrument add last_turn_at timestamptz not null default now();
+        create table daily_check (
+          id bigserial primary key,
+          instrument_id bigint not null references instrument,
+          outcome text not null,
+          due_at timestamptz not null,
+          closes_at timestamptz not null,
+          ended_at timestamptz not null,
+          technician_id bigint not null references account,
+          allowed_seconds bigint not null,
+          standards jsonb not null,
+          readings jsonb not null,
+          wavelength_passed boolean not null,
+          photometric_passed boolean not null,
+          constraint passes_by_both_halves
+            check ((outcome = 'passed') = (wavelength_passed and photometric_passed)));
+        create index check_by_instrument on daily_check (instrument_id, id)
+        """,
+    ),
   ]
 }

@@ -40,7 +40,9 @@ pub Instrument is Json
 pub Instrument is Row
 pub Instrument is row_ids.Searchable { skip profile }  // It's part of the same row.
 
-fn database_time(edit tx: Tx) -> Moment { row.required(tx.one<Moment>("select clock_timestamp()")) }
+pub fn database_time(edit tx: Tx) -> Moment {
+  row.required(tx.one<Moment>("select clock_timestamp()"))
+}
 
 fn register(admin: Staff<Text>, edit tx: Tx, new: Profile) -> Created<Instrument> {
   first = schedule.starting(database_time(edit tx), new.allowed_seconds)

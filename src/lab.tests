@@ -47,3 +47,8 @@ pub fn profile(name: Str) -> Text {
 pub fn register(name: Str) -> Text {
   "/instruments/{admin().post("/instruments", profile(name)).int_at("id")}"
 }
+
+// Readings for that instrument. Those that pass are right at their tolerances.
+pub const good: Str = `{"holmium_pm":[242130,533640],"dichromate":[0.758]}`
+pub const bad_peak: Str = `{"holmium_pm":[242130,533639],"dichromate":[0.758]}`
+pub const bad_absorbance: Str = `{"holmium_pm":[242130,533640],"dichromate":[0.758001]}`

@@ -1,0 +1,77 @@
+import tasks
+import server/scenarios { move_clock }
+import ./lab { admin, bad_absorbance, bad_peak, good, moment_at, with_server }
+
+with scenarios
+
+test "a pass schedules tomorrow's check, and a failure asks for another at once" {
+  with_server(() => {
+    (path, tess) = (lab.register("UV-1"), lab.add_account("Tess", "technician"))
+    for (readings, outcome, halves, due_in) in [
+      (good, "passed", "true true", 24h),
+      (bad_peak, "failed", "false true", 0s),
+      (bad_absorbance, "failed", "true false", 0s),
+    ] {
+      move_clock(1h)
+      closed_at = moment_at(tess.get(path), "pending_check.closes_at")
+      check = tess.post("{path}/checks", readings)
+      expect check.status() == 201 and check.text_at("outcome") == outcome
+      expect "{check.json_at("wavelength_passed")} {check.json_at("photometric_passed")}" == halves
+      expect moment_at(check, "closes_at") == closed_at
+
+      (ended_at, shown) = (moment_at(check, "ended_at"), tess.get(path))
+      expect (lab.now() - ended_at).abs() < 1s
+      expect moment_at(shown, "pending_check.due_at") == ended_at + due_in
+      expect moment_at(shown, "pending_check.closes_at") == ended_at + 26h
+    }
+
+    expect tess.get("{path}/checks").text_at("items.2.outcome") == "passed"
+    expect tess.get("{lab.register("UV-2")}/checks").int_at("items.size") == 0
+  })
+}
+
+test "only a technician records a check, with all of its readings and no time of their own" {
+  with_server(() => {
+    (path, tess) = (lab.register("UV-1"), lab.add_account("Tess", "technician"))
+    for other in [admin(), lab.add_account("Ana", "analyst"), lab.add_account("Aud", "auditor")] {
+      expect other.post("{path}/checks", good).status() == 403
+    }
+
+    one_peak = `{"holmium_pm":[241130],"dichromate":[0.748]}`
+    expect tess.post("{path}/checks", one_peak).text_at("code") == "wrong_readings"
+    backdated = good.replace("\{", `{"ended_at":"2027-02-01T00:00:00Z",`)
+    expect tess.post("{path}/checks", backdated).status() == 400
+    expect tess.post("/instruments/99/checks", good).status() == 404
+    expect tess.get("/instruments/99/checks").status() == 404
+    expect tess.get("{path}/checks").int_at("items.size") == 0
+  })
+}
+
+test "checks that are recorded at once each end the pending check that the one before left" {
+  with_server(() => {
+    (path, tess) = (lab.register("UV-1"), lab.add_account("Tess", "technician"))
+    statuses = simulate(only: [], () => {
+      tasks.map_index(4, _ => tess.post("{path}/checks", good).status())
+    })
+
+    expect statuses.all(status => status == 201)
+    checks = tess.get("{path}/checks")
+    var closes_at = moment_at(tess.get(path), "pending_check.closes_at")
+    for i in 0..4 {
+      expect closes_at == moment_at(checks, "items.{i}.ended_at") + 26h
+      closes_at = moment_at(checks, "items.{i}.closes_at")
+    }
+  })
+}
+
+test "no check is recorded while the clock is far behind the last one" {
+  with_server(() => {
+    (path, tess) = (lab.register("UV-1"), lab.add_account("Tess", "technician"))
+    first = moment_at(tess.post("{path}/checks", good), "ended_at")
+    move_clock(-30s)
+    expect moment_at(tess.post("{path}/checks", good), "ended_at") == first + 1us
+    move_clock(-1h)
+    refused = tess.post("{path}/checks", good)
+    expect refused.status() == 503 and refused.text_at("code") == "clock_went_back"
+  })
+}

@@ -1,0 +1,47 @@
+// An instrument's writes take turns, and each gets its time once it holds the instrument's lock.
+// So they commit in the order of their times, and a check can never turn up before a result that
+// was judged without it. `now()` wouldn't do for this, as it's the time that a transaction began.
+import error
+import server/db { Tx }
+import server/row
+import server/row_ids { Id }
+import ./access { Instruments }
+import ./instruments { Instrument }
+import ./schedule { Window }
+
+// Shows that this transaction has locked the instrument.
+pub check Turn { pub readonly instrument: Instrument, pub readonly now: Moment }
+
+// Fails with 404 if there's no such instrument.
+pub fn begin(edit tx: Tx, id: Id<Instruments>) -> Turn {
+  rows = access.instruments_for_turn()
+  instrument = error.found(tx.find_for_update<Instrument>(rows, id))
+  last = row.required(tx.one<Moment>("select last_turn_at from {rows} where id = {id}"))
+  now = next_time(last, instruments.database_time(edit tx))
+    else fail error.unavailable("the database's clock has gone back", code: "clock_went_back")
+  tx.must_change("update {rows} set last_turn_at = {now} where id = {id}")
+  Turn { instrument, now }
+}
+
+pub fn Turn.set_pending_check(self, edit tx: Tx, window: Window) {
+  tx.must_change("""
+    update {access.instruments_for_turn()}
+    set due_at = {window.due_at}, closes_at = {window.closes_at} where id = {@instrument.id}
+    """)
+}
+
+// An instrument's time never repeats or goes back, even if the clock does. But no check gets older
+// while that time waits for the clock, so this returns none if the wait would be over a minute.
+fn next_time(last: Moment, clock: Moment) -> Moment? {
+  claim if result is some(now) { last < now and clock <= now <= clock + 1m }
+  claim if last < clock { result == clock }
+
+  if last >= clock + 1m { return none }
+  max(clock, last + 1us)
+}
+
+const noon = Moment.from_seconds(1_800_014_400)
+
+expect next_time(noon, noon) == noon + 1us
+expect next_time(noon, noon - 59s) == noon + 1us
+expect next_time(noon, noon - 1m) is none
