@@ -58,6 +58,15 @@ pub Technician is verbs.Caller<Text> {
   }
 }
 
+pub check Analyst { pub readonly account_id: Int }
+
+pub Analyst is verbs.Caller<Text> {
+  checks = ["analyst"]
+  fn admit(take by: SignedIn<Text>, _given: (), edit _tx: verbs.NoDatabase) -> Analyst {
+    Analyst { account_id: require_role(by, :analyst) }
+  }
+}
+
 // ## Tables
 // They all belong to one laboratory, so no row has an owner.
 
@@ -96,3 +105,14 @@ pub Checks is row_ids.Table {
 
 pub fn checks() -> sql.Rows<Checks> { Checks.rows().read_only() }
 pub fn checks_for_turn(_: Turn) -> sql.Writable<Checks, sql.Everyone> { Checks.rows() }
+
+pub type Results {}
+Results is tables.Shared { name = "sample_result" }
+
+pub Results is row_ids.Table {
+  Key = Int
+  fn column() -> row_ids.Column { Results.whole().ids_in("id") }
+}
+
+pub fn results() -> sql.Rows<Results> { Results.rows().read_only() }
+pub fn results_for_turn(_: Turn) -> sql.Writable<Results, sql.Everyone> { Results.rows() }

@@ -57,5 +57,25 @@ pub Migrations is db.Schema {
         create index check_by_instrument on daily_check (instrument_id, id)
         """,
     ),
+    db.step(
+      "create_sample_result",
+      """
+        create table sample_result (
+          id bigserial primary key,
+          instrument_id bigint not null references instrument,
+          sample text not null,
+          wavelength_pm bigint not null,
+          absorbance numeric not null,
+          taken_at timestamptz not null,
+          posted_at timestamptz not null,
+          analyst_id bigint not null references account,
+          flag text,
+          check_id bigint references daily_check,
+          constraint taken_before_posted check (taken_at <= posted_at));
+        create index result_by_instrument on sample_result (instrument_id, id);
+        create unique index recorded_check_by_time on daily_check (instrument_id, ended_at)
+          where outcome in ('passed', 'failed')
+        """,
+    ),
   ]
 }

@@ -52,3 +52,35 @@ pub fn register(name: Str) -> Text {
 pub const good: Str = `{"holmium_pm":[242130,533640],"dichromate":[0.758]}`
 pub const bad_peak: Str = `{"holmium_pm":[242130,533639],"dichromate":[0.758]}`
 pub const bad_absorbance: Str = `{"holmium_pm":[242130,533640],"dichromate":[0.758001]}`
+
+pub fn sample(taken_at: Moment? = none) -> Text {
+  fields = `"sample":"S-1","wavelength_pm":260000,"absorbance":0.4312`
+  if taken_at is some(at) { "\{{fields},\"taken_at\":\"{at}\"}" } else { "\{{fields}}" }
+}
+
+pub fn flag_of(posted: Reply) -> Text {
+  if posted.json_at("flag") == "null" { "none" } else { posted.text_at("flag") }
+}
+
+// An instrument, and the people who use it.
+pub data Bench { path: Text, technician: TestClient, analyst: TestClient }
+
+pub fn Bench.new(name: Str) -> Bench {
+  Bench {
+    path: register(name),
+    technician: add_account("Tess", "technician"),
+    analyst: add_account("Ana", "analyst"),
+  }
+}
+
+// Returns when the check was recorded.
+pub fn Bench.check(self, readings: Str) -> Moment {
+  moment_at(@technician.post("{@path}/checks", readings), "ended_at")
+}
+
+pub fn Bench.post(self, taken_at: Moment? = none) -> Reply {
+  @analyst.post("{@path}/results", sample(taken_at))
+}
+
+// Posts a result, and returns its flag.
+pub fn Bench.flag(self, taken_at: Moment? = none) -> Text { flag_of(@post(taken_at)) }

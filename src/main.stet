@@ -14,11 +14,13 @@ import ./accounts
 import ./checks
 import ./database
 import ./instruments
+import ./results
 
 fn add_routes(edit router: http.Router<Text>) {
   accounts.add_routes(edit router)
   instruments.add_routes(edit router)
   checks.add_routes(edit router)
+  results.add_routes(edit router)
   router.health("/healthz", () => true)
 }
 

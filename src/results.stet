@@ -1,0 +1,89 @@
+// Sample results. Each is flagged as it's posted, and that's final: every check that could count
+// is already on record, since a check can't be backdated and a result can't be from the future.
+import error
+import json { Json }
+import sql { Row }
+import server/db { Page, Tx }
+import server/http { Created, SignedIn }
+import server/owned
+import server/row
+import server/row_ids { Id }
+import server/verbs { Verbs }
+import ./access { Analyst, Checks, Instruments, Results }
+import ./flags { Flag, RecordedCheck }
+import ./instruments
+import ./standards { Absorbance, Wavelength }
+import ./turns { Turn }
+
+pub fn add_routes(edit router: http.Router<Text>) {
+  router.change("POST /instruments/:id/results", post)
+  router.read("GET /instruments/:id/results", list)
+}
+
+type SampleName = Text where 1 <= it.char_count() <= 200
+
+data NewResult is Json {
+  sample: SampleName,
+  wavelength_pm: Wavelength,
+  absorbance: Absorbance,
+  taken_at: Moment? = none,
+}
+
+// `check_id` is the latest check before `taken_at`, which decided the flag.
+pub data SampleResult {
+  id: Id<Results>,
+  instrument_id: Id<Instruments>,
+  sample: Text,
+  wavelength_pm: Wavelength,
+  absorbance: Absorbance,
+  taken_at: Moment,
+  posted_at: Moment,
+  analyst_id: Int,
+  flag: Flag?,
+  check_id: Id<Checks>?,
+}
+
+pub SampleResult is Json { writes_null = true }
+pub SampleResult is Row
+
+fn post(
+  analyst: Analyst,
+  edit tx: Tx,
+  id: Id<Instruments>,
+  new: NewResult,
+) -> Created<SampleResult> {
+  turn = turns.begin(edit tx, id)
+  taken_at = new.taken_at else turn.now
+  if taken_at > turn.now {
+    fail error.bad_request("taken_at is later than the database's clock.", code: "in_the_future")
+  }
+
+  latest = latest_check_before(edit tx, turn, taken_at)
+  flag = flags.flag_for(latest?.recorded, taken_at)
+  Created(row.required(tx.execute_one<SampleResult>("""
+    insert into {access.results_for_turn(turn)} (
+      instrument_id, sample, wavelength_pm, absorbance, taken_at, posted_at, analyst_id,
+      flag, check_id)
+    values (
+      {id}, {new.sample}, {new.wavelength_pm}, {new.absorbance}, {taken_at}, {turn.now},
+      {analyst.account_id}, {flag}, {latest?.id})
+    returning *
+    """)))
+}
+
+data LatestCheck is Row { id: Id<Checks>, recorded: RecordedCheck }
+
+fn latest_check_before(edit tx: Tx, turn: Turn, taken_at: Moment) -> LatestCheck? {
+  tx.one<LatestCheck>("""
+    select id, outcome = 'passed' as passed, ended_at as recorded_at, allowed_seconds
+    from {access.checks()}
+    where instrument_id = {turn.instrument.id} and outcome in ('passed', 'failed')
+      and ended_at < {taken_at}
+    order by ended_at desc limit 1
+    """)
+}
+
+fn list(_: SignedIn<Text>, id: Id<Instruments>, paging: owned.Wanted<100>) -> Page<SampleResult> {
+  _ = instruments.find(id)
+  db.page<SampleResult>(access.results().where("instrument_id = {id}"), "id desc", paging.page())
+}
