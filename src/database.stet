@@ -1,5 +1,6 @@
 // The tables, and the rules that the database enforces on them.
 import server/db
+import server/db_rules
 import server/idempotency_sql
 
 pub type Migrations {}
@@ -75,6 +76,43 @@ pub Migrations is db.Schema {
         create index result_by_instrument on sample_result (instrument_id, id);
         create unique index recorded_check_by_time on daily_check (instrument_id, ended_at)
           where outcome in ('passed', 'failed')
+        """,
+    ),
+    db_rules.on_update("check_is_final", "daily_check", "false"),
+    db_rules.on_delete("check_is_kept", "daily_check", "false"),
+    db_rules.on_update("result_is_final", "sample_result", "false"),
+    db_rules.on_delete("result_is_kept", "sample_result", "false"),
+
+    // These two keep every stored flag right. The first checks what flags.stet decided, and the
+    // second that no later check could have changed it.
+    db_rules.on_insert(
+      "flag_follows_latest_check",
+      "sample_result",
+      """
+        coalesce(new.flag, 'none') = coalesce(
+          (select case
+              when outcome = 'failed' then 'check_failed'
+              when new.taken_at > ended_at + allowed_seconds * interval '1 second'
+                then 'check_expired'
+              else 'none' end
+            from daily_check
+            where instrument_id = new.instrument_id and outcome in ('passed', 'failed')
+              and ended_at < new.taken_at
+            order by ended_at desc limit 1),
+          'never_checked')
+        """,
+    ),
+    db.step(
+      "index_results_by_time",
+      "create index result_by_time on sample_result (instrument_id, taken_at)",
+    ),
+    db_rules.on_insert(
+      "check_is_not_backdated",
+      "daily_check",
+      """
+        new.outcome not in ('passed', 'failed') or not exists (
+          select 1 from sample_result
+          where instrument_id = new.instrument_id and taken_at > new.ended_at)
         """,
     ),
   ]
