@@ -7,6 +7,7 @@ import keys
 import sql { Row }
 import server/auth
 import server/http { SignedIn, Staff }
+import server/jobs_sql
 import server/row_ids
 import server/tables
 import server/verbs
@@ -94,6 +95,11 @@ pub fn instruments_for_admin(_: Staff<Text>) -> sql.Writable<Instruments, sql.Ev
 
 // package.stet lets only turns.stet call this.
 pub fn instruments_for_turn() -> sql.Writable<Instruments, sql.Everyone> { Instruments.rows() }
+
+// When each instrument's pending check lapses.
+pub fn deadlines() -> jobs_sql.Times<Instruments, tables.Nobody> {
+  jobs_sql.times(Instruments.whole(), "closes_at", key: "id")
+}
 
 pub type Checks {}
 Checks is tables.Shared { name = "daily_check" }

@@ -11,20 +11,21 @@ import server/verbs { Verbs }
 import ./access { Checks, Instruments, Technician }
 import ./flags { IntervalSeconds, RecordedCheck }
 import ./instruments
-import ./schedule
+import ./schedule { Window }
 import ./standards { Readings, Standards }
-import ./turns
+import ./turns { Turn }
 
 pub fn add_routes(edit router: http.Router<Text>) {
   router.change("POST /instruments/:id/checks", record)
   router.read("GET /instruments/:id/checks", list)
 }
 
-pub type Outcome = passed | failed
+pub type Outcome = passed | failed | lapsed
 pub Outcome is Json
 pub Outcome is Row
 
-// A check keeps the standards and the interval that applied when it was recorded.
+// A check keeps the standards and the interval that applied when it ended. One that lapsed ended
+// as its window closed, and has no technician or readings.
 pub data Check {
   id: Id<Checks>,
   instrument_id: Id<Instruments>,
@@ -32,15 +33,15 @@ pub data Check {
   due_at: Moment,
   closes_at: Moment,
   ended_at: Moment,
-  technician_id: Int,
+  technician_id: Int?,
   allowed_seconds: IntervalSeconds,
   standards: json.AsText<Standards>,
-  readings: json.AsText<Readings>,
-  wavelength_passed: Bool,
-  photometric_passed: Bool,
+  readings: json.AsText<Readings>?,
+  wavelength_passed: Bool?,
+  photometric_passed: Bool?,
 }
 
-pub Check is Json
+pub Check is Json { writes_null = true }
 pub Check is Row
 
 fn record(
@@ -50,12 +51,14 @@ fn record(
   readings: Readings,
 ) -> Created<Check> {
   turn = turns.begin(edit tx, id)
-  (profile, window) = (turn.instrument.profile, turn.instrument.pending_check)
+  profile = turn.instrument.profile
   verdict = profile.standards.value.judge(readings) else fail error.bad_request(
     "Send one reading for each of the instrument's standards, in their order.",
     code: "wrong_readings",
   )
 
+  // A late check mustn't hide a lapse that the job hasn't got to yet.
+  window = end_missed_checks(edit tx, turn)
   outcome: Outcome = if verdict.passed() { :passed } else { :failed }
   check = row.required(tx.execute_one<Check>("""
     insert into {access.checks_for_turn(turn)} (
@@ -75,6 +78,36 @@ fn record(
   }))
 
   Created(check)
+}
+
+// Runs until the server stops.
+pub fn watch_deadlines() { access.deadlines().when_due(pass_deadline) }
+
+fn pass_deadline(_: Text, edit tx: Tx, key: Str) {
+  id = key.to_int() else panic("an instrument's key is a number")
+  turn = turns.begin(edit tx, Id<Instruments>(id))
+  turn.set_pending_check(edit tx, end_missed_checks(edit tx, turn))
+}
+
+// Saves a lapse for each window that has closed, and returns the one that's open now. There are
+// several if the service has been down for days.
+fn end_missed_checks(edit tx: Tx, turn: Turn) -> Window {
+  claim if succeeds { turn.now < result.closes_at }
+
+  profile = turn.instrument.profile
+  var window = turn.instrument.pending_check
+  while window.has_closed(turn.now) {
+    tx.execute("""
+      insert into {access.checks_for_turn(turn)} (
+        instrument_id, outcome, due_at, closes_at, ended_at, allowed_seconds, standards)
+      values (
+        {turn.instrument.id}, {Outcome.lapsed}, {window.due_at}, {window.closes_at},
+        {window.closes_at}, {profile.allowed_seconds}, {profile.standards})
+      """)
+    window = window.after_lapse()
+  }
+
+  window
 }
 
 fn list(_: SignedIn<Text>, id: Id<Instruments>, paging: owned.Wanted<100>) -> Page<Check> {

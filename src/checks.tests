@@ -1,6 +1,6 @@
 import tasks
-import server/scenarios { move_clock }
-import ./lab { admin, bad_absorbance, bad_peak, good, moment_at, with_server }
+import server/scenarios { becomes_true, consistently, kill, move_clock, start }
+import ./lab { Bench, admin, bad_absorbance, bad_peak, good, moment_at, with_server }
 
 with scenarios
 
@@ -73,5 +73,53 @@ test "no check is recorded while the clock is far behind the last one" {
     move_clock(-1h)
     refused = tess.post("{path}/checks", good)
     expect refused.status() == 503 and refused.text_at("code") == "clock_went_back"
+  })
+}
+
+test "a check lapses as its window closes, and not before" {
+  with_server(() => {
+    bench = Bench.new("UV-1")
+    deadline = bench.check(good) + 26h
+    move_clock(deadline - 5s - lab.now())
+    expect consistently(3s, () => bench.outcomes() == ["passed"])
+    expect becomes_true(5s, () => bench.outcomes() == ["passed", "lapsed"])
+
+    lapse = admin().get("{bench.path}/checks")
+    expect moment_at(lapse, "items.0.ended_at") == deadline
+    expect lapse.json_at("items.0.readings") == "null"
+    expect moment_at(admin().get(bench.path), "pending_check.closes_at") == deadline + 24h
+    expect bench.flag() == "check_expired"
+  })
+}
+
+test "a check that's recorded in time doesn't lapse" {
+  with_server(() => {
+    bench = Bench.new("UV-1")
+    for _ in 0..3 {
+      move_clock(25h)
+      _ = bench.check(good)
+    }
+
+    expect consistently(3s, () => bench.outcomes() == ["passed", "passed", "passed"])
+  })
+}
+
+test "each day that's missed while the service is down is a lapse" {
+  with_server(() => {
+    bench = Bench.new("UV-1")
+    kill()
+    move_clock(26h + 24h * 2 + 1h)
+    start([])
+    expect becomes_true(5s, () => bench.outcomes() == ["lapsed", "lapsed", "lapsed"])
+    expect bench.flag() == "never_checked"
+  })
+}
+
+test "a late check that races the deadline's job leaves exactly one lapse" {
+  with_server(() => {
+    bench = Bench.new("UV-1")
+    move_clock(27h)
+    _ = simulate(only: [], () => bench.check(good))
+    expect consistently(2s, () => bench.outcomes() == ["lapsed", "passed"])
   })
 }

@@ -2,6 +2,7 @@
 import server/db
 import server/db_rules
 import server/idempotency_sql
+import server/jobs_sql
 
 pub type Migrations {}
 
@@ -113,6 +114,21 @@ pub Migrations is db.Schema {
         new.outcome not in ('passed', 'failed') or not exists (
           select 1 from sample_result
           where instrument_id = new.instrument_id and taken_at > new.ended_at)
+        """,
+    ),
+    jobs_sql.create_calls_table,
+    db.step(
+      "allow_lapsed_checks",
+      """
+        alter table daily_check
+          alter technician_id drop not null,
+          alter readings drop not null,
+          alter wavelength_passed drop not null,
+          alter photometric_passed drop not null,
+          add constraint measured_unless_lapsed check (
+            num_nulls(technician_id, readings, wavelength_passed, photometric_passed)
+              = case when outcome = 'lapsed' then 4 else 0 end);
+        create index instrument_by_deadline on instrument (closes_at, id)
         """,
     ),
   ]

@@ -84,3 +84,9 @@ pub fn Bench.post(self, taken_at: Moment? = none) -> Reply {
 
 // Posts a result, and returns its flag.
 pub fn Bench.flag(self, taken_at: Moment? = none) -> Text { flag_of(@post(taken_at)) }
+
+// The outcomes of its checks, oldest first.
+pub fn Bench.outcomes(self) -> List<Text> {
+  checks = @technician.get("{@path}/checks")
+  List.filled_by(checks.int_at("items.size"), i => checks.text_at("items.{i}.outcome")).reversed()
+}

@@ -21,6 +21,7 @@ fn add_routes(edit router: http.Router<Text>) {
   instruments.add_routes(edit router)
   checks.add_routes(edit router)
   results.add_routes(edit router)
+  router.background(checks.watch_deadlines)
   router.health("/healthz", () => true)
 }
 
