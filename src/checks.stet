@@ -9,10 +9,11 @@ import server/row
 import server/row_ids { Id }
 import server/verbs { Verbs }
 import ./access { Checks, Instruments, Technician }
+import ./alerts
 import ./flags { IntervalSeconds, RecordedCheck }
 import ./instruments
 import ./schedule { Window }
-import ./standards { Readings, Standards }
+import ./standards { Comparison, Readings, Standards }
 import ./turns { Turn }
 
 pub fn add_routes(edit router: http.Router<Text>) {
@@ -44,6 +45,12 @@ pub data Check {
 pub Check is Json { writes_null = true }
 pub Check is Row
 
+// A check that lapsed has none.
+pub fn Check.comparisons(self) -> List<Comparison> {
+  readings = @readings else return []
+  @standards.value.compare(readings.value)
+}
+
 fn record(
   technician: Technician,
   edit tx: Tx,
@@ -71,6 +78,7 @@ fn record(
     returning *
     """))
 
+  if not verdict.passed() { alerts.queue(edit tx, check) }
   turn.set_pending_check(edit tx, schedule.after_check(RecordedCheck {
     passed: verdict.passed(),
     recorded_at: turn.now,
@@ -97,13 +105,16 @@ fn end_missed_checks(edit tx: Tx, turn: Turn) -> Window {
   profile = turn.instrument.profile
   var window = turn.instrument.pending_check
   while window.has_closed(turn.now) {
-    tx.execute("""
+    lapse = row.required(tx.execute_one<Check>("""
       insert into {access.checks_for_turn(turn)} (
         instrument_id, outcome, due_at, closes_at, ended_at, allowed_seconds, standards)
       values (
         {turn.instrument.id}, {Outcome.lapsed}, {window.due_at}, {window.closes_at},
         {window.closes_at}, {profile.allowed_seconds}, {profile.standards})
-      """)
+      returning *
+      """))
+
+    alerts.queue(edit tx, lapse)
     window = window.after_lapse()
   }
 

@@ -2,7 +2,7 @@
 import json
 import time
 import server/db { Schema }
-import server/scenarios { Reply, TestClient, as_user, checkpoint }
+import server/scenarios { Reply, TestClient, as_user, checkpoint, mail_relay_address }
 import server/test_db
 import ./database
 import ./main
@@ -10,7 +10,16 @@ import ./main
 const admin_token: Str = "the admin's token for tests"
 
 pub fn with_server(scene: fn()) {
-  test_db.run(main.main, database.Migrations.steps, settings: ["ADMIN_TOKEN={admin_token}"], scene)
+  test_db.run(
+    main.main,
+    database.Migrations.steps,
+    settings: [
+      "ADMIN_TOKEN={admin_token}",
+      "SMTP={mail_relay_address("smtp")}",
+      "MAIL_FROM=qc@lab.example",
+    ],
+    scene,
+  )
 }
 
 pub fn with_token(name: Str, token: Str) -> TestClient {

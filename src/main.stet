@@ -11,17 +11,21 @@ import server/db { Db }
 import server/http
 import ./access { Role }
 import ./accounts
+import ./alerts { Mailer }
 import ./checks
 import ./database
 import ./instruments
 import ./results
 
-fn add_routes(edit router: http.Router<Text>) {
+fn add_routes(edit router: http.Router<Text>, mailer: Mailer) {
+  from mailer
+
   accounts.add_routes(edit router)
   instruments.add_routes(edit router)
   checks.add_routes(edit router)
   results.add_routes(edit router)
   router.background(checks.watch_deadlines)
+  router.background(() => mailer.run())
   router.health("/healthz", () => true)
 }
 
@@ -34,6 +38,7 @@ pub fn main() {
     fail config.invalid("ADMIN_TOKEN", "it's under 16 bytes, so it could be guessed")
   }
 
+  mailer = Mailer.from_settings()
   http_config = http.Config { max_body: 65_536, staff_role: Int(Role.admin) }
 
   // Check the settings first, since a migration can't be undone.
@@ -51,7 +56,7 @@ pub fn main() {
         http_config,
         request => access.sign_in(request, admin_token),
         http.json_errors,
-        add_routes,
+        router => add_routes(edit router, mailer),
       )
     }
   })

@@ -71,6 +71,46 @@ pub fn Standards.judge(self, readings: Readings) -> Verdict? {
   verdict
 }
 
+// One reading beside what it should have been, for people to read. `expected`, `tolerance` and
+// `measured` are picometres for holmium, and absorbances for dichromate.
+pub data Comparison {
+  standard: Text,
+  wavelength_pm: Wavelength,
+  expected: Text,
+  tolerance: Text,
+  measured: Text,
+  is_within: Bool,
+}
+
+pub fn Standards.compare(self, readings: Readings) -> List<Comparison> {
+  require readings.holmium_pm.size == @holmium.size, readings.dichromate.size == @dichromate.size
+
+  var comparisons = List<Comparison>()
+  for i, peak in @holmium {
+    comparisons.push(Comparison {
+      standard: "holmium",
+      wavelength_pm: peak.reference_pm,
+      expected: "{peak.reference_pm}",
+      tolerance: "{peak.tolerance_pm}",
+      measured: "{readings.holmium_pm[i]}",
+      is_within: peak.accepts(readings.holmium_pm[i]),
+    })
+  }
+
+  for i, level in @dichromate {
+    comparisons.push(Comparison {
+      standard: "dichromate",
+      wavelength_pm: level.wavelength_pm,
+      expected: "{level.certified}",
+      tolerance: "{level.tolerance}",
+      measured: "{readings.dichromate[i]}",
+      is_within: level.accepts(readings.dichromate[i]),
+    })
+  }
+
+  comparisons
+}
+
 spec fn peaks_are_within(peaks: [Peak], measured: [Wavelength]) -> Bool {
   peaks.size == measured.size and every i in 0..peaks.size {
     peaks[i].reference_pm - peaks[i].tolerance_pm

@@ -1,0 +1,78 @@
+// Mail to the bench lead about a check that failed or lapsed.
+import json { Json }
+import settings
+import smtp
+import server/config
+import server/db { Tx }
+import server/jobs
+import server/jobs_sql
+import server/mail
+import server/row
+import ./access
+import ./checks { Check }
+import ./instruments
+
+pub type Mailer { relay: mail.Relay, sender: smtp.Address }
+
+pub fn Mailer.from_settings() -> Mailer {
+  sender = settings.parsed("MAIL_FROM", smtp.Address.parse, "an email address")
+    else fail config.invalid("MAIL_FROM", "it isn't set")
+  var relay = mail.relay("SMTP")
+  if settings.has("SMTP_LOGIN") { relay = relay.with_login_from_env("SMTP_LOGIN") }
+  Mailer { relay, sender }
+}
+
+// A job's owner is the instrument's id.
+data Alerts {}
+
+Alerts is jobs_sql.Queue<Text> {
+  name = "alerts"
+  Value = Alert
+}
+
+data Alert { check_id: Int }
+Alert is Json { is_saved = true }
+
+// Call this in the transaction that saves the check, so that neither is kept without the other.
+pub fn queue(edit tx: Tx, check: Check) {
+  Alerts {}.add(edit tx, "{check.instrument_id}", Alert { check_id: check.id.value })
+}
+
+// Runs until the server stops. A mail is tried until the relay takes it, or says that it never
+// will.
+pub fn Mailer.run(self) {
+  Alerts {}.run_calls(:one_peer, (_: Text, job: jobs.Job<Alert>) => @send(job), jobs.Options {
+    give_up: :not_ever,
+    try_timeout: mail.try_timeout,
+  })
+}
+
+fn Mailer.send(self, job: jobs.Job<Alert>) {
+  check = row.required(db.find<Check>(access.checks(), job.value.check_id))
+  profile = instruments.find(check.instrument_id).profile
+  lead = smtp.Address.parse(profile.lead_email) else panic("an Email is an address")
+  email = smtp.Mail {
+    sender: smtp.Mailbox { name: "", address: @sender },
+    to: [smtp.Mailbox { name: "", address: lead }],
+    subject: "{profile.name}: the daily check {check.outcome}",
+    text: describe(profile.name, check),
+  }
+
+  jobs.require_sent(mail.try_send_smtp(@relay, job.idempotency_key, email))
+}
+
+fn describe(instrument_name: Str, check: Check) -> Text {
+  var text = "Check {check.id} of {instrument_name} {check.outcome} at {check.ended_at}.\n"
+  text.add("Results that are taken from then until a check passes are flagged.\n")
+  for compared in check.comparisons() {
+    if compared.is_within { continue }
+    text.add("""
+
+      {compared.standard} at {compared.wavelength_pm} pm: measured {compared.measured}
+        (expected {compared.expected}, within {compared.tolerance})
+
+      """)
+  }
+
+  text
+}

@@ -1,0 +1,77 @@
+import server/scenarios {
+  becomes_true, checkpoint, consistently, kill, last_as_reply, move_clock, set_peer, start, wait,
+}
+import ./lab { Bench, bad_absorbance, bad_peak, good, with_server }
+
+with scenarios
+
+const to_lead: Str = "MAIL lead@lab.example"
+
+test "the lead is told which readings failed, and hears nothing of a pass" {
+  with_server(() => {
+    (bench, since) = (Bench.new("UV-1"), checkpoint())
+    _ = bench.check(good)
+    _ = bench.check(bad_peak)
+    expect becomes_true(5s, () => since.outgoing_calls(to_lead).size == 1)
+    first = last_as_reply(since.outgoing_calls(to_lead))
+    expect first.header("subject") == "UV-1: the daily check failed"
+    expect first.contains("holmium at 536640 pm: measured 533639")
+    expect not first.contains("242130") and not first.contains("dichromate")
+
+    _ = bench.check(bad_absorbance)
+    expect becomes_true(5s, () => since.outgoing_calls(to_lead).size == 2)
+    second = last_as_reply(since.outgoing_calls(to_lead))
+    expect second.contains("dichromate at 235000 pm: measured 0.758001")
+    expect consistently(5s, () => since.outgoing_calls("MAIL").size == 2)
+  })
+}
+
+test "the lead is mailed once for each window that closes, even if a late check follows" {
+  with_server(() => {
+    (bench, since) = (Bench.new("UV-1"), checkpoint())
+    move_clock(26h)
+    expect becomes_true(5s, () => since.outgoing_calls(to_lead).size == 1)
+    email = last_as_reply(since.outgoing_calls(to_lead))
+    expect email.header("subject") == "UV-1: the daily check lapsed"
+
+    move_clock(24h)
+    _ = bench.check(good)
+    expect becomes_true(5s, () => since.outgoing_calls(to_lead).size == 2)
+    expect consistently(5s, () => since.outgoing_calls("MAIL").size == 2)
+  })
+}
+
+test "a mail outlasts a restart, and a relay that's down for a week" {
+  with_server(() => {
+    bench = Bench.new("UV-1")
+    set_peer("smtp", :down)
+    _ = bench.check(bad_peak)
+    wait(5s)
+    kill()
+    move_clock(24h * 7)
+    start([])
+    wait(1m)
+
+    since = checkpoint()
+    set_peer("smtp", :ok)
+    expect becomes_true(15m, () => since.outgoing_calls(to_lead).size == 7)
+    expect bench.outcomes() == ["failed"] + List<Text>.filled(6, "lapsed")
+  })
+}
+
+test "whatever goes wrong, the lead hears of a failure if and only if it was saved" {
+  set_time_limit(5m)
+  with_server(() => {
+    (bench, since) = (Bench.new("UV-1"), checkpoint())
+    simulate(() => {
+      _ = bench.technician.post("{bench.path}/checks", bad_peak)
+      wait(1s)
+    })
+
+    if bench.outcomes().is_empty() {
+      expect consistently(5s, () => since.outgoing_calls("MAIL").is_empty())
+    } else {
+      expect becomes_true(20m, () => not since.outgoing_calls(to_lead).is_empty())
+    }
+  })
+}
