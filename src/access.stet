@@ -68,11 +68,23 @@ pub Analyst is verbs.Caller<Text> {
   }
 }
 
+pub check Auditor { pub readonly account_id: Int }
+
+pub Auditor is verbs.Caller<Text> {
+  checks = ["auditor"]
+  may_write = false
+  fn admit(take by: SignedIn<Text>, _given: (), edit _tx: verbs.NoDatabase) -> Auditor {
+    Auditor { account_id: require_role(by, :auditor) }
+  }
+}
+
 // ## Tables
 // They all belong to one laboratory, so no row has an owner.
 
 pub type Accounts {}
 Accounts is tables.Shared { name = "account" }
+
+pub fn accounts() -> sql.Rows<Accounts> { Accounts.rows().read_only() }
 
 pub fn accounts_for_admin(_: Staff<Text>) -> sql.Writable<Accounts, sql.Everyone> {
   Accounts.rows()

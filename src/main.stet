@@ -14,6 +14,7 @@ import ./accounts
 import ./alerts { Mailer }
 import ./checks
 import ./database
+import ./history
 import ./instruments
 import ./results
 
@@ -24,6 +25,7 @@ fn add_routes(edit router: http.Router<Text>, mailer: Mailer) {
   instruments.add_routes(edit router)
   checks.add_routes(edit router)
   results.add_routes(edit router)
+  history.add_routes(edit router)
   router.background(checks.watch_deadlines)
   router.background(() => mailer.run())
   router.health("/healthz", () => true)

@@ -1,0 +1,136 @@
+// The auditors' downloads. A history has no limit on its size, so it's sent a batch at a time.
+import csv
+import error
+import sql { Row }
+import tasks
+import server/db
+import server/http
+import server/row_ids { Id }
+import server/sheets
+import server/verbs { Verbs }
+import ./access { Auditor, Instruments }
+import ./checks { Check }
+import ./instruments
+import ./results { SampleResult }
+
+pub fn add_routes(edit router: http.Router<Text>) {
+  router.stream("GET /instruments/:id/flags.csv", send_flags)
+  router.stream("GET /instruments/:id/checks.csv", send_checks)
+}
+
+const results_per_batch = 1_000
+const checks_per_batch = 50  // Each has up to 200 readings.
+
+data ResultLine is Row { result: SampleResult, analyst: Text }
+
+// A row for each result, flagged or not, since a lab has to show that the others were qualified.
+fn send_flags(_: Auditor, edit out: http.Stream, id: Id<Instruments>) {
+  _ = instruments.find(id)
+  header: List<Text> = [
+    "result_id", "sample", "taken_at", "posted_at", "analyst", "wavelength_pm", "absorbance",
+    "flagged", "reason", "check_id",
+  ]
+
+  send_sheet(edit out, "instrument-{id}-flags.csv", header, [:general, :words], (sheet, after) => {
+    lines = db.all<ResultLine>("""
+      select sample_result.*, account.name as analyst
+      from {access.results()} join {access.accounts()} on account.id = analyst_id
+      where instrument_id = {id} and sample_result.id > {after}
+      order by sample_result.id limit {results_per_batch}
+      """)
+
+    for line in lines { sheet.write_row(result_cells(line)) }
+    lines.last()?.result.id.value
+  })
+}
+
+fn result_cells(line: ResultLine) -> List<Text> {
+  posted = line.result
+  [
+    "{posted.id}",
+    posted.sample,
+    "{posted.taken_at}",
+    "{posted.posted_at}",
+    line.analyst,
+    "{posted.wavelength_pm}",
+    "{posted.absorbance}",
+    yes_or_no(posted.flag is not none),
+    if posted.flag is some(flag) { "{flag}" } else { "" },
+    if posted.check_id is some(check_id) { "{check_id}" } else { "" },
+  ]
+}
+
+data CheckLine is Row { check: Check, technician: Text? }
+
+// A row for each reading, and one for each check that lapsed.
+fn send_checks(_: Auditor, edit out: http.Stream, id: Id<Instruments>) {
+  _ = instruments.find(id)
+  header: List<Text> = [
+    "check_id", "outcome", "ended_at", "technician", "allowed_seconds", "standard", "wavelength_pm",
+    "expected", "tolerance", "measured", "within_tolerance",
+  ]
+
+  send_sheet(edit out, "instrument-{id}-checks.csv", header, [], (sheet, after) => {
+    lines = db.all<CheckLine>("""
+      select daily_check.*, account.name as technician
+      from {access.checks()} left join {access.accounts()} on account.id = technician_id
+      where instrument_id = {id} and daily_check.id > {after}
+      order by daily_check.id limit {checks_per_batch}
+      """)
+
+    for line in lines { write_check(edit sheet, line) }
+    lines.last()?.check.id.value
+  })
+}
+
+fn write_check(edit sheet: csv.Writer, line: CheckLine) {
+  check = line.check
+  start: List<Text> = [
+    "{check.id}",
+    "{check.outcome}",
+    "{check.ended_at}",
+    line.technician else "",
+    "{check.allowed_seconds}",
+  ]
+
+  if check.outcome is :lapsed { sheet.write_row(start + List<Text>.filled(6, "")) }
+  for compared in check.comparisons() {
+    sheet.write_row(
+      copy start + [
+        compared.standard,
+        "{compared.wavelength_pm}",
+        compared.expected,
+        compared.tolerance,
+        compared.measured,
+        yes_or_no(compared.is_within),
+      ]
+    )
+  }
+}
+
+fn yes_or_no(is_so: Bool) -> Text {
+  if is_so { "yes" } else { "no" }
+}
+
+// `write_batch` writes some of the rows after an id, and returns the last one's id, or none at the
+// end. That misses no row, since an instrument's rows are never changed, and are committed in the
+// order of their ids (turns.stet).
+fn send_sheet(
+  edit out: http.Stream,
+  file_name: Str,
+  header: [Text],
+  take formats: List<csv.ColumnFormat>,
+  write_batch: fn(edit csv.Writer, Int) -> Int? fails error.Error,
+) {
+  var sheet = csv.Writer.for_people(',', formats)
+  sheet.write_row(header)
+  out.send_with(http.bytes(200, sheets.content_type, []).as_attachment(file_name), to => {
+    to.add("\u{feff}")  // Without this mark, Excel shows letters outside ASCII wrongly.
+    var after = 0
+    loop {
+      last_id = tasks.limit_waits(30s, () => write_batch(edit sheet, after))
+      to.add(sheet.take_text())
+      after = last_id else break
+    }
+  })
+}

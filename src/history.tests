@@ -1,0 +1,83 @@
+import server/scenarios { Reply, anonymous, move_clock }
+import ./lab { Bench, admin, bad_peak, good, moment_at, with_server }
+
+with scenarios
+
+fn lines_of(download: Reply) -> List<Text> {
+  text = download.body.strip_prefix("\u{feff}") else panic("it has no byte-order mark")
+  text.lines().map(line => line.replace("\"", ""))
+}
+
+test "the flag history has each of the instrument's results, and the check that decided it" {
+  with_server(() => {
+    (bench, other) = (Bench.new("UV-1"), Bench.new("UV-2"))
+    unchecked_at = moment_at(bench.post(), "taken_at")
+    passed_at = bench.check(good)
+    _ = bench.check(bad_peak)
+    failed_at = moment_at(bench.post(), "taken_at")
+    posted_at = moment_at(bench.post(passed_at + 1us), "posted_at")
+    _ = other.post()
+
+    download = lab.add_account("Aud", "auditor").get("{bench.path}/flags.csv")
+    expect download.header("content-type") == "text/csv; charset=utf-8"
+    expect download.header("content-disposition").contains("instrument-1-flags.csv")
+    expect lines_of(download) == [
+      "result_id,sample,taken_at,posted_at,analyst,wavelength_pm,absorbance,flagged,reason,check_id",
+      "1,S-1,{unchecked_at},{unchecked_at},Ana,260000,0.431200,yes,never_checked,",
+      "2,S-1,{failed_at},{failed_at},Ana,260000,0.431200,yes,check_failed,2",
+      "3,S-1,{passed_at + 1us},{posted_at},Ana,260000,0.431200,no,,1",
+    ]
+  })
+}
+
+test "the check history has each lapse, and each reading beside its standard" {
+  with_server(() => {
+    (bench, other) = (Bench.new("UV-1"), Bench.new("UV-2"))
+    lapsed_at = moment_at(admin().get(bench.path), "pending_check.closes_at")
+    move_clock(20h)
+    _ = other.check(good)
+    move_clock(7h)
+    failed_at = bench.check(bad_peak)
+
+    expect lines_of(lab.add_account("Aud", "auditor").get("{bench.path}/checks.csv"))[1..] == [
+      "2,lapsed,{lapsed_at},,93600,,,,,,",
+      "3,failed,{failed_at},Tess,93600,holmium,241130,241130,1000,242130,yes",
+      "3,failed,{failed_at},Tess,93600,holmium,536640,536640,3000,533639,no",
+      "3,failed,{failed_at},Tess,93600,dichromate,235000,0.748000,0.010000,0.758000,yes",
+    ]
+  })
+}
+
+test "a history of several batches has each check once" {
+  with_server(() => {
+    bench = Bench.new("UV-1")
+    move_clock(26h + 24h * 100)
+    _ = bench.check(good)
+    lines = lines_of(lab.add_account("Aud", "auditor").get("{bench.path}/checks.csv"))
+    expect lines.size == 1 + 101 + 3
+    for id in 1..=101 { expect lines[id].starts_with("{id},lapsed,") }
+  })
+}
+
+test "a sample's name can't run as a formula in the auditor's spreadsheet" {
+  with_server(() => {
+    bench = Bench.new("UV-1")
+    _ = bench.analyst.post("{bench.path}/results", lab.sample().replace("S-1", "=1+1"))
+    download = lab.add_account("Aud", "auditor").get("{bench.path}/flags.csv")
+    expect lines_of(download)[1].starts_with("1,'=1+1,")
+  })
+}
+
+test "only an auditor downloads a history" {
+  with_server(() => {
+    (bench, auditor) = (Bench.new("UV-1"), lab.add_account("Aud", "auditor"))
+    for file in ["flags.csv", "checks.csv"] {
+      expect lines_of(auditor.get("{bench.path}/{file}")).size == 1
+      expect auditor.get("/instruments/99/{file}").status() == 404
+      expect anonymous().get("{bench.path}/{file}").status() == 401
+      for other in [admin(), copy bench.technician, copy bench.analyst] {
+        expect other.get("{bench.path}/{file}").status() == 403
+      }
+    }
+  })
+}
