@@ -19,6 +19,7 @@ pub fn add_routes(edit router: http.Router<Text>) {
   router.change("POST /instruments", register)
   router.read("GET /instruments", list)
   router.read("GET /instruments/:id", show)
+  router.change("PATCH /instruments/:id", change)
 }
 
 pub type Name = Text where 1 <= it.char_count() <= 100
@@ -56,6 +57,22 @@ fn register(admin: Staff<Text>, edit tx: Tx, new: Profile) -> Created<Instrument
     """)
 
   Created(added else fail error.conflict("Another instrument has that name.", code: "name_taken"))
+}
+
+data Editable is Row { id: Id<Instruments>, profile: Profile }
+
+// The checks on record keep the standards and the interval that they had, so no flag changes, and
+// nor does the pending check's deadline.
+fn change(
+  admin: Staff<Text>,
+  edit tx: Tx,
+  id: Id<Instruments>,
+  patch: http.Patch<Profile>,
+) -> Instrument {
+  rows = access.instruments_for_admin(admin)
+  current = error.found(tx.find_for_update<Editable>(rows, id))
+  tx.save(rows, current, Editable { id, profile: patch.applied_to(current.profile) })
+  row.required(tx.find<Instrument>(rows, id))
 }
 
 fn list(_: SignedIn<Text>, paging: owned.Wanted<100>) -> Page<Instrument> {

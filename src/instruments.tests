@@ -1,5 +1,5 @@
-import server/scenarios { anonymous }
-import ./lab { admin, moment_at, with_server }
+import server/scenarios { anonymous, becomes_true, checkpoint, move_clock }
+import ./lab { Bench, admin, moment_at, with_server }
 
 with scenarios
 
@@ -36,5 +36,51 @@ test "an instrument that couldn't be checked, or whose lead couldn't be mailed, 
     }
 
     expect admin().get("/instruments").int_at("items.size") == 0
+  })
+}
+
+test "a longer interval only applies from the next check" {
+  with_server(() => {
+    bench = Bench.new("UV-1")
+    passed_at = bench.check(lab.good)
+    changed = admin().patch(bench.path, `{"allowed_seconds":259200}`)
+    expect moment_at(changed, "pending_check.closes_at") == passed_at + 26h
+    move_clock(27h)
+    expect bench.flag() == "check_expired"
+
+    _ = bench.check(lab.good)
+    move_clock(71h)
+    expect bench.flag() == "none"
+  })
+}
+
+test "a wider tolerance doesn't turn an old failure into a pass" {
+  with_server(() => {
+    bench = Bench.new("UV-1")
+    _ = bench.check(lab.bad_peak)
+    wider = "\{\"standards\":\{\"holmium\":{lab.holmium.replace("3000", "4000")}}}"
+    expect bench.technician.patch(bench.path, wider).status() == 403
+    expect admin().patch(bench.path, wider).status() == 200
+    expect bench.flag() == "check_failed"
+
+    _ = bench.check(lab.bad_peak)
+    expect bench.outcomes() == ["failed", "passed"]
+    checks = admin().get("{bench.path}/checks")
+    expect checks.int_at("items.1.standards.holmium.1.tolerance_pm") == 3_000
+  })
+}
+
+test "mail goes to the new bench lead, and a bad change is refused" {
+  with_server(() => {
+    (bench, since) = (Bench.new("UV-1"), checkpoint())
+    _ = lab.register("UV-2")
+    expect admin().patch(bench.path, `{"lead_email":"new@lab.example"}`).status() == 200
+    expect admin().patch(bench.path, `{"lead_email":"nobody"}`).status() == 400
+    expect admin().patch(bench.path, `{"standards":{"holmium":[]}}`).status() == 400
+    expect admin().patch(bench.path, `{"name":"UV-2"}`).status() == 409
+    expect admin().patch("/instruments/99", "\{}").status() == 404
+
+    _ = bench.check(lab.bad_peak)
+    expect becomes_true(5s, () => since.outgoing_calls("MAIL new@lab.example").size == 1)
   })
 }
