@@ -3,7 +3,7 @@ import error
 import json { Json }
 import sql { Row }
 import server/db { Page, Tx }
-import server/http { Created, SignedIn }
+import server/http { Created, SignedIn, Staff }
 import server/owned
 import server/row
 import server/row_ids { Id }
@@ -19,6 +19,7 @@ import ./turns { Turn }
 pub fn add_routes(edit router: http.Router<Text>) {
   router.change("POST /instruments/:id/checks", record)
   router.read("GET /instruments/:id/checks", list)
+  router.change("DELETE /instruments/:id/pending-check", take_out_of_service)
 }
 
 pub type Outcome = passed | failed | lapsed
@@ -65,7 +66,8 @@ fn record(
   )
 
   // A late check mustn't hide a lapse that the job hasn't got to yet.
-  window = end_missed_checks(edit tx, turn)
+  window =
+    end_missed_checks(edit tx, turn) else schedule.starting(turn.now, profile.allowed_seconds)
   outcome: Outcome = if verdict.passed() { :passed } else { :failed }
   check = row.required(tx.execute_one<Check>("""
     insert into {access.checks_for_turn(turn)} (
@@ -88,6 +90,13 @@ fn record(
   Created(check)
 }
 
+// Stops the schedule until a check is next recorded. Results are flagged as usual meanwhile.
+fn take_out_of_service(_: Staff<Text>, edit tx: Tx, id: Id<Instruments>) {
+  turn = turns.begin(edit tx, id)
+  _ = end_missed_checks(edit tx, turn)
+  turn.set_pending_check(edit tx, none)
+}
+
 // Runs until the server stops.
 pub fn watch_deadlines() { access.deadlines().when_due(pass_deadline) }
 
@@ -99,11 +108,12 @@ fn pass_deadline(_: Text, edit tx: Tx, key: Str) {
 
 // Saves a lapse for each window that has closed, and returns the one that's open now. There are
 // several if the service has been down for days.
-fn end_missed_checks(edit tx: Tx, turn: Turn) -> Window {
-  claim if succeeds { turn.now < result.closes_at }
+fn end_missed_checks(edit tx: Tx, turn: Turn) -> Window? {
+  claim if succeeds { (result is none) == (turn.instrument.pending_check is none) }
+  claim if succeeds and result is some(open) { turn.now < open.closes_at }
 
   profile = turn.instrument.profile
-  var window = turn.instrument.pending_check
+  var window = try turn.instrument.pending_check
   while window.has_closed(turn.now) {
     lapse = row.required(tx.execute_one<Check>("""
       insert into {access.checks_for_turn(turn)} (

@@ -123,3 +123,21 @@ test "a late check that races the deadline's job leaves exactly one lapse" {
     expect consistently(2s, () => bench.outcomes() == ["lapsed", "passed"])
   })
 }
+
+test "an instrument that's out of service misses no more checks, until one is recorded" {
+  with_server(() => {
+    bench = Bench.new("UV-1")
+    _ = bench.check(good)
+    expect bench.technician.delete("{bench.path}/pending-check").status() == 403
+    move_clock(27h)
+    expect admin().delete("{bench.path}/pending-check").status() == 204
+    expect admin().get(bench.path).json_at("pending_check") == "null"
+
+    move_clock(24h * 30)
+    expect consistently(3s, () => bench.outcomes() == ["passed", "lapsed"])
+    expect bench.flag() == "check_expired"
+
+    back_at = bench.check(good)
+    expect moment_at(admin().get(bench.path), "pending_check.closes_at") == back_at + 26h
+  })
+}

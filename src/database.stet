@@ -131,5 +131,14 @@ pub Migrations is db.Schema {
         create index instrument_by_deadline on instrument (closes_at, id)
         """,
     ),
+    db.step(
+      "allow_no_pending_check",
+      """
+        alter table instrument
+          alter due_at drop not null,
+          alter closes_at drop not null,
+          add constraint whole_window check ((due_at is null) = (closes_at is null))
+        """,
+    ),
   ]
 }

@@ -36,10 +36,23 @@ pub data Profile {
 pub Profile is Json
 pub Profile is Row
 
-pub data Instrument { id: Id<Instruments>, profile: Profile, pending_check: Window }
-pub Instrument is Json
-pub Instrument is Row
+// There's no pending check while an instrument is out of service.
+pub data Instrument { id: Id<Instruments>, profile: Profile, pending_check: Window? }
+pub Instrument is Json { writes_null = true }
 pub Instrument is row_ids.Searchable { skip profile }  // It's part of the same row.
+
+// An Instrument as it's stored, since a row can't have an optional record.
+pub data Stored { id: Id<Instruments>, profile: Profile, due_at: Moment?, closes_at: Moment? }
+pub Stored is Row
+
+pub fn Stored.instrument(take self) -> Instrument {
+  pending_check = @due_at.map(due_at => Window {
+    due_at,
+    closes_at: @closes_at else panic("the constraint whole_window has both times or neither"),
+  })
+
+  Instrument { id: @id, profile: @profile, pending_check }
+}
 
 pub fn database_time(edit tx: Tx) -> Moment {
   row.required(tx.one<Moment>("select clock_timestamp()"))
@@ -47,7 +60,7 @@ pub fn database_time(edit tx: Tx) -> Moment {
 
 fn register(admin: Staff<Text>, edit tx: Tx, new: Profile) -> Created<Instrument> {
   first = schedule.starting(database_time(edit tx), new.allowed_seconds)
-  added = tx.execute_one<Instrument>("""
+  added = tx.execute_one<Stored>("""
     insert into {access.instruments_for_admin(admin)}
       (name, lead_email, allowed_seconds, standards, due_at, closes_at)
     values (
@@ -55,8 +68,9 @@ fn register(admin: Staff<Text>, edit tx: Tx, new: Profile) -> Created<Instrument
       {first.due_at}, {first.closes_at})
     on conflict (name) do nothing returning *
     """)
+    else fail error.conflict("Another instrument has that name.", code: "name_taken")
 
-  Created(added else fail error.conflict("Another instrument has that name.", code: "name_taken"))
+  Created(added.instrument())
 }
 
 data Editable is Row { id: Id<Instruments>, profile: Profile }
@@ -72,15 +86,16 @@ fn change(
   rows = access.instruments_for_admin(admin)
   current = error.found(tx.find_for_update<Editable>(rows, id))
   tx.save(rows, current, Editable { id, profile: patch.applied_to(current.profile) })
-  row.required(tx.find<Instrument>(rows, id))
+  row.required(tx.find<Stored>(rows, id)).instrument()
 }
 
 fn list(_: SignedIn<Text>, paging: owned.Wanted<100>) -> Page<Instrument> {
-  db.page<Instrument>(access.instruments(), "id", paging.page())
+  page = db.page<Stored>(access.instruments(), "id", paging.page())
+  Page { items: page.items.map(stored => stored.instrument()), next: page.next }
 }
 
 fn show(_: SignedIn<Text>, id: Id<Instruments>) -> Instrument { find(id) }
 
 pub fn find(id: Id<Instruments>) -> Instrument {
-  error.found(db.find<Instrument>(access.instruments(), id))
+  error.found(db.find<Stored>(access.instruments(), id)).instrument()
 }

@@ -1,13 +1,11 @@
 // When an instrument's next check is due, and when it lapses.
 import json { Json }
-import sql { Row }
 import ./flags { IntervalSeconds, RecordedCheck }
 
 // A pending check is wanted from `due_at`, though it may be recorded sooner. It lapses at
 // `closes_at`.
 pub data Window { due_at: Moment, closes_at: Moment }
 pub Window is Json
-pub Window is Row
 
 // The window of an instrument that isn't qualified, and so needs a check at once.
 pub fn starting(now: Moment, allowed_seconds: IntervalSeconds) -> Window {

@@ -15,7 +15,7 @@ pub check Turn { pub readonly instrument: Instrument, pub readonly now: Moment }
 // Fails with 404 if there's no such instrument.
 pub fn begin(edit tx: Tx, id: Id<Instruments>) -> Turn {
   rows = access.instruments_for_turn()
-  instrument = error.found(tx.find_for_update<Instrument>(rows, id))
+  instrument = error.found(tx.find_for_update<instruments.Stored>(rows, id)).instrument()
   last = row.required(tx.one<Moment>("select last_turn_at from {rows} where id = {id}"))
   now = next_time(last, instruments.database_time(edit tx))
     else fail error.unavailable("the database's clock has gone back", code: "clock_went_back")
@@ -23,10 +23,10 @@ pub fn begin(edit tx: Tx, id: Id<Instruments>) -> Turn {
   Turn { instrument, now }
 }
 
-pub fn Turn.set_pending_check(self, edit tx: Tx, window: Window) {
+pub fn Turn.set_pending_check(self, edit tx: Tx, window: Window?) {
   tx.must_change("""
     update {access.instruments_for_turn()}
-    set due_at = {window.due_at}, closes_at = {window.closes_at} where id = {@instrument.id}
+    set due_at = {window?.due_at}, closes_at = {window?.closes_at} where id = {@instrument.id}
     """)
 }
 
