@@ -1,8 +1,10 @@
 // An admin adds accounts, and hands out their tokens.
 import json { Json }
+import sql { Row }
 import server/auth
-import server/db { Tx }
+import server/db { Page, Tx }
 import server/http { Staff }
+import server/owned
 import server/row
 import server/verbs { Verbs }
 import ./access { Role }
@@ -10,6 +12,8 @@ import ./access { Role }
 // A token is never stored, so a retry can't be sent the same one. It gets a new one.
 pub fn add_routes(edit router: http.Router<Text>) {
   router.change("POST /accounts", add_account, key: :ignored)
+  router.change("POST /accounts/:id/token", replace_token, key: :ignored)
+  router.read("GET /accounts", list)
 }
 
 type Name = Text where 1 <= it.char_count() <= 100
@@ -24,4 +28,20 @@ fn add_account(admin: Staff<Text>, edit tx: Tx, new: NewAccount) -> http.Respons
     """))
 
   http.json(201, json.object().put("id", id).finish()).with_token("token", token)
+}
+
+// The account's last token stops working, so this is also how to shut someone out. The account
+// stays, since the history names it.
+fn replace_token(admin: Staff<Text>, edit tx: Tx, id: Int) -> http.Response {
+  token = auth.new_token()
+  tx.must_change(
+    "update {access.accounts_for_admin(admin)} set token_hash = {token.hash} where id = {id}"
+  )
+  http.json_with_token(201, "token", token)
+}
+
+data Account is Json, Row { id: Int, name: Text, role: Role }
+
+fn list(_: Staff<Text>, paging: owned.Wanted<100>) -> Page<Account> {
+  db.page<Account>(access.accounts(), "id", paging.page())
 }

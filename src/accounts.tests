@@ -17,3 +17,17 @@ test "only an admin adds an account" {
     expect admin().post("/accounts", `{"name":"Eve","role":"owner"}`).status() == 400
   })
 }
+
+test "an admin finds an account and replaces its token, which ends the last one" {
+  with_server(() => {
+    ana = lab.add_account("Ana", "analyst")
+    expect admin().get("/accounts").json_at("items.1") == `{"id":2,"name":"Ana","role":"analyst"}`
+    expect ana.get("/accounts").status() == 403
+    expect ana.post("/accounts/2/token", "").status() == 403
+    expect admin().post("/accounts/99/token", "").status() == 404
+
+    renewed = lab.with_token("Ana", admin().post("/accounts/2/token", "").text_at("token"))
+    expect ana.get("/instruments").status() == 401
+    expect renewed.get("/instruments").status() == 200
+  })
+}
