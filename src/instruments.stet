@@ -45,7 +45,7 @@ pub Instrument is row_ids.Searchable { skip profile }  // It's part of the same 
 pub data Stored { id: Id<Instruments>, profile: Profile, due_at: Moment?, closes_at: Moment? }
 pub Stored is Row
 
-pub fn Stored.instrument(take self) -> Instrument {
+pub fn Stored.instrument(self) -> Instrument {
   pending_check = @due_at.map(due_at => Window {
     due_at,
     closes_at: @closes_at else panic("the constraint whole_window has both times or neither"),
