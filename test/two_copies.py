@@ -1,0 +1,133 @@
+#!/usr/bin/env python3
+"""Runs two copies of the built server on one database, by the real clock."""
+import csv, io, json, os, subprocess, time, urllib.request
+from concurrent.futures import ThreadPoolExecutor
+from datetime import datetime
+
+ADMIN = "an-admin-token-for-this-script"
+PORTS = [int(os.environ["PORT"]), int(os.environ["PORT"]) + 1]
+
+
+def call(token, method, path, body=None, copy=0):
+    request = urllib.request.Request(
+        f"http://127.0.0.1:{PORTS[copy % 2]}{path}",
+        data=None if body is None else json.dumps(body).encode(),
+        method=method,
+        headers={"authorization": f"Bearer {token}", "content-type": "application/json"},
+    )
+    with urllib.request.urlopen(request, timeout=60) as reply:
+        text = reply.read().decode("utf-8-sig")
+    return list(csv.DictReader(io.StringIO(text))) if path.endswith(".csv") else json.loads(text)
+
+
+def wait_until(test):
+    deadline = time.monotonic() + 60
+    while not test():
+        assert time.monotonic() < deadline, "it didn't happen within a minute"
+        time.sleep(0.1)
+
+
+def is_up(copy):
+    try:
+        return "items" in call(ADMIN, "GET", "/instruments", copy=copy)
+    except OSError:
+        return False
+
+
+def mails(subject):
+    return sum(open(f"{port}.log").read().count(subject) for port in PORTS)
+
+
+def register(name, allowed_seconds, size=1):
+    standards = {
+        "holmium": [{"reference_pm": 241130, "tolerance_pm": 1000}] * size,
+        "dichromate": [{"wavelength_pm": 235000, "certified": 0.748, "tolerance": 0.01}] * size,
+    }
+    profile = {
+        "name": name,
+        "lead_email": "lead@lab.example",
+        "allowed_seconds": allowed_seconds,
+        "standards": standards,
+    }
+    return f"/instruments/{call(ADMIN, 'POST', '/instruments', profile)['id']}"
+
+
+def readings(passing, size=1):
+    return {"holmium_pm": [241130 if passing else 250000] * size, "dichromate": [0.748] * size}
+
+
+def moment(text):
+    return datetime.fromisoformat(text.replace("Z", "+00:00"))
+
+
+SAMPLE = {"sample": "S-1", "wavelength_pm": 260000, "absorbance": 0.4312}
+
+
+def racing_writes_get_the_right_flags(technician, analyst, auditor):
+    path = register("Busy", 93600)
+
+    def write(i):
+        if i % 11 == 0:
+            return call(technician, "POST", f"{path}/checks", readings(i % 3 != 0), copy=i)
+        return call(analyst, "POST", f"{path}/results", SAMPLE, copy=i)
+
+    with ThreadPoolExecutor(16) as pool:
+        saved = list(pool.map(write, range(1320)))
+
+    checks = sorted((moment(row["ended_at"]), row["outcome"]) for row in saved if "outcome" in row)
+    rows = call(auditor, "GET", f"{path}/flags.csv")
+    assert [int(row["result_id"]) for row in rows] == sorted(r["id"] for r in saved if "flag" in r)
+    for row in rows:
+        taken_at = moment(row["taken_at"])
+        before = [outcome for at, outcome in checks if at < taken_at]
+        assert (row["flagged"] == "no") == (before[-1:] == ["passed"]), row
+
+    wait_until(lambda: mails("Busy: the daily check failed") == 40)
+
+
+def a_window_lapses_once(auditor):
+    path = register("Idle", 2)
+    wait_until(lambda: mails("Idle: the daily check lapsed") > 0)
+    time.sleep(2)
+    assert mails("Idle: the daily check lapsed") == 1
+    assert [row["outcome"] for row in call(auditor, "GET", f"{path}/checks.csv")] == ["lapsed"]
+
+
+def the_largest_checks_fit(technician, auditor):
+    path = register("\N{MICROSCOPE}" * 100, 315_360_000, size=100)
+    for _ in range(100):
+        call(technician, "POST", f"{path}/checks", readings(False, size=100))
+    assert len(call(auditor, "GET", f"{path}/checks")["items"]) == 100
+    assert len(call(auditor, "GET", f"{path}/checks.csv")) == 100 * 200
+
+    for i in range(100):
+        register(f"Large {i}", 93600, size=100)
+    assert len(call(auditor, "GET", "/instruments")["items"]) == 100
+
+
+servers = []
+try:
+    for port in PORTS:
+        settings = {"PORT": str(port), "ADMIN_TOKEN": ADMIN, "SMTP": "log", "MAIL_FROM": "qc@lab.example"}
+        with open(f"{port}.log", "w") as log:
+            servers.append(
+                subprocess.Popen([os.environ["PROGRAM"]], env=os.environ | settings, stdout=log, stderr=log)
+            )
+    wait_until(lambda: is_up(0) and is_up(1))
+
+    tokens = {
+        role: call(ADMIN, "POST", "/accounts", {"name": role, "role": role})["token"]
+        for role in ["technician", "analyst", "auditor"]
+    }
+    racing_writes_get_the_right_flags(**tokens)
+    a_window_lapses_once(tokens["auditor"])
+    the_largest_checks_fit(tokens["technician"], tokens["auditor"])
+except BaseException:
+    for port in PORTS[: len(servers)]:
+        print(open(f"{port}.log").read()[-2000:])
+    raise
+finally:
+    for server in servers:
+        server.terminate()
+    for server in servers:
+        server.wait()
