@@ -13,3 +13,17 @@
 4. An instrument never has more than one pending check.
 5. The bench lead is mailed about every check that fails or lapses, and about no other.
 6. Only a technician records a check, only an analyst posts a result, and only an admin sets what an instrument is checked against.
+
+## Other rules
+- After a pass, the next check is due in 24 hours, or when the interval ends if that's sooner. After a failure, and for a new instrument, it's due at once. Either way it lapses when the interval ends.
+- A check may be recorded before it's due, and any number of times a day. Each ends the pending one.
+- After a lapse, the next check is due at once, and lapses 24 hours later. So each missed day has its own lapse and its own mail, even a day when the service was down.
+- A lapse isn't a check for the purpose of flags. A result after one goes by the last check that was recorded.
+- A reading right at its tolerance passes, and a result right at the end of the interval isn't flagged. A check at the very same microsecond as a result isn't before it.
+- A result whose `taken_at` is ahead of the database's clock is refused, since a check could still come before it.
+- New standards or a new interval apply from the next check. They don't move the pending check's deadline.
+- An instrument that's out of service gets no lapses, and so no mail as its last pass runs out. Its results are still taken, and flagged by the usual rule.
+- If the database's clock goes back, an instrument's times still go forward. While the clock is a minute or more behind its last write, it takes no checks or results, which get 503.
+- A mail goes to whoever is the bench lead when it's sent. It's tried until the relay takes it or rejects the address or the message, and may arrive twice after a crash.
+- An account has one role, and no role includes another's work. ADMIN_TOKEN always signs in as account 1, even if that's given another token.
+- Instruments' names are unique. A name has up to 100 characters, and a sample's up to 200. An instrument has 1 to 100 peaks and 1 to 100 absorbances, and an interval of up to ten years. A wavelength is from 1 pm to 1 mm, and an absorbance from -100 to 100.

@@ -1,3 +1,75 @@
 # Photometer Qualification Scheduler
 
-An HTTP service on Postgres that schedules each spectrophotometer's daily check, and flags the results that were taken while it wasn't qualified. SPEC.md describes it.
+An HTTP service on Postgres that schedules a daily holmium and dichromate check for each spectrophotometer. It mails the bench lead when a check fails or lapses, flags the sample results that were taken while the instrument wasn't qualified, and gives auditors the history as CSV. Every time is by the database's clock, and any number of copies can share the database.
+
+## Running it
+Postgres 14 or later has to be installed. This serves http://127.0.0.1:8080 on a development database, and prints mail to the log:
+
+    export ADMIN_TOKEN=$(openssl rand -hex 16)
+    SMTP=log MAIL_FROM=qc@lab.example stet run
+
+For production, `stet release` builds it in out/.
+
+| Setting | |
+|-|-|
+| `DATABASE_URL` | The Postgres database |
+| `ADMIN_TOKEN` | The first admin's token, of at least 16 bytes |
+| `SMTP`, `SMTP_LOGIN` | The mail relay as HOST:PORT, which has to offer TLS, and its login as user:password@HOST if it needs one |
+| `MAIL_FROM` | The address that mail comes from |
+| `HOST`, `PORT`, `HOSTS` | Where it listens, and the names that it answers to |
+
+## A day at the bench
+In another shell that has the same ADMIN_TOKEN:
+
+    as() { curl -s -H "Authorization: Bearer $1" "127.0.0.1:8080$2" "${@:3}"; echo; }
+    account() { as $ADMIN_TOKEN /accounts --json "{\"name\": \"$1\", \"role\": \"$2\"}" | cut -d'"' -f6; }
+    TESS=$(account Tess technician) ANA=$(account Ana analyst) AUD=$(account Aud auditor)
+
+    # Each check of this instrument is good for 26 hours.
+    as $ADMIN_TOKEN /instruments --json '{
+      "name": "UV-1", "lead_email": "lead@lab.example", "allowed_seconds": 93600,
+      "standards": {
+        "holmium": [{"reference_pm": 241130, "tolerance_pm": 1000}, {"reference_pm": 536640, "tolerance_pm": 3000}],
+        "dichromate": [{"wavelength_pm": 235000, "certified": 0.748, "tolerance": 0.01}]}}'
+
+    # A check passes, so the result after it has "flag": null.
+    as $TESS /instruments/1/checks --json '{"holmium_pm": [241200, 536500], "dichromate": [0.751]}'
+    as $ANA /instruments/1/results --json '{"sample": "S-1", "wavelength_pm": 260000, "absorbance": 0.4312}'
+
+    # One fails, so the lead is mailed, and the next result has "flag": "check_failed".
+    as $TESS /instruments/1/checks --json '{"holmium_pm": [243000, 536500], "dichromate": [0.751]}'
+    as $ANA /instruments/1/results --json '{"sample": "S-2", "wavelength_pm": 260000, "absorbance": 0.4407}'
+
+    as $AUD /instruments/1/flags.csv
+
+Wavelengths are whole picometres, and absorbances have up to six places. A check's readings go in the order of the instrument's standards. A result may have a `taken_at` in RFC 3339, which is otherwise now. Its `flag` is null, `check_failed`, `check_expired` or `never_checked`.
+
+| Route | Who | |
+|-|-|-|
+| `POST /accounts`, `GET /accounts` | admin | Adds an account and shows its token once, or lists them |
+| `POST /accounts/:id/token` | admin | Replaces the account's token |
+| `POST /instruments`, `PATCH /instruments/:id` | admin | Registers an instrument, or changes any of its fields |
+| `DELETE /instruments/:id/pending-check` | admin | Takes it out of service, until a check is next recorded |
+| `POST /instruments/:id/checks` | technician | Ends the pending check with these readings, and schedules the next |
+| `POST /instruments/:id/results` | analyst | Posts a sample result |
+| `GET /instruments`, `GET /instruments/:id` | any account | Shows instruments, each with its pending check |
+| `GET /instruments/:id/checks`, `GET /instruments/:id/results` | any account | Lists them, newest first |
+| `GET /instruments/:id/flags.csv` | auditor | Every result, with its flag and the check that decided it |
+| `GET /instruments/:id/checks.csv` | auditor | Every lapse, and every reading beside its standard |
+| `GET /healthz` | anyone | Says that the server is up |
+
+A list has up to 100 `items`, and a `next` to pass as `?after=` for more. To retry a check or a result without saving it twice, send an `idempotency-key` header.
+
+## What's proved, and what's tested
+Proved, for all inputs:
+- Readings pass exactly when every peak and every absorbance is within its tolerance. They get no verdict unless there's one for each standard.
+- Given the latest check before a result, the result is flagged exactly when that failed, is older than its interval, or doesn't exist. Finding that check isn't proved.
+- The deadline that's worked out from a pass is exactly when results begin to be flagged, and the next check is due within a day.
+- The time that's chosen for a write is later than the instrument's last one, and at most a minute ahead of the clock.
+
+Checked by the database on every write:
+- A new result's flag agrees with the latest check before it.
+- No check is recorded with a time before a result that's already there, and no check or result is changed or deleted. So a late check clears no flag.
+- An instrument has at most one pending check, since that's kept in its own row.
+
+Only tested: saving the verdicts and deadlines, the locking, recording lapses, the mail, the roles and the downloads. The tests run the server on a simulated clock with crashes, outages and races, compare it with a plain model, and race two real copies. Mail has only been sent to a simulated relay, with no login.
