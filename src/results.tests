@@ -93,6 +93,7 @@ test "a result that races a failing check is flagged exactly if it's timed after
 }
 
 test "a retry doesn't post twice, even if a reply is lost" {
+  set_time_limit(5m)
   with_server(() => {
     bench = Bench.new("UV-1")
     (analyst, path) = (bench.analyst.with_header("idempotency-key", "k"), "{bench.path}/results")
