@@ -140,5 +140,26 @@ pub Migrations is db.Schema {
           add constraint whole_window check ((due_at is null) = (closes_at is null))
         """,
     ),
+
+    // Auditors are shown this check as the one that decided the flag. The rule says what "latest"
+    // means, and doesn't repeat the query in results.stet, so that one slip can't be in both.
+    db_rules.on_insert(
+      "result_names_latest_check",
+      "sample_result",
+      """
+        (new.check_id is null or exists (
+          select 1 from daily_check
+          where instrument_id = new.instrument_id and id = new.check_id
+            and outcome in ('passed', 'failed') and ended_at < new.taken_at))
+        and not exists (
+          select 1 from daily_check later
+          where later.instrument_id = new.instrument_id and later.outcome in ('passed', 'failed')
+            and later.ended_at < new.taken_at
+            and later.ended_at > coalesce(
+              (select named.ended_at from daily_check named
+                where named.instrument_id = new.instrument_id and named.id = new.check_id),
+              '-infinity'))
+        """,
+    ).ignorable(),
   ]
 }

@@ -1,14 +1,14 @@
 // No route should be able to break these rules, so the tests write to the database themselves.
 import sql
 import server/db { Db }
-import server/scenarios { move_clock }
+import server/scenarios { Reply, move_clock }
 import server/test_db
 import ./lab { Bench, good, with_server }
 
 with scenarios
 
-// Check 1 passed. Result 1 was taken at once, and result 2 after the check had expired. Then
-// check 2 passed.
+// Check 1 passed. Result 1 was taken at once, and result 2 after the check had expired. Check 2 is
+// the lapse, and then check 3 passed.
 fn with_history(scene: fn()) {
   with_server(() => {
     bench = Bench.new("UV-1")
@@ -21,11 +21,16 @@ fn with_history(scene: fn()) {
   })
 }
 
-fn expect_refused(statement: Sql, rule: Str) {
-  with db.Pool = db.new_pool(), Db = test_db.of_scene() {
-    expect db.execute(db.unchecked(statement)) fails e and "{e}".contains(rule)
-  }
+fn execute(statement: Sql) -> Int {
+  with db.Pool = db.new_pool(), Db = test_db.of_scene() { db.execute(db.unchecked(statement)) }
 }
+
+fn expect_refused(statement: Sql, rule: Str) {
+  expect execute(statement) fails e and "{e}".contains(rule)
+}
+
+// A rule that refused every row would pass the other expects.
+fn expect_accepted(statement: Sql) { expect execute(statement) == 1 }
 
 test "the database refuses to change or remove history" {
   with_history(() => {
@@ -48,6 +53,44 @@ test "the database refuses a result with the wrong flag" {
           """,
         "flag_follows_latest_check",
       )
+    }
+  })
+}
+
+// A copy of a result that names another check.
+fn result_naming(id: Int, check_id: Int?) -> Sql {
+  """
+    insert into sample_result
+    select nextval('sample_result_id_seq'), instrument_id, sample, wavelength_pm, absorbance,
+      taken_at, posted_at, analyst_id, flag, {check_id}::bigint
+    from sample_result where id = {id}
+    """
+}
+
+test "the database refuses a result that names any check but the latest before it" {
+  with_server(() => {
+    (bench, other) = (Bench.new("UV-1"), Bench.new("UV-2"))
+    unchecked = bench.post()
+    _ = bench.check(good)  // Check 1 is too early.
+    _ = bench.check(good)  // Check 2 is the latest.
+    move_clock(2h)
+    _ = other.check(good)  // Check 3 is another instrument's.
+    move_clock(25h)
+    expired = bench.post()          // Check 4 is the lapse before this.
+    checked_at = bench.check(good)  // Check 5 is too late for it,
+    tied = bench.post(checked_at)   // and for a result at the same microsecond.
+    expect bench.outcomes() == ["passed", "passed", "lapsed", "passed"]
+
+    cases: List<(Reply, Int?)> = [(unchecked, none), (expired, 2), (tied, 2)]
+    for (posted, latest) in cases {
+      for check_id in [some(1), some(2), some(3), some(4), some(5), none] {
+        statement = result_naming(posted.int_at("id"), check_id)
+        if check_id == latest {
+          expect_accepted(statement)
+        } else {
+          expect_refused(statement, "result_names_latest_check")
+        }
+      }
     }
   })
 }
