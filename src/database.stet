@@ -161,5 +161,58 @@ pub Migrations is db.Schema {
               '-infinity'))
         """,
     ).ignorable(),
+
+    // The flags would pass over a failure that was saved under any other word.
+    db.step(
+      "limit_outcomes",
+      """
+        alter table daily_check
+          add constraint known_outcome check (outcome in ('passed', 'failed', 'lapsed'))
+        """,
+    ).ignorable(),
+
+    // These two judge each half again, from the JSON as it's saved. A list that's empty, or whose
+    // readings and standards don't pair up, makes the rule null, which breaks it.
+    db_rules.on_insert(
+      "wavelength_follows_readings",
+      "daily_check",
+      """
+        new.outcome = 'lapsed' or new.wavelength_passed = (
+          select bool_and(
+            abs(pair.measured::numeric - (pair.peak -> 'reference_pm')::numeric)
+              <= (pair.peak -> 'tolerance_pm')::numeric)
+          from (
+            select jsonb_array_elements(new.standards -> 'holmium') as peak,
+              jsonb_array_elements(new.readings -> 'holmium_pm') as measured) pair
+          having count(pair.peak) = count(pair.measured))
+        """,
+    ).ignorable(),
+    db_rules.on_insert(
+      "photometric_follows_readings",
+      "daily_check",
+      """
+        new.outcome = 'lapsed' or new.photometric_passed = (
+          select bool_and(
+            abs(pair.measured::numeric - (pair.level -> 'certified')::numeric)
+              <= (pair.level -> 'tolerance')::numeric)
+          from (
+            select jsonb_array_elements(new.standards -> 'dichromate') as level,
+              jsonb_array_elements(new.readings -> 'dichromate') as measured) pair
+          having count(pair.level) = count(pair.measured))
+        """,
+    ).ignorable(),
+
+    // Otherwise a check could pass by wider tolerances than an admin set, or last for longer.
+    // It compares JSON, so a new field of Standards needs a step that adds it to each instrument.
+    db_rules.on_insert(
+      "check_uses_instruments_profile",
+      "daily_check",
+      """
+        exists (
+          select 1 from instrument
+          where id = new.instrument_id
+            and standards = new.standards and allowed_seconds = new.allowed_seconds)
+        """,
+    ).ignorable(),
   ]
 }

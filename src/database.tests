@@ -3,7 +3,7 @@ import sql
 import server/db { Db }
 import server/scenarios { Reply, move_clock }
 import server/test_db
-import ./lab { Bench, good, with_server }
+import ./lab { Bench, bad_absorbance, bad_peak, good, with_server }
 
 with scenarios
 
@@ -26,7 +26,7 @@ fn execute(statement: Sql) -> Int {
 }
 
 fn expect_refused(statement: Sql, rule: Str) {
-  expect execute(statement) fails e and "{e}".contains(rule)
+  expect execute(statement) fails e and "{e.detail()}".contains(rule)
 }
 
 // A rule that refused every row would pass the other expects.
@@ -106,5 +106,89 @@ test "the database refuses a check that's dated before a result" {
         """,
       "check_is_not_backdated",
     )
+  })
+}
+
+// A check of instrument 1, as the server would save it unless a field says otherwise.
+data CheckRow {
+  outcome: Text = "passed",
+  wavelength_passed: Bool = true,
+  photometric_passed: Bool = true,
+  readings: Text = good,
+  standards: Text = "\{\"holmium\":{lab.holmium},\"dichromate\":{lab.dichromate}}",
+  allowed_seconds: Int = 93_600,
+}
+
+fn CheckRow.insert(self) -> Sql {
+  """
+    insert into daily_check (
+      instrument_id, outcome, due_at, closes_at, ended_at, technician_id, allowed_seconds,
+      standards, readings, wavelength_passed, photometric_passed)
+    select id, {@outcome}, due_at, closes_at, now(), 2, {@allowed_seconds},
+      {@standards}::text::jsonb, {@readings}::text::jsonb, {@wavelength_passed},
+      {@photometric_passed}
+    from instrument where id = 1
+    """
+}
+
+// Its outcome agrees with its halves.
+fn judged(readings: Str, wavelength_passed: Bool, photometric_passed: Bool) -> CheckRow {
+  outcome = if wavelength_passed and photometric_passed { "passed" } else { "failed" }
+  CheckRow { outcome, wavelength_passed, photometric_passed, readings }
+}
+
+test "the database takes the verdict that a check's readings earn, and no other" {
+  with_history(() => {
+    for (readings, peaks, levels) in [
+      (good, true, true),
+      (`{"holmium_pm":[240130,539640],"dichromate":[0.738]}`, true, true),
+      (bad_peak, false, true),
+      (`{"holmium_pm":[242131,536640],"dichromate":[0.748]}`, false, true),
+      (bad_absorbance, true, false),
+      (`{"holmium_pm":[241130,536640],"dichromate":[0.737999]}`, true, false),
+      (`{"holmium_pm":[536640,241130],"dichromate":[-0.748]}`, false, false),
+    ] {
+      expect_refused(judged(readings, not peaks, levels).insert(), "wavelength_follows_readings")
+      expect_refused(judged(readings, peaks, not levels).insert(), "photometric_follows_readings")
+      expect_accepted(judged(readings, peaks, levels).insert())
+    }
+  })
+}
+
+test "the database takes no verdict if a reading is missing or left over" {
+  with_history(() => {
+    for passed in [true, false] {
+      for peaks in ["[]", "[242130]", "[242130,533640,533640]"] {
+        readings = good.replace("[242130,533640]", peaks)
+        expect_refused(judged(readings, passed, true).insert(), "wavelength_follows_readings")
+      }
+
+      for levels in ["[]", "[0.758,0.758]"] {
+        readings = good.replace("[0.758]", levels)
+        expect_refused(judged(readings, true, passed).insert(), "photometric_follows_readings")
+      }
+    }
+  })
+}
+
+test "the database refuses an outcome that doesn't follow from the two halves" {
+  with_history(() => {
+    failure = judged(bad_peak, false, true)
+    expect_refused(CheckRow { ..failure, outcome: "passed" }.insert(), "passes_by_both_halves")
+    expect_refused(CheckRow { outcome: "failed" }.insert(), "passes_by_both_halves")
+    expect_refused(CheckRow { ..failure, outcome: "lapsed" }.insert(), "measured_unless_lapsed")
+    expect_refused(CheckRow { ..failure, outcome: "void" }.insert(), "known_outcome")
+  })
+}
+
+test "the database refuses a check by other standards or another interval than an admin set" {
+  with_history(() => {
+    wider = CheckRow {}.standards.replace("3000", "4000")
+    for row in [
+      CheckRow { readings: bad_peak, standards: wider },
+      CheckRow { allowed_seconds: 93_601 },
+    ] {
+      expect_refused(row.insert(), "check_uses_instruments_profile")
+    }
   })
 }
