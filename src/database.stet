@@ -214,5 +214,28 @@ pub Migrations is db.Schema {
             and standards = new.standards and allowed_seconds = new.allowed_seconds)
         """,
     ).ignorable(),
+
+    // A result may have been taken and not yet posted, so check_is_not_backdated can't see it, and
+    // only the clock can protect it. `now()` is when the transaction began. The minutes allow for
+    // a slow commit, and for a clock that has gone back (turns.stet). The `select` has the
+    // clock read at the commit, and not at the insert. A constraint wouldn't do, since a restore
+    // would test it again by its own clock.
+    db_rules.on_insert(
+      "check_is_dated_by_clock",
+      "daily_check",
+      """
+        new.outcome = 'lapsed' or (
+          select new.ended_at
+            between greatest(now(), clock_timestamp() - interval '1 minute')
+            and greatest(now(), clock_timestamp()) + interval '1 minute')
+        """,
+    ).ignorable(),
+
+    // A result from the future would be flagged too soon, and would keep out the checks before it.
+    db_rules.on_insert(
+      "result_is_not_postdated",
+      "sample_result",
+      "new.posted_at <= greatest(now(), clock_timestamp()) + interval '1 minute'",
+    ).ignorable(),
   ]
 }

@@ -1,7 +1,8 @@
 // No route should be able to break these rules, so the tests write to the database themselves.
 import sql
+import tasks
 import server/db { Db }
-import server/scenarios { Reply, move_clock }
+import server/scenarios { Reply, move_clock, wait }
 import server/test_db
 import ./lab { Bench, bad_absorbance, bad_peak, good, with_server }
 
@@ -117,6 +118,7 @@ data CheckRow {
   readings: Text = good,
   standards: Text = "\{\"holmium\":{lab.holmium},\"dichromate\":{lab.dichromate}}",
   allowed_seconds: Int = 93_600,
+  age: Duration = 0s,
 }
 
 fn CheckRow.insert(self) -> Sql {
@@ -124,7 +126,7 @@ fn CheckRow.insert(self) -> Sql {
     insert into daily_check (
       instrument_id, outcome, due_at, closes_at, ended_at, technician_id, allowed_seconds,
       standards, readings, wavelength_passed, photometric_passed)
-    select id, {@outcome}, due_at, closes_at, now(), 2, {@allowed_seconds},
+    select id, {@outcome}, due_at, closes_at, now() - {@age}, 2, {@allowed_seconds},
       {@standards}::text::jsonb, {@readings}::text::jsonb, {@wavelength_passed},
       {@photometric_passed}
     from instrument where id = 1
@@ -190,5 +192,85 @@ test "the database refuses a check by other standards or another interval than a
     ] {
       expect_refused(row.insert(), "check_uses_instruments_profile")
     }
+  })
+}
+
+test "the database refuses a check that's dated before a result that hasn't been posted yet" {
+  with_server(() => {
+    bench = Bench.new("UV-1")
+    _ = bench.check(bad_peak)
+    move_clock(1h)
+    taken_at = lab.now()
+    move_clock(1h)
+    for age in [90m, 1us] {
+      expect_refused(CheckRow { age }.insert(), "check_is_dated_by_clock")
+    }
+
+    expect_accepted(CheckRow {}.insert())
+    expect bench.flag(taken_at) == "check_failed"
+  })
+}
+
+test "the database refuses a check that's before a result because the clock has gone back" {
+  with_server(() => {
+    _ = Bench.new("UV-1").post()
+    move_clock(-30s)
+    expect_refused(CheckRow {}.insert(), "check_is_not_backdated")
+  })
+}
+
+// Runs the statement, and commits two seconds later. A transaction can't sleep, so it keeps busy.
+fn execute_slowly(statement: Sql) {
+  with db.Pool = db.new_pool(), Db = test_db.of_scene() {
+    db.transaction(tx => {
+      _ = tx.execute_one<Int>(db.unchecked(statement))
+      until = Clock.monotonic() + 2s
+      while Clock.monotonic() < until { _ = tx.one<Int>("select 1") }
+    })
+  }
+}
+
+fn move_clock_in_a_second(by: Duration) {
+  wait(1s)
+  move_clock(by)
+}
+
+test "the database refuses a check whose transaction was held open for over a minute" {
+  with_history(() => {
+    insert = CheckRow {}.insert()
+    expect tasks.all(() => execute_slowly(insert), () => move_clock_in_a_second(1m)) fails e
+      and "{e.detail()}".contains("check_is_dated_by_clock")
+  })
+}
+
+test "a check is still recorded if the clock goes back while it waits for its turn" {
+  with_server(() => {
+    bench = Bench.new("UV-1")
+    move_clock(1h)
+    _ = tasks.all(
+      () => execute_slowly("update instrument set name = name"),
+      () => move_clock_in_a_second(-30s),
+      () => {
+        wait(500ms)
+        expect bench.technician.post("{bench.path}/checks", good).status() == 201
+      },
+    )
+  })
+}
+
+test "the database refuses a check or a result from more than a minute in the future" {
+  with_history(() => {
+    expect_refused(CheckRow { age: -1m - 1us }.insert(), "check_is_dated_by_clock")
+    expect_refused(
+      """
+        insert into sample_result
+        select 99, instrument_id, sample, wavelength_pm, absorbance, now() + interval '61 seconds',
+          now() + interval '61 seconds', analyst_id, null, 3
+        from sample_result where id = 1
+        """,
+      "result_is_not_postdated",
+    )
+
+    expect_accepted(CheckRow { age: -1m }.insert())
   })
 }

@@ -54,8 +54,10 @@ pub fn Stored.instrument(self) -> Instrument {
   Instrument { id: @id, profile: @profile, pending_check }
 }
 
+// This is never before the transaction began, even if the clock has gone back since. The database
+// would take a check with such a time for a backdated one.
 pub fn database_time(edit tx: Tx) -> Moment {
-  row.required(tx.one<Moment>("select clock_timestamp()"))
+  row.required(tx.one<Moment>("select greatest(now(), clock_timestamp())"))
 }
 
 fn register(admin: Staff<Text>, edit tx: Tx, new: Profile) -> Created<Instrument> {
