@@ -84,6 +84,12 @@ pub data Comparison {
 
 pub fn Standards.compare(self, readings: Readings) -> List<Comparison> {
   require readings.holmium_pm.size == @holmium.size, readings.dichromate.size == @dichromate.size
+  claim result.size == @holmium.size + @dichromate.size
+  claim every i in 0..@holmium.size { shows_peak(result[i], @holmium[i], readings.holmium_pm[i]) }
+
+  claim every i in 0..@dichromate.size {
+    shows_level(result[@holmium.size + i], @dichromate[i], readings.dichromate[i])
+  }
 
   var comparisons = List<Comparison>()
   for i, peak in @holmium {
@@ -111,18 +117,46 @@ pub fn Standards.compare(self, readings: Readings) -> List<Comparison> {
   comparisons
 }
 
-spec fn peaks_are_within(peaks: [Peak], measured: [Wavelength]) -> Bool {
-  peaks.size == measured.size and every i in 0..peaks.size {
-    peaks[i].reference_pm - peaks[i].tolerance_pm
-      <= measured[i]
-      <= peaks[i].reference_pm + peaks[i].tolerance_pm
+// An auditor never finds a bad reading in a pass, and a failure's mail always has one to name.
+pub proof fn comparisons_explain_the_verdict(standards: Standards, readings: Readings) {
+  claim if standards.judge(readings) is some(verdict) {
+    verdict.passed() == standards.compare(readings).all(compared => compared.is_within)
   }
 }
 
+spec fn shows_peak(shown: Comparison, peak: Peak, measured: Wavelength) -> Bool {
+  shown.standard == "holmium"
+    and shown.wavelength_pm == peak.reference_pm
+    and shown.expected == "{peak.reference_pm}"
+    and shown.tolerance == "{peak.tolerance_pm}"
+    and shown.measured == "{measured}"
+    and shown.is_within == peak_is_within(peak, measured)
+}
+
+spec fn shows_level(shown: Comparison, level: Level, measured: Absorbance) -> Bool {
+  shown.standard == "dichromate"
+    and shown.wavelength_pm == level.wavelength_pm
+    and shown.expected == "{level.certified}"
+    and shown.tolerance == "{level.tolerance}"
+    and shown.measured == "{measured}"
+    and shown.is_within == level_is_within(level, measured)
+}
+
+spec fn peak_is_within(peak: Peak, measured: Wavelength) -> Bool {
+  peak.reference_pm - peak.tolerance_pm <= measured <= peak.reference_pm + peak.tolerance_pm
+}
+
+spec fn level_is_within(level: Level, measured: Absorbance) -> Bool {
+  level.certified.units - level.tolerance.units
+    <= measured.units
+    <= level.certified.units + level.tolerance.units
+}
+
+spec fn peaks_are_within(peaks: [Peak], measured: [Wavelength]) -> Bool {
+  peaks.size == measured.size and every i in 0..peaks.size { peak_is_within(peaks[i], measured[i]) }
+}
+
 spec fn levels_are_within(levels: [Level], measured: [Absorbance]) -> Bool {
-  levels.size == measured.size and every i in 0..levels.size {
-    levels[i].certified.units - levels[i].tolerance.units
-      <= measured[i].units
-      <= levels[i].certified.units + levels[i].tolerance.units
-  }
+  levels.size == measured.size
+    and every i in 0..levels.size { level_is_within(levels[i], measured[i]) }
 }
