@@ -48,6 +48,9 @@ pub fn Mailer.run(self) {
 }
 
 fn Mailer.send(self, job: jobs.Job<Alert>) {
+  // A job only counts as done once the relay has taken its mail.
+  claim if succeeds { mail.try_send_smtp returned :done(_) }
+
   check = row.required(db.find<Check>(access.checks(), job.value.check_id))
   profile = instruments.find(check.instrument_id).profile
   lead = smtp.Address.parse(profile.lead_email) else panic("an Email is an address")

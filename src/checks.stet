@@ -13,7 +13,7 @@ import ./alerts
 import ./flags { IntervalSeconds, RecordedCheck }
 import ./instruments
 import ./schedule { Window }
-import ./standards { Comparison, Readings, Standards }
+import ./standards { Comparison, Readings, Standards, Verdict }
 import ./turns { Turn }
 
 pub fn add_routes(edit router: http.Router<Text>) {
@@ -68,19 +68,7 @@ fn record(
   // A late check mustn't hide a lapse that the job hasn't got to yet.
   window =
     end_missed_checks(edit tx, turn) else schedule.starting(turn.now, profile.allowed_seconds)
-  outcome: Outcome = if verdict.passed() { :passed } else { :failed }
-  check = row.required(tx.execute_one<Check>("""
-    insert into {access.checks_for_turn(turn)} (
-      instrument_id, outcome, due_at, closes_at, ended_at, technician_id, allowed_seconds,
-      standards, readings, wavelength_passed, photometric_passed)
-    values (
-      {id}, {outcome}, {window.due_at}, {window.closes_at}, {turn.now}, {technician.account_id},
-      {profile.allowed_seconds}, {profile.standards}, {json.AsText(copy readings)},
-      {verdict.wavelength_passed}, {verdict.photometric_passed})
-    returning *
-    """))
-
-  if not verdict.passed() { alerts.queue(edit tx, check) }
+  check = save(edit tx, turn, window, Measurement { technician, readings, verdict })
   turn.set_pending_check(edit tx, schedule.after_check(RecordedCheck {
     passed: verdict.passed(),
     recorded_at: turn.now,
@@ -112,23 +100,75 @@ fn end_missed_checks(edit tx: Tx, turn: Turn) -> Window? {
   claim if succeeds { (result is none) == (turn.instrument.pending_check is none) }
   claim if succeeds and result is some(open) { turn.now < open.closes_at }
 
-  profile = turn.instrument.profile
-  var window = try turn.instrument.pending_check
-  while window.has_closed(turn.now) {
-    lapse = row.required(tx.execute_one<Check>("""
-      insert into {access.checks_for_turn(turn)} (
-        instrument_id, outcome, due_at, closes_at, ended_at, allowed_seconds, standards)
-      values (
-        {turn.instrument.id}, {Outcome.lapsed}, {window.due_at}, {window.closes_at},
-        {window.closes_at}, {profile.allowed_seconds}, {profile.standards})
-      returning *
-      """))
+  // No day is skipped or counted twice.
+  claim if succeeds and turn.now < year_10000 and turn.instrument.pending_check is some(first) {
+    save.calls.size == windows_missed(first, turn.now)
+  }
 
-    alerts.queue(edit tx, lapse)
+  first = try turn.instrument.pending_check
+  var window = first
+  while window.has_closed(turn.now) {
+    invariant if turn.now < year_10000 {
+      window.closes_at.micros() == first.closes_at.micros() + save.calls.size * day_micros
+        and (save.calls.size == 0 or window.closes_at.micros() - day_micros <= turn.now.micros())
+    }
+
+    _ = save(edit tx, turn, window, none)
     window = window.after_lapse()
   }
 
   window
+}
+
+const day_micros = 86_400_000_000
+const year_10000 = Moment.from_seconds(253_402_300_800)  // Later on, a Moment's sums are clamped.
+
+spec fn windows_missed(first: Window, now: Moment) -> Int {
+  overdue = now.micros() - first.closes_at.micros()
+  if overdue < 0 { 0 } else { 1 + overdue / day_micros }
+}
+
+check Measurement { technician: Technician, readings: Readings, verdict: Verdict }
+
+// Saves the check that ends `window`, which has lapsed if there's no measurement. main.stet lets no
+// other function add a check, or a mail.
+fn save(edit tx: Tx, turn: Turn, window: Window, measurement: Measurement?) -> Check {
+  // A window never lapses early, and a late check never takes the place of a lapse.
+  proved require if turn.now < year_10000 {
+    (measurement is none) == (window.closes_at <= turn.now)
+  }
+
+  // A verdict is the one that its readings earn by this instrument's standards.
+  proved require if measurement is some(measured) {
+    turn.instrument.profile.standards.value.judge(measured.readings) == measured.verdict
+  }
+
+  // The lead is mailed about every check that fails or lapses, and about no other.
+  claim if succeeds and result.outcome is not :passed { alerts.queue(check: result) returned _ }
+  claim before alerts.queue(_, check) { check.outcome is not :passed and not alerts.queue called }
+
+  profile = turn.instrument.profile
+  (outcome, ended_at) = match measurement {
+    some(measured) if measured.verdict.passed() => (Outcome.passed, turn.now)
+    some(_) => (Outcome.failed, turn.now)
+    none => (Outcome.lapsed, window.closes_at)
+  }
+
+  readings = measurement.map(measured => json.AsText(copy measured.readings))
+  check = row.required(tx.execute_one<Check>("""
+    insert into {access.checks_for_turn(turn)} (
+      instrument_id, outcome, due_at, closes_at, ended_at, technician_id, allowed_seconds,
+      standards, readings, wavelength_passed, photometric_passed)
+    values (
+      {turn.instrument.id}, {outcome}, {window.due_at}, {window.closes_at}, {ended_at},
+      {measurement?.technician.account_id}, {profile.allowed_seconds}, {profile.standards},
+      {readings}, {measurement?.verdict.wavelength_passed},
+      {measurement?.verdict.photometric_passed})
+    returning *
+    """))
+
+  if check.outcome is not :passed { alerts.queue(edit tx, check) }
+  check
 }
 
 fn list(_: SignedIn<Text>, id: Id<Instruments>, paging: owned.Wanted<100>) -> Page<Check> {

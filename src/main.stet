@@ -18,6 +18,10 @@ import ./history
 import ./instruments
 import ./results
 
+// Whatever route or job is added, its checks and its mail are bound by the claims on checks.save.
+claim never uses access.checks_for_turn except [checks.save]
+claim never uses alerts.queue except [checks.save]
+
 fn add_routes(edit router: http.Router<Text>, mailer: Mailer) {
   from mailer
 
