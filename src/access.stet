@@ -20,6 +20,8 @@ pub type Role = analyst | technician | auditor | admin
 pub Role is Json
 pub Role is Row
 
+claim every role: Role { (Int(role) >= Int(Role.admin)) == (role is :admin) }
+
 // The first migration adds this account, which is an admin.
 const admin_id: Str = "1"
 
@@ -55,6 +57,8 @@ pub check Technician { pub readonly account_id: Int }
 pub Technician is verbs.Caller<Text> {
   checks = ["technician"]
   fn admit(take by: SignedIn<Text>, _given: (), edit _tx: verbs.NoDatabase) -> Technician {
+    claim succeeds == (by.role == Int(Role.technician))
+
     Technician { account_id: require_role(by, :technician) }
   }
 }
@@ -64,6 +68,8 @@ pub check Analyst { pub readonly account_id: Int }
 pub Analyst is verbs.Caller<Text> {
   checks = ["analyst"]
   fn admit(take by: SignedIn<Text>, _given: (), edit _tx: verbs.NoDatabase) -> Analyst {
+    claim succeeds == (by.role == Int(Role.analyst))
+
     Analyst { account_id: require_role(by, :analyst) }
   }
 }
@@ -74,6 +80,8 @@ pub Auditor is verbs.Caller<Text> {
   checks = ["auditor"]
   may_write = false
   fn admit(take by: SignedIn<Text>, _given: (), edit _tx: verbs.NoDatabase) -> Auditor {
+    claim succeeds == (by.role == Int(Role.auditor))
+
     Auditor { account_id: require_role(by, :auditor) }
   }
 }
@@ -133,4 +141,7 @@ pub Results is row_ids.Table {
 }
 
 pub fn results() -> sql.Rows<Results> { Results.rows().read_only() }
-pub fn results_for_turn(_: Turn) -> sql.Writable<Results, sql.Everyone> { Results.rows() }
+
+pub fn results_for_analyst(_: Analyst, _: Turn) -> sql.Writable<Results, sql.Everyone> {
+  Results.rows()
+}

@@ -25,6 +25,11 @@ claim never uses alerts.queue except [checks.save]
 fn add_routes(edit router: http.Router<Text>, mailer: Mailer) {
   from mailer
 
+  // Only /healthz is open to strangers.
+  claim before http.Router.adds(_, route, _) {
+    route.entry is :credential | :staff or route.text == "GET /healthz"
+  }
+
   accounts.add_routes(edit router)
   instruments.add_routes(edit router)
   checks.add_routes(edit router)

@@ -61,7 +61,7 @@ fn post(
   latest = latest_check_before(edit tx, turn, taken_at)
   flag = flags.flag_for(latest?.recorded, taken_at)
   Created(row.required(tx.execute_one<SampleResult>("""
-    insert into {access.results_for_turn(turn)} (
+    insert into {access.results_for_analyst(analyst, turn)} (
       instrument_id, sample, wavelength_pm, absorbance, taken_at, posted_at, analyst_id,
       flag, check_id)
     values (

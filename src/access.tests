@@ -1,0 +1,65 @@
+// The first two tests find the routes by themselves, so they cover any that's added later.
+import server/access_test { Customer }
+import server/request_search
+import server/scenarios { anonymous }
+import server/test_db
+import ./lab { Bench, admin, with_server }
+
+with scenarios
+
+// There's one laboratory, so this adds an instrument with some history, and someone in each role.
+fn set_up_bench(name: Str) -> Customer {
+  path = lab.register(name)
+  technician = lab.add_account("{name} technician", "technician")
+  analyst = lab.add_account("{name} analyst", "analyst")
+  auditor = lab.add_account("{name} auditor", "auditor")
+  manager = lab.add_account("{name} admin", "admin")
+  bench = Bench { path, technician, analyst }
+  _ = bench.check(lab.good)
+  _ = bench.post()
+
+  // The tests can't make up these two requests, so they need one of each to copy.
+  spare = admin().post("/accounts", "\{\"name\":\"{name} spare\",\"role\":\"auditor\"}")
+  expect manager.post("/accounts/{spare.int_at("id")}/token", "").status() == 201
+  two_levels = lab.profile("{name} 2")
+    .replace(`0.01}`, `0.01},{"wavelength_pm":313000,"certified":0.292,"tolerance":0.01}`)
+  second = "/instruments/{manager.post("/instruments", two_levels).int_at("id")}"
+  expect technician.post("{second}/checks", lab.good.replace("0.758", "0.758,0.7")).status() == 201
+
+  reads = "/instruments /instruments/:id /instruments/:id/checks /instruments/:id/results"
+  Customer {
+    people: [manager, technician, analyst, auditor],
+    refused: [
+      (technician, "POST PUT PATCH DELETE /* except /instruments/:id/checks"),
+      (analyst, "POST PUT PATCH DELETE /* except /instruments/:id/results"),
+      (auditor, "POST PUT PATCH DELETE /*"),
+      (technician, "GET /* except {reads}"),
+      (analyst, "GET /* except {reads}"),
+      (auditor, "GET /* except {reads} /instruments/:id/flags.csv /instruments/:id/checks.csv"),
+      (manager, "GET /* except {reads} /accounts"),
+    ],
+    never_changes: [
+      ([manager, analyst, auditor], "select * from daily_check where outcome <> 'lapsed'"),
+      ([manager, technician, auditor], "select * from sample_result"),
+      ([technician, analyst, auditor], "select account::text from account"),
+      (
+        [technician, analyst, auditor],
+        "select id, name, lead_email, allowed_seconds, standards, due_at is null from instrument",
+      ),
+    ],
+  }
+}
+
+test "no route lets one role do another's work" {
+  set_time_limit(5m)
+  access_test.run(with_server, set_up_bench, [:shared("/*")], read_rows: test_db.rows)
+}
+
+test "no request breaks a rule of the database's, or gets a 500" (seed: request_search.Seed) {
+  set_time_limit(5m)
+  request_search.run(with_server, seed, set_up_bench, requests: 50)
+}
+
+test "a stranger may ask whether the server is up" {
+  with_server(() => { expect anonymous().get("/healthz").status() == 200 })
+}
