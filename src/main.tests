@@ -1,60 +1,307 @@
-// Compares the server with a plain model of SPEC.md's rules, which calls none of the server's code.
-import server/scenarios { becomes_true, checkpoint, move_clock }
-import ./lab { Bench, moment_at, with_server }
+// Compares the server with a plain model of SPEC.md and NOTES.md, which calls none of the server's
+// code. The model only takes times and ids from the server's replies.
+import json { Json }
+import server/scenarios {
+  Checkpoint, TestClient, becomes_true, checkpoint, kill, move_clock, start, wait,
+}
+import ./lab { Bench, admin, moment_at, with_server }
 
 with scenarios
 
+// ## The steps
+
+type Which = uv1 | uv2
 type Hours = Int where 0 <= it <= 60
-type Step = passing_check | failing_check | wait(Hours) | result(hours_ago: Hours)
-type Steps = List<Step> where it.size <= 20
+type IntervalHours = Int where 1 <= it <= 60
+type Lead = ann | bo
 
-data PastCheck { at: Moment, passed: Bool }
+// How far each reading is from its standard, or each tolerance reaches, in steps of 1,000 pm and of
+// 0.01 in absorbance.
+type Distance = Int where 0 <= it <= 2
+data Spread { peak: Distance, level: Distance }
 
-// This is given every check, including those that came after the result.
-fn should_be_flagged(past: [PastCheck], taken_at: Moment) -> Bool {
-  latest = past.filter(check => check.at < taken_at).max_by(check => check.at) else return true
-  not latest.passed or taken_at - latest.at > 26h
+// The moments on either side of the start and of the end of a check's interval.
+type Edge = at_start | after_start | at_end | after_end
+
+type Step =
+  | check(Which, Spread)
+  | result(Which, hours_ago: Hours)
+  | result_by_last_check(Which, Edge)
+  | wait(Hours)
+  | restart(hours_down: Hours)
+  | set_interval(Which, IntervalHours)
+  | set_tolerances(Which, Spread)
+  | set_lead(Which, Lead)
+  | take_out_of_service(Which)
+
+// With no more than this, every list fits on one page.
+type Steps = List<Step> where it.size <= 24
+
+// ## The model
+
+data Pending is Json { due_at: Moment, closes_at: Moment }
+
+// A check that lapsed has no id here, since no result may name it.
+data PastCheck {
+  id: Int?,
+  outcome: Text,
+  window: Pending,
+  at: Moment,
+  interval: Duration,
+  tolerances: Spread,
+  lead: Lead,
 }
 
-// A gap between checks has a lapse after 26 hours, and another each day after that.
-fn lapses_in(gap: Duration) -> Int {
-  if gap < 26h { 0 } else { 1 + (gap - 26h) / 24h }
+data Model {
+  name: Text,
+  bench: Bench,
+  pending: Pending?,
+  interval: Duration = 26h,
+  tolerances: Spread = Spread { peak: 1, level: 1 },
+  lead: Lead = :ann,
+  checks: List<PastCheck> = [],
+  results: List<Moment> = [],
 }
 
-test "flags, lapses and mail agree with a plain model" (steps: Steps) {
-  set_time_limit(5m)
-  with_server(() => {
-    (bench, since) = (Bench.new("UV-1"), checkpoint())
-    var last_at = moment_at(bench.analyst.get(bench.path), "pending_check.due_at")
-    var past = List<PastCheck>(), posted = 0, lapses = 0
-
-    // It ends with a check, so that no window is about to close.
-    for step in copy steps + [Step.passing_check] {
-      match step {
-        :passing_check | :failing_check => {
-          passed = step is :passing_check
-          at = bench.check(if passed { lab.good } else { lab.bad_peak })
-          past.push(PastCheck { at, passed })
-          lapses += lapses_in(at - last_at)
-          last_at = at
-        }
-        :wait(hours) => move_clock(1h * hours)
-        :result(hours_ago) => {
-          expect bench.post(lab.now() - 1h * hours_ago).status() == 201
-          posted += 1
-        }
-      }
-    }
-
-    listed = bench.analyst.get("{bench.path}/results")
-    expect listed.int_at("items.size") == posted
-    for i in 0..posted {
-      expect (listed.json_at("items.{i}.flag") != "null")
-        == should_be_flagged(past, moment_at(listed, "items.{i}.taken_at"))
-    }
-
-    expect bench.outcomes().count(outcome => outcome == "lapsed") == lapses
-    mails = lapses + past.count(check => not check.passed)
-    expect becomes_true(1m, () => since.outgoing_calls("MAIL").size == mails)
+fn Model.end_check(edit self, id: Int?, outcome: Str, window: Pending, at: Moment) {
+  @checks.push(PastCheck {
+    id,
+    outcome,
+    window,
+    at,
+    interval: @interval,
+    tolerances: @tolerances,
+    lead: @lead,
   })
+}
+
+fn Model.pass_time(edit self, now: Moment) {
+  while @pending is some(window) and window.closes_at <= now {
+    @end_check(none, "lapsed", window, window.closes_at)
+    @pending = Pending { due_at: window.closes_at, closes_at: window.closes_at + 24h }
+  }
+}
+
+fn Model.record(edit self, id: Int, at: Moment, errors: Spread) {
+  passed = errors.peak <= @tolerances.peak and errors.level <= @tolerances.level
+  window = @pending else Pending { due_at: at, closes_at: at + @interval }
+  @end_check(id, if passed { "passed" } else { "failed" }, window, at)
+  @pending = Pending {
+    due_at: if passed { at + min(24h, @interval) } else { at },
+    closes_at: at + @interval,
+  }
+}
+
+// The reason for the flag, and the check that decided it, as JSON. This looks at every check,
+// including those that came after the result was posted.
+fn Model.flag(self, taken_at: Moment) -> (Text, Text) {
+  before = @checks.filter(check => check.outcome != "lapsed" and check.at < taken_at)
+  latest = before.max_by(check => check.at) else return (`"never_checked"`, "null")
+  id = json.encode(latest.id)
+  if latest.outcome == "failed" { return (`"check_failed"`, id) }
+  if taken_at - latest.at > latest.interval { (`"check_expired"`, id) } else { ("null", id) }
+}
+
+// ## Taking a step in both
+
+fn standards_json(tolerances: Spread) -> Text {
+  """
+    \{"holmium":[\{"reference_pm":241130,"tolerance_pm":{tolerances.peak * 1_000}}],
+    "dichromate":[\{"wavelength_pm":235000,"certified":0.748,"tolerance":0.0{tolerances.level}}]}
+    """
+}
+
+fn Model.new(name: Str) -> Model {
+  bench = Bench.new(name)
+  due_at = moment_at(admin().get(bench.path), "pending_check.due_at")
+  model = Model { name, bench, pending: Pending { due_at, closes_at: due_at + 26h } }
+  model.send_profile()
+  model
+}
+
+fn Model.send_profile(self) {
+  profile = """
+    \{"lead_email":"{@lead}@lab.example","allowed_seconds":{@interval.seconds()},
+    "standards":{standards_json(@tolerances)}}
+    """
+  expect admin().patch(@bench.path, profile).status() == 200
+}
+
+fn Model.check(edit self, errors: Spread) {
+  readings = """
+    \{"holmium_pm":[{241_130 + errors.peak * 1_000}],"dichromate":[0.7{48 - errors.level * 10}]}
+    """
+  reply = @bench.technician.post("{@bench.path}/checks", readings)
+  @record(reply.int_at("id"), moment_at(reply, "ended_at"), errors)
+}
+
+fn Model.post(edit self, taken_at: Moment?) {
+  reply = @bench.post(taken_at)
+  at = taken_at else moment_at(reply, "taken_at")
+  expect (reply.json_at("flag"), reply.json_at("check_id")) == @flag(at)
+  @results.push(at)
+}
+
+fn Model.post_by_last_check(edit self, edge: Edge) {
+  last = @checks.last_where(check => check.outcome != "lapsed") else return
+  taken_at = match edge {
+    :at_start => last.at
+    :after_start => last.at + 1us
+    :at_end => last.at + last.interval
+    :after_end => last.at + last.interval + 1us
+  }
+
+  if taken_at < lab.now() + 1s {
+    @post(taken_at)
+  } else {
+    expect @bench.post(taken_at).text_at("code") == "in_the_future"
+  }
+}
+
+// Every wait and interval is whole hours, and a run's other steps take a minute or so in all. So a
+// window either closes in here, or isn't about to.
+fn pass_time(edit models: List<Model>, hours: Hours) {
+  move_clock(1h * hours + 1s)
+  for edit model in models { model.pass_time(lab.now()) }
+}
+
+// A lapse is saved, and a mail is addressed, by the profile that the job finds. So this comes
+// before a change to one, and before a kill, which could repeat a mail. Other steps race the jobs.
+fn wait_for_jobs(models: [Model], since: Checkpoint) {
+  mails = models.sum(model => model.checks.count(check => check.outcome != "passed"))
+  expect becomes_true(20s, () => since.outgoing_calls("MAIL").size == mails)
+}
+
+fn take_step(edit models: List<Model>, step: Step, since: Checkpoint) {
+  if step is :restart(_) | :set_interval(_, _) | :set_tolerances(_, _) | :set_lead(_, _) {
+    wait_for_jobs(models, since)
+  }
+
+  match step {
+    :check(which, errors) => models[Int(which)].check(errors)
+    :result(which, 0) => models[Int(which)].post(none)
+    :result(which, hours_ago) => models[Int(which)].post(lab.now() - 1h * hours_ago)
+    :result_by_last_check(which, edge) => models[Int(which)].post_by_last_check(edge)
+    :wait(hours) => pass_time(edit models, hours)
+    :restart(hours_down) => {
+      wait(1s)  // The last mail's job has to be saved as done.
+      kill()
+      pass_time(edit models, hours_down)
+      start([])
+    }
+    :set_interval(which, hours) => {
+      models[Int(which)].interval = 1h * hours
+      models[Int(which)].send_profile()
+    }
+    :set_tolerances(which, tolerances) => {
+      models[Int(which)].tolerances = tolerances
+      models[Int(which)].send_profile()
+    }
+    :set_lead(which, lead) => {
+      models[Int(which)].lead = lead
+      models[Int(which)].send_profile()
+    }
+    :take_out_of_service(which) => {
+      expect admin().delete("{models[Int(which)].bench.path}/pending-check").status() == 204
+      models[Int(which)].pending = none
+    }
+  }
+}
+
+// ## Comparing them at the end
+
+fn Model.expect_same_checks(self) {
+  expect admin().get(@bench.path).json_at("pending_check") == json.encode(@pending)
+
+  listed = admin().get("{@bench.path}/checks")
+  expect listed.int_at("items.size") == @checks.size
+  for i, check in @checks.reversed() {
+    expect listed.text_at("items.{i}.outcome") == check.outcome
+    expect moment_at(listed, "items.{i}.due_at") == check.window.due_at
+    expect moment_at(listed, "items.{i}.closes_at") == check.window.closes_at
+    expect moment_at(listed, "items.{i}.ended_at") == check.at
+    expect listed.int_at("items.{i}.allowed_seconds") == check.interval.seconds()
+    expect listed.int_at("items.{i}.standards.holmium.0.tolerance_pm")
+      == check.tolerances.peak * 1_000
+  }
+}
+
+fn Model.expect_same_flags(self, auditor: TestClient) {
+  listed = auditor.get("{@bench.path}/results")
+  expect listed.int_at("items.size") == @results.size
+  for i, taken_at in @results.reversed() {
+    expect moment_at(listed, "items.{i}.taken_at") == taken_at
+    expect (listed.json_at("items.{i}.flag"), listed.json_at("items.{i}.check_id"))
+      == @flag(taken_at)
+  }
+
+  lines = auditor.get("{@bench.path}/flags.csv").body.lines()[1..]
+  expect lines.size == @results.size
+  for i, taken_at in @results {
+    (reason, check_id) = @flag(taken_at)
+    cells = "{if reason == "null" { "no" } else { "yes" }},{reason},{check_id}"
+    expect lines[i].replace("\"", "").ends_with(cells.replace("\"", "").replace("null", ""))
+  }
+}
+
+fn Model.expect_same_mail(self, since: Checkpoint) {
+  for check in @checks.filter(check => check.outcome != "passed") {
+    mails = since.outgoing_calls("MAIL {check.lead}@lab.example")
+    expect mails.count(mail => mail.contains("of {@name} {check.outcome} at {check.at}")) == 1
+  }
+}
+
+fn compare_with_model(steps: [Step]) {
+  with_server(() => {
+    (auditor, since) = (lab.add_account("Aud", "auditor"), checkpoint())
+    var models: List<Model> = [Model.new("UV-1"), Model.new("UV-2")]
+    for step in steps { take_step(edit models, step, since) }
+
+    wait(3s)  // This gives a lapse or a mail that shouldn't come the time to.
+    wait_for_jobs(models, since)
+    for model in models {
+      model.expect_same_checks()
+      model.expect_same_flags(auditor)
+      model.expect_same_mail(since)
+    }
+  })
+}
+
+test "checks, flags and mail agree with a plain model" (steps: Steps) {
+  set_time_limit(5m)
+  compare_with_model(steps)
+}
+
+// Generated steps seldom line up like this.
+test "they agree over a week that has every kind of step" {
+  set_time_limit(5m)
+  (near, far) = (Spread { peak: 1, level: 1 }, Spread { peak: 2, level: 1 })
+  compare_with_model([
+    :result(:uv1, 0),
+    :check(:uv1, near),
+    :check(:uv2, far),
+    :set_interval(:uv1, 8),
+    :set_tolerances(:uv2, far),
+    :wait(10),
+    :result(:uv1, 0),
+    :result(:uv2, 0),
+    :check(:uv1, near),
+    :check(:uv2, far),
+    :set_interval(:uv1, 60),
+    :set_lead(:uv1, :bo),
+    :restart(50),
+    :result_by_last_check(:uv1, :at_start),
+    :result_by_last_check(:uv1, :after_start),
+    :result_by_last_check(:uv1, :at_end),
+    :result_by_last_check(:uv1, :after_end),
+    :wait(24),
+    :take_out_of_service(:uv2),
+    :check(:uv1, Spread { peak: 0, level: 2 }),
+    :result(:uv1, 1),
+    :wait(60),
+    :result(:uv2, 0),
+    :check(:uv2, near),
+    :result_by_last_check(:uv2, :at_end),
+    :result(:uv2, 0),
+  ])
 }
