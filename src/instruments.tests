@@ -1,3 +1,4 @@
+import tasks
 import server/scenarios { anonymous, becomes_true, checkpoint, move_clock }
 import ./lab { Bench, admin, moment_at, with_server }
 
@@ -67,6 +68,23 @@ test "a wider tolerance doesn't turn an old failure into a pass" {
     expect bench.outcomes() == ["failed", "passed"]
     checks = admin().get("{bench.path}/checks")
     expect checks.int_at("items.1.standards.holmium.1.tolerance_pm") == 3_000
+  })
+}
+
+test "a check that races new standards is judged by the ones that are saved with it" {
+  with_server(() => {
+    bench = Bench.new("UV-1")
+    wider = "\{\"standards\":\{\"holmium\":{lab.holmium.replace("3000", "4000")}}}"
+    (changed, check) = simulate(only: [], () => {
+      tasks.all(
+        () => admin().patch(bench.path, wider),
+        () => bench.technician.post("{bench.path}/checks", lab.bad_peak),
+      )
+    })
+
+    expect changed.status() == 200 and check.status() == 201
+    is_wider = check.int_at("standards.holmium.1.tolerance_pm") == 4_000
+    expect check.text_at("outcome") == if is_wider { "passed" } else { "failed" }
   })
 }
 

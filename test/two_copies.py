@@ -69,20 +69,28 @@ def racing_writes_get_the_right_flags(technician, analyst, auditor):
     def write(i):
         if i % 11 == 0:
             return call(technician, "POST", f"{path}/checks", readings(i % 3 != 0), copy=i)
+        if i % 50 == 1:
+            return call(ADMIN, "PATCH", path, {"allowed_seconds": 93600 + i}, copy=i // 50)
         return call(analyst, "POST", f"{path}/results", SAMPLE, copy=i)
 
     with ThreadPoolExecutor(16) as pool:
-        saved = list(pool.map(write, range(1320)))
+        saved = list(pool.map(write, range(1350)))
 
-    checks = sorted((moment(row["ended_at"]), row["outcome"]) for row in saved if "outcome" in row)
+    checks = sorted((row for row in saved if "outcome" in row), key=lambda row: moment(row["ended_at"]))
     rows = call(auditor, "GET", f"{path}/flags.csv")
     assert [int(row["result_id"]) for row in rows] == sorted(r["id"] for r in saved if "flag" in r)
     for row in rows:
         taken_at = moment(row["taken_at"])
-        before = [outcome for at, outcome in checks if at < taken_at]
-        assert (row["flagged"] == "no") == (before[-1:] == ["passed"]), row
+        before = [check for check in checks if moment(check["ended_at"]) < taken_at]
+        if not before:
+            expected = ("yes", "never_checked", "")
+        elif before[-1]["outcome"] == "failed":
+            expected = ("yes", "check_failed", str(before[-1]["id"]))
+        else:
+            expected = ("no", "", str(before[-1]["id"]))
+        assert (row["flagged"], row["reason"], row["check_id"]) == expected, row
 
-    wait_until(lambda: mails("Busy: the daily check failed") == 40)
+    wait_until(lambda: mails("Busy: the daily check failed") == 41)
 
 
 def a_window_lapses_once(auditor):
