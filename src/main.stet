@@ -17,10 +17,16 @@ import ./database
 import ./history
 import ./instruments
 import ./results
+import ./turns
 
 // Whatever route or job is added, its checks and its mail are bound by the claims on checks.save.
 claim never uses access.checks_for_turn except [checks.save]
 claim never uses alerts.queue except [checks.save]
+
+// A deadline that has passed is never moved or cleared without its lapse, and so without its mail.
+claim before turns.Turn.set_pending_check(turn, _, _) {
+  checks.end_missed_checks(turn: turn) returned _
+}
 
 fn add_routes(edit router: http.Router<Text>, mailer: Mailer) {
   from mailer
