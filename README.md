@@ -75,7 +75,7 @@ Proved of every route and job, including those that are added later:
 - Every route but /healthz needs a token. A route for technicians, analysts or auditors admits that role and no other.
 - By their types, saving readings needs a technician, and saving a result needs an analyst. Matching a token to its role, and keeping the admin's routes to admins, are only tested.
 
-The proofs see which functions are called, and not what a SQL statement does. They trust Stet's libraries, and that src/access.stet gives out the tables in no new way.
+The proofs see which functions are called, and not what a SQL statement does. So they wouldn't notice an admin's route that moved a deadline by a statement of its own. They trust Stet's libraries, and that src/access.stet gives out the tables in no new way.
 
 Checked by the database on every write, even another program's:
 - A new check's outcome follows from the readings and standards that are saved with it. Those standards, and its interval, are the instrument's.
