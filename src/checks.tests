@@ -124,6 +124,18 @@ test "a late check that races the deadline's job leaves exactly one lapse" {
   })
 }
 
+// The deadline's job passes over an instrument that's locked, as a busy one nearly always is.
+test "a result that's posted after the deadline doesn't leave the lapse to the job" {
+  with_server(() => {
+    bench = Bench.new("UV-1")
+    _ = bench.check(good)
+    move_clock(27h)
+    expect bench.flag() == "check_expired"
+    expect bench.outcomes() == ["passed", "lapsed"]
+    expect consistently(2s, () => bench.outcomes() == ["passed", "lapsed"])
+  })
+}
+
 test "an instrument that's out of service misses no more checks, until one is recorded" {
   with_server(() => {
     bench = Bench.new("UV-1")

@@ -101,6 +101,21 @@ def a_window_lapses_once(auditor):
     assert [row["outcome"] for row in call(auditor, "GET", f"{path}/checks.csv")] == ["lapsed"]
 
 
+def a_busy_instrument_lapses_on_time(technician, analyst):
+    path = register("Crowded", 2)
+    closes_at = moment(call(technician, "GET", path)["pending_check"]["closes_at"])
+
+    # Between them, these keep the instrument locked, so the deadline's job passes it over.
+    def post_until_overdue(copy):
+        while moment(call(analyst, "POST", f"{path}/results", SAMPLE, copy)["posted_at"]) < closes_at:
+            pass
+        return [check["outcome"] for check in call(technician, "GET", f"{path}/checks")["items"]]
+
+    with ThreadPoolExecutor(16) as pool:
+        assert list(pool.map(post_until_overdue, range(16))) == [["lapsed"]] * 16
+    wait_until(lambda: mails("Crowded: the daily check lapsed") == 1)
+
+
 def the_largest_checks_fit(technician, auditor):
     path = register("\N{MICROSCOPE}" * 100, 315_360_000, size=100)
     for _ in range(100):
@@ -129,6 +144,7 @@ try:
     }
     racing_writes_get_the_right_flags(**tokens)
     a_window_lapses_once(tokens["auditor"])
+    a_busy_instrument_lapses_on_time(tokens["technician"], tokens["analyst"])
     the_largest_checks_fit(tokens["technician"], tokens["auditor"])
 except BaseException:
     for port in PORTS[: len(servers)]:
