@@ -14,6 +14,11 @@ pub check Turn { pub readonly instrument: Instrument, pub readonly now: Moment }
 
 // Fails with 404 if there's no such instrument.
 pub fn begin(edit tx: Tx, id: Id<Instruments>) -> Turn {
+  // Nobody gets a turn with a lapse outstanding.
+  claim if succeeds and result.instrument.pending_check is some(open) {
+    result.now < open.closes_at
+  }
+
   rows = access.instruments_for_turn()
   instrument = error.found(tx.find_for_update<instruments.Stored>(rows, id)).instrument()
   last = row.required(tx.one<Moment>("select last_turn_at from {rows} where id = {id}"))
