@@ -65,9 +65,7 @@ fn record(
     code: "wrong_readings",
   )
 
-  // A late check mustn't hide a lapse that the job hasn't got to yet.
-  window =
-    end_missed_checks(edit tx, turn) else schedule.starting(turn.now, profile.allowed_seconds)
+  window = turn.instrument.pending_check else schedule.starting(turn.now, profile.allowed_seconds)
   check = save(edit tx, turn, window, Measurement { technician, readings, verdict })
   turn.set_pending_check(edit tx, schedule.after_check(RecordedCheck {
     passed: verdict.passed(),
@@ -80,9 +78,7 @@ fn record(
 
 // Stops the schedule until a check is next recorded. Results are flagged as usual meanwhile.
 fn take_out_of_service(_: Staff<Text>, edit tx: Tx, id: Id<Instruments>) {
-  turn = turns.begin(edit tx, id)
-  _ = end_missed_checks(edit tx, turn)
-  turn.set_pending_check(edit tx, none)
+  turns.begin(edit tx, id).set_pending_check(edit tx, none)
 }
 
 // Runs until the server stops.
@@ -90,13 +86,12 @@ pub fn watch_deadlines() { access.deadlines().when_due(pass_deadline) }
 
 fn pass_deadline(_: Text, edit tx: Tx, key: Str) {
   id = key.to_int() else panic("an instrument's key is a number")
-  turn = turns.begin(edit tx, Id<Instruments>(id))
-  turn.set_pending_check(edit tx, end_missed_checks(edit tx, turn))
+  _ = turns.begin(edit tx, Id<Instruments>(id))  // That saves the lapses.
 }
 
 // Saves a lapse for each window that has closed, and returns the one that's open now. There are
 // several if the service has been down for days.
-fn end_missed_checks(edit tx: Tx, turn: Turn) -> Window? {
+pub fn end_missed_checks(edit tx: Tx, turn: Turn) -> Window? {
   claim if succeeds { (result is none) == (turn.instrument.pending_check is none) }
   claim if succeeds and result is some(open) { turn.now < open.closes_at }
 

@@ -25,8 +25,12 @@ claim never uses alerts.queue except [checks.save]
 
 // A deadline that has passed is never moved or cleared without its lapse, and so without its mail.
 claim before turns.Turn.set_pending_check(turn, _, _) {
-  checks.end_missed_checks(turn: turn) returned _
+  any checks.end_missed_checks(_, locked) returned _ {
+    locked.instrument.id == turn.instrument.id and locked.now == turn.now
+  }
 }
+
+claim never uses checks.end_missed_checks except [turns.begin]
 
 fn add_routes(edit router: http.Router<Text>, mailer: Mailer) {
   from mailer

@@ -6,19 +6,42 @@ import server/db { Tx }
 import server/row
 import server/row_ids { Id }
 import ./access { Instruments }
+import ./checks
 import ./instruments { Instrument }
 import ./schedule { Window }
 
 // Shows that this transaction has locked the instrument.
 pub check Turn { pub readonly instrument: Instrument, pub readonly now: Moment }
 
-// Fails with 404 if there's no such instrument.
+// Every turn first saves any lapses, since the deadline's job passes over an instrument that's
+// locked, and a busy one nearly always is. Fails with 404 if there's no such instrument.
 pub fn begin(edit tx: Tx, id: Id<Instruments>) -> Turn {
   // Nobody gets a turn with a lapse outstanding.
   claim if succeeds and result.instrument.pending_check is some(open) {
     result.now < open.closes_at
   }
 
+  claim if succeeds {
+    any checks.end_missed_checks(_, locked) returned _ {
+      locked.instrument.id == result.instrument.id and locked.now == result.now
+    }
+  }
+
+  // Once a window's lapse is saved, so is the next window, or the next turn would save it again.
+  claim after checks.end_missed_checks(_, locked) returned open {
+    fails or open == locked.instrument.pending_check or Turn.set_pending_check(window: open) called
+  }
+
+  locked = lock(edit tx, id)
+  pending_check = checks.end_missed_checks(edit tx, locked)
+  if pending_check != locked.instrument.pending_check {
+    locked.set_pending_check(edit tx, pending_check)
+  }
+
+  Turn { instrument: Instrument { ..locked.instrument, pending_check }, now: locked.now }
+}
+
+fn lock(edit tx: Tx, id: Id<Instruments>) -> Turn {
   rows = access.instruments_for_turn()
   instrument = error.found(tx.find_for_update<instruments.Stored>(rows, id)).instrument()
   last = row.required(tx.one<Moment>("select last_turn_at from {rows} where id = {id}"))
