@@ -55,6 +55,22 @@ test "a longer interval only applies from the next check" {
   })
 }
 
+test "a lapse shows the standards and the interval of its deadline, and not a later change" {
+  with_server(() => {
+    bench = Bench.new("UV-1")
+    move_clock(27h)
+    change = """
+      \{"allowed_seconds":259200,"standards":\{"holmium":{lab.holmium.replace("3000", "4000")}}}
+      """
+    expect admin().patch(bench.path, change).status() == 200
+    expect becomes_true(5s, () => bench.outcomes() == ["lapsed"])
+
+    checks = admin().get("{bench.path}/checks")
+    expect checks.int_at("items.0.allowed_seconds") == 93_600
+    expect checks.int_at("items.0.standards.holmium.1.tolerance_pm") == 3_000
+  })
+}
+
 test "a wider tolerance doesn't turn an old failure into a pass" {
   with_server(() => {
     bench = Bench.new("UV-1")
