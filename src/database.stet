@@ -237,5 +237,22 @@ pub Migrations is db.Schema {
       "sample_result",
       "new.posted_at <= greatest(now(), clock_timestamp()) + interval '1 minute'",
     ).ignorable(),
+
+    // Once a deadline has passed, it can't be moved, and nor can the standards or the interval be
+    // changed, without a lapse for each missed day that shows them as they were.
+    db_rules.on_update(
+      "lapses_are_saved_first",
+      "instrument",
+      """
+        old.closes_at is null or old.closes_at > now()
+        or (new.closes_at is not distinct from old.closes_at
+          and new.standards = old.standards and new.allowed_seconds = old.allowed_seconds)
+        or 1 + floor(extract(epoch from now() - old.closes_at) / 86400) = (
+          select count(distinct lapse.closes_at) from daily_check lapse
+          where lapse.instrument_id = old.id and lapse.outcome = 'lapsed'
+            and lapse.closes_at between old.closes_at and now()
+            and lapse.standards = old.standards and lapse.allowed_seconds = old.allowed_seconds)
+        """,
+    ).ignorable(),
   ]
 }

@@ -2,7 +2,7 @@
 import sql
 import tasks
 import server/db { Db }
-import server/scenarios { Reply, move_clock, wait }
+import server/scenarios { Reply, kill, move_clock, wait }
 import server/test_db
 import ./lab { Bench, bad_absorbance, bad_peak, good, with_server }
 
@@ -272,5 +272,43 @@ test "the database refuses a check or a result from more than a minute in the fu
     )
 
     expect_accepted(CheckRow { age: -1m }.insert())
+  })
+}
+
+// Changes instrument 1, and saves lapses for that many days from its deadline.
+fn change_with_lapses(change: Sql, days: Int, allowed_seconds: Int = 93_600) -> Sql {
+  """
+    with lapses as (
+      insert into daily_check (
+        instrument_id, outcome, due_at, closes_at, ended_at, allowed_seconds, standards)
+      select id, 'lapsed', due_at, closed.at, closed.at, {allowed_seconds}, standards
+      from instrument, generate_series(
+        closes_at, closes_at + {24h * (days - 1)}, interval '24 hours') closed (at)
+      where id = 1)
+    update instrument set {change} where id = 1
+    """
+}
+
+test "the database refuses to change an overdue instrument without each of its lapses" {
+  with_server(() => {
+    _ = lab.register("UV-1")
+    kill()  // Its job would save them.
+    move_clock(26h + 24h + 1h)
+    postpone: Sql = "closes_at = now() + interval '1 hour'"
+    changes: List<Sql> = [
+      copy postpone,
+      "due_at = null, closes_at = null",
+      "allowed_seconds = 1",
+      "standards = jsonb_set(standards, array['holmium', '0', 'tolerance_pm'], '1')",
+    ]
+
+    for change in changes {
+      expect_refused(change_with_lapses(change, 0), "lapses_are_saved_first")
+    }
+
+    expect_refused(change_with_lapses(postpone, 1), "lapses_are_saved_first")
+    expect execute(change_with_lapses(postpone, 2, allowed_seconds: 1)) fails _
+    expect_accepted(change_with_lapses("name = 'UV-2'", 0))
+    expect_accepted(change_with_lapses(postpone, 2))
   })
 }

@@ -165,17 +165,15 @@ fn pass_time(edit models: List<Model>, hours: Hours) {
   for edit model in models { model.pass_time(lab.now()) }
 }
 
-// A lapse is saved, and a mail is addressed, by the profile that the job finds. So this comes
-// before a change to one, and before a kill, which could repeat a mail. Other steps race the jobs.
+// A mail goes to the lead that its job finds. So this comes before a change of lead, and before a
+// kill, which could repeat a mail. Other steps race the jobs.
 fn wait_for_jobs(models: [Model], since: Checkpoint) {
   mails = models.sum(model => model.checks.count(check => check.outcome != "passed"))
   expect becomes_true(20s, () => since.outgoing_calls("MAIL").size == mails)
 }
 
 fn take_step(edit models: List<Model>, step: Step, since: Checkpoint) {
-  if step is :restart(_) | :set_interval(_, _) | :set_tolerances(_, _) | :set_lead(_, _) {
-    wait_for_jobs(models, since)
-  }
+  if step is :restart(_) | :set_lead(_, _) { wait_for_jobs(models, since) }
 
   match step {
     :check(which, errors) => models[Int(which)].check(errors)
@@ -295,6 +293,7 @@ test "they agree over a week that has every kind of step" {
     :result_by_last_check(:uv1, :at_end),
     :result_by_last_check(:uv1, :after_end),
     :wait(24),
+    :set_tolerances(:uv2, near),
     :take_out_of_service(:uv2),
     :check(:uv1, Spread { peak: 0, level: 2 }),
     :result(:uv1, 1),
