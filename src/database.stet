@@ -203,7 +203,7 @@ pub Migrations is db.Schema {
     ).ignorable(),
 
     // Otherwise a check could pass by wider tolerances than an admin set, or last for longer.
-    // It compares JSON, so a new field of Standards needs a step that adds it to each instrument.
+    // recorded_check_uses_profile has since replaced it.
     db_rules.on_insert(
       "check_uses_instruments_profile",
       "daily_check",
@@ -254,5 +254,19 @@ pub Migrations is db.Schema {
             and lapse.standards = old.standards and lapse.allowed_seconds = old.allowed_seconds)
         """,
     ).ignorable(),
+
+    // A lapse may be committed with a change to the profile, so the rule above checks those. This
+    // compares JSON, so a new field of Standards needs a step that adds it to each instrument.
+    db_rules.on_insert(
+      "recorded_check_uses_profile",
+      "daily_check",
+      """
+        new.outcome = 'lapsed' or exists (
+          select 1 from instrument
+          where id = new.instrument_id
+            and standards = new.standards and allowed_seconds = new.allowed_seconds)
+        """,
+    ).ignorable(),
+    db_rules.drop("check_uses_instruments_profile").ignorable(),
   ]
 }

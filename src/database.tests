@@ -190,7 +190,7 @@ test "the database refuses a check by other standards or another interval than a
       CheckRow { readings: bad_peak, standards: wider },
       CheckRow { allowed_seconds: 93_601 },
     ] {
-      expect_refused(row.insert(), "check_uses_instruments_profile")
+      expect_refused(row.insert(), "recorded_check_uses_profile")
     }
   })
 }
@@ -307,7 +307,7 @@ test "the database refuses to change an overdue instrument without each of its l
     }
 
     expect_refused(change_with_lapses(postpone, 1), "lapses_are_saved_first")
-    expect execute(change_with_lapses(postpone, 2, allowed_seconds: 1)) fails _
+    expect_refused(change_with_lapses(postpone, 2, allowed_seconds: 1), "lapses_are_saved_first")
     expect_accepted(change_with_lapses("name = 'UV-2'", 0))
     expect_accepted(change_with_lapses(postpone, 2))
   })

@@ -14,6 +14,7 @@ import ./access { Instruments }
 import ./flags { IntervalSeconds }
 import ./schedule { Window }
 import ./standards { Standards }
+import ./turns
 
 pub fn add_routes(edit router: http.Router<Text>) {
   router.change("POST /instruments", register)
@@ -78,15 +79,15 @@ fn register(admin: Staff<Text>, edit tx: Tx, new: Profile) -> Created<Instrument
 data Editable is Row { id: Id<Instruments>, profile: Profile }
 
 // The checks on record keep the standards and the interval that they had, so no flag changes, and
-// nor does the pending check's deadline.
+// nor does the pending check's deadline. The turn first saves any lapses, under the old profile.
 fn change(
   admin: Staff<Text>,
   edit tx: Tx,
   id: Id<Instruments>,
   patch: http.Patch<Profile>,
 ) -> Instrument {
+  current = Editable { id, profile: turns.begin(edit tx, id).instrument.profile }
   rows = access.instruments_for_admin(admin)
-  current = error.found(tx.find_for_update<Editable>(rows, id))
   tx.save(rows, current, Editable { id, profile: patch.applied_to(current.profile) })
   row.required(tx.find<Stored>(rows, id)).instrument()
 }
