@@ -1,4 +1,5 @@
-import server/scenarios { anonymous }
+import tasks
+import server/scenarios { anonymous, wait }
 import ./lab { admin, with_server }
 
 with scenarios
@@ -29,5 +30,21 @@ test "an admin finds an account and replaces its token, which ends the last one"
     renewed = lab.with_token("Ana", admin().post("/accounts/2/token", "").text_at("token"))
     expect ana.get("/instruments").status() == 401
     expect renewed.get("/instruments").status() == 200
+  })
+}
+
+test "an admin who is shut out can't add an account by a request that's under way" {
+  with_server(() => {
+    eve = lab.add_account("Eve", "admin").with_slow_body(500ms)
+    (added, replaced) = tasks.all(
+      () => eve.post("/accounts", `{"name":"Eve again","role":"admin"}`),
+      () => {
+        wait(200ms)
+        admin().post("/accounts/2/token", "")
+      },
+    )
+
+    expect replaced.status() == 201 and added.status() == 401
+    expect admin().get("/accounts").int_at("items.size") == 2
   })
 }
