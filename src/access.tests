@@ -1,7 +1,8 @@
-// The first two tests find the routes by themselves, so they cover any that's added later.
+// The first three tests find the routes by themselves, so they cover any that's added later.
+import tasks
 import server/access_test { Customer }
 import server/request_search
-import server/scenarios { anonymous }
+import server/scenarios { anonymous, served_routes, wait }
 import server/test_db
 import ./lab { Bench, admin, with_server }
 
@@ -58,6 +59,45 @@ test "no route lets one role do another's work" {
 test "no request breaks a rule of the database's, or gets a 500" (seed: request_search.Seed) {
   set_time_limit(5m)
   request_search.run(with_server, seed, set_up_bench, requests: 50)
+}
+
+test "no route writes for a token that's replaced while its request is on the way" {
+  with_server(() => {
+    for (method, pattern) in served_routes().filter(route => route.0 != "GET") {
+      var statuses = List<Int>()
+      for role in ["admin", "technician", "analyst"] {
+        account = admin().post("/accounts", "\{\"name\":\"Eve\",\"role\":\"{role}\"}")
+        eve = lab.with_token("Eve", account.text_at("token")).with_slow_body(500ms)
+        (reply, _) = tasks.all(
+          () => eve.call(method, pattern.replace(":id", "1"), "\{ }"),
+          () => {
+            wait(200ms)
+            expect admin().post("/accounts/{account.int_at("id")}/token", "").status() == 201
+          },
+        )
+
+        statuses.push(reply.status())
+      }
+
+      // The route's own role is refused for its token, before its path or its body is looked at.
+      expect statuses.has(401) and statuses.all(status => status is 401 | 403)
+    }
+  })
+}
+
+test "an admin who races to renew their own token is still shut out" {
+  with_server(() => {
+    eve = lab.add_account("Eve", "admin")
+    (_, replaced) = simulate(only: [], () => {
+      tasks.all(
+        () => eve.post("/accounts/2/token", ""),
+        () => admin().post("/accounts/2/token", ""),
+      )
+    })
+
+    // An account has one token, so it isn't one that Eve was given.
+    expect lab.with_token("Ada", replaced.text_at("token")).get("/accounts").status() == 200
+  })
 }
 
 test "a stranger may ask whether the server is up" {

@@ -258,6 +258,24 @@ test "a check is still recorded if the clock goes back while it waits for its tu
   })
 }
 
+test "a token's replacement isn't answered until the writes that it let in are saved" {
+  with_server(() => {
+    bench = Bench.new("UV-1")
+    _ = tasks.all(
+      () => execute_slowly("update instrument set name = name"),
+      () => {
+        wait(500ms)
+        expect bench.technician.post("{bench.path}/checks", good).status() == 201
+      },
+      () => {
+        wait(1s)
+        expect lab.admin().post("/accounts/2/token", "").status() == 201
+        expect lab.admin().get("{bench.path}/checks").int_at("items.size") == 1
+      },
+    )
+  })
+}
+
 test "the database refuses a check or a result from more than a minute in the future" {
   with_history(() => {
     expect_refused(CheckRow { age: -1m - 1us }.insert(), "check_is_dated_by_clock")
