@@ -6,6 +6,7 @@ import json { Json }
 import keys
 import sql { Row }
 import server/auth
+import server/db { Tx }
 import server/http { SignedIn, Staff }
 import server/jobs_sql
 import server/row_ids
@@ -23,66 +24,119 @@ pub Role is Row
 claim every role: Role { (Int(role) >= Int(Role.admin)) == (role is :admin) }
 
 // The first migration adds this account, which is an admin.
-const admin_id: Str = "1"
+const admin_id = 1
+
+// Who signed in, and by which stored token. ADMIN_TOKEN is a setting, so it has no hash.
+pub type Bearer { account_id: Int, token_hash: [u8; 32]? }
+
+fn Bearer.name(self) -> Text { "{@account_id}" }
 
 data TokenOwner is Row { id: Int, role: Role }
 
-// The first admin's token is a setting. Every other is stored, as its hash.
-pub fn sign_in(request: http.SignInRequest, admin_token: keys.Key) -> auth.SignIn<Text> {
+pub fn sign_in(request: http.SignInRequest, admin_token: keys.Key) -> auth.SignIn<Bearer> {
   proof = auth.verify_key("ADMIN_TOKEN", request.bearer(), admin_token) catch e {
     return auth.key_unavailable(e)
   }
 
   if proof is not none {
-    return auth.by_proof_lookup(proof, _ => :found(copy admin_id, Int(Role.admin)))
+    return auth.by_proof_lookup_with_id(
+      proof,
+      _ => :found(Bearer { account_id: admin_id, token_hash: none }, Int(Role.admin)),
+      bearer => bearer.name(),
+    )
   }
 
-  auth.by_hash(request.bearer(), hash => {
-    owner = Accounts.whole().find_by_token<TokenOwner>("token_hash", hash) else return :unknown
-    :found("{owner.id}", Int(owner.role))
-  })
+  auth.by_hash_with_id(
+    request.bearer(),
+    hash => {
+      owner = Accounts.whole().find_by_token<TokenOwner>("token_hash", hash) else return :unknown
+      :found(Bearer { account_id: owner.id, token_hash: hash }, Int(owner.role))
+    },
+    bearer => bearer.name(),
+  )
 }
 
-// No role includes another's work, so that each record shows who was responsible for it. Returns
-// the account's id.
-fn require_role(by: SignedIn<Text>, role: Role) -> Int {
+// A token may have been replaced since the sign-in. This fails if so, and otherwise keeps it from
+// being replaced until the commit. `for share` wouldn't do as the lock, since an account could then
+// put off its replacement for good by overlapping its writes.
+fn hold_token(edit tx: Tx, bearer: Bearer) {
+  hash = bearer.token_hash else return
+  _ = tx.one<Text>("select pg_advisory_xact_lock_shared({token_lock(bearer.account_id)})::text")
+  held = tx.one<Int>(
+    "select id from {accounts()} where id = {bearer.account_id} and token_hash = {hash}"
+  )
+  if held is none { fail error.new(401, code: "token_replaced") }
+}
+
+// Waits for the writes that the account's token has let in, and holds back any others until the
+// commit.
+pub fn wait_for_token(_: Admin, edit tx: Tx, account_id: Int) {
+  _ = tx.one<Text>("select pg_advisory_xact_lock({token_lock(account_id)})::text")
+}
+
+type TokenLock {}
+
+fn token_lock(account_id: Int) -> sql.Fragment<TokenLock> {
+  "hashtextextended(current_schema() || '.token', {account_id})"
+}
+
+// No role includes another's work, so that each record shows who was responsible for it.
+fn require_role(by: SignedIn<Bearer>, role: Role) {
   claim succeeds == (by.role == Int(role))
 
   if by.role != Int(role) { fail error.forbidden() }
-  by.id.to_int() else panic("sign_in gives an account's number")
+}
+
+pub check Admin { account_id: Int }
+
+pub Admin is verbs.Caller<Bearer> {
+  checks = ["admin"]
+  fn admit(take by: Staff<Bearer>, _given: (), edit tx: Tx) -> Admin {
+    claim succeeds == (hold_token(bearer: by.id) returned _)
+
+    hold_token(edit tx, by.id)
+    Admin { account_id: by.id.account_id }
+  }
 }
 
 pub check Technician { pub readonly account_id: Int }
 
-pub Technician is verbs.Caller<Text> {
+pub Technician is verbs.Caller<Bearer> {
   checks = ["technician"]
-  fn admit(take by: SignedIn<Text>, _given: (), edit _tx: verbs.NoDatabase) -> Technician {
-    claim succeeds == (by.role == Int(Role.technician))
+  fn admit(take by: SignedIn<Bearer>, _given: (), edit tx: Tx) -> Technician {
+    claim succeeds == (by.role == Int(Role.technician) and hold_token(bearer: by.id) returned _)
+    claim if by.role == Int(Role.technician) { hold_token(bearer: by.id) called }
 
-    Technician { account_id: require_role(by, :technician) }
+    require_role(by, :technician)
+    hold_token(edit tx, by.id)
+    Technician { account_id: by.id.account_id }
   }
 }
 
 pub check Analyst { pub readonly account_id: Int }
 
-pub Analyst is verbs.Caller<Text> {
+pub Analyst is verbs.Caller<Bearer> {
   checks = ["analyst"]
-  fn admit(take by: SignedIn<Text>, _given: (), edit _tx: verbs.NoDatabase) -> Analyst {
-    claim succeeds == (by.role == Int(Role.analyst))
+  fn admit(take by: SignedIn<Bearer>, _given: (), edit tx: Tx) -> Analyst {
+    claim succeeds == (by.role == Int(Role.analyst) and hold_token(bearer: by.id) returned _)
+    claim if by.role == Int(Role.analyst) { hold_token(bearer: by.id) called }
 
-    Analyst { account_id: require_role(by, :analyst) }
+    require_role(by, :analyst)
+    hold_token(edit tx, by.id)
+    Analyst { account_id: by.id.account_id }
   }
 }
 
 pub check Auditor { pub readonly account_id: Int }
 
-pub Auditor is verbs.Caller<Text> {
+pub Auditor is verbs.Caller<Bearer> {
   checks = ["auditor"]
   may_write = false
-  fn admit(take by: SignedIn<Text>, _given: (), edit _tx: verbs.NoDatabase) -> Auditor {
+  fn admit(take by: SignedIn<Bearer>, _given: (), edit _tx: verbs.NoDatabase) -> Auditor {
     claim succeeds == (by.role == Int(Role.auditor))
 
-    Auditor { account_id: require_role(by, :auditor) }
+    require_role(by, :auditor)
+    Auditor { account_id: by.id.account_id }
   }
 }
 
@@ -94,9 +148,7 @@ Accounts is tables.Shared { name = "account" }
 
 pub fn accounts() -> sql.Rows<Accounts> { Accounts.rows().read_only() }
 
-pub fn accounts_for_admin(_: Staff<Text>) -> sql.Writable<Accounts, sql.Everyone> {
-  Accounts.rows()
-}
+pub fn accounts_for_admin(_: Admin) -> sql.Writable<Accounts, sql.Everyone> { Accounts.rows() }
 
 pub type Instruments {}
 Instruments is tables.Shared { name = "instrument" }
@@ -109,7 +161,7 @@ pub Instruments is row_ids.Table {
 
 pub fn instruments() -> sql.Rows<Instruments> { Instruments.rows().read_only() }
 
-pub fn instruments_for_admin(_: Staff<Text>) -> sql.Writable<Instruments, sql.Everyone> {
+pub fn instruments_for_admin(_: Admin) -> sql.Writable<Instruments, sql.Everyone> {
   Instruments.rows()
 }
 

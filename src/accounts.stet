@@ -7,10 +7,10 @@ import server/http { Staff }
 import server/owned
 import server/row
 import server/verbs { Verbs }
-import ./access { Role }
+import ./access { Admin, Bearer, Role }
 
 // A token is never stored, so a retry can't be sent the same one. It gets a new one.
-pub fn add_routes(edit router: http.Router<Text>) {
+pub fn add_routes(edit router: http.Router<Bearer>) {
   router.change("POST /accounts", add_account, key: :ignored)
   router.change("POST /accounts/:id/token", replace_token, key: :ignored)
   router.read("GET /accounts", list)
@@ -20,7 +20,7 @@ type Name = Text where 1 <= it.char_count() <= 100
 
 data NewAccount is Json { name: Name, role: Role }
 
-fn add_account(admin: Staff<Text>, edit tx: Tx, new: NewAccount) -> http.Response {
+fn add_account(admin: Admin, edit tx: Tx, new: NewAccount) -> http.Response {
   token = auth.new_token()
   id = row.required(tx.execute_one<Int>("""
     insert into {access.accounts_for_admin(admin)} (name, role, token_hash)
@@ -32,7 +32,8 @@ fn add_account(admin: Staff<Text>, edit tx: Tx, new: NewAccount) -> http.Respons
 
 // The account's last token stops working, so this is also how to shut someone out. The account
 // stays, since the history names it.
-fn replace_token(admin: Staff<Text>, edit tx: Tx, id: Int) -> http.Response {
+fn replace_token(admin: Admin, edit tx: Tx, id: Int) -> http.Response {
+  access.wait_for_token(admin, edit tx, id)
   token = auth.new_token()
   tx.must_change(
     "update {access.accounts_for_admin(admin)} set token_hash = {token.hash} where id = {id}"
@@ -42,6 +43,6 @@ fn replace_token(admin: Staff<Text>, edit tx: Tx, id: Int) -> http.Response {
 
 data Account is Json, Row { id: Int, name: Text, role: Role }
 
-fn list(_: Staff<Text>, paging: owned.Wanted<100>) -> Page<Account> {
+fn list(_: Staff<Bearer>, paging: owned.Wanted<100>) -> Page<Account> {
   db.page<Account>(access.accounts(), "id", paging.page())
 }

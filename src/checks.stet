@@ -3,12 +3,12 @@ import error
 import json { Json }
 import sql { Row }
 import server/db { Page, Tx }
-import server/http { Created, SignedIn, Staff }
+import server/http { Created, SignedIn }
 import server/owned
 import server/row
 import server/row_ids { Id }
 import server/verbs { Verbs }
-import ./access { Checks, Instruments, Technician }
+import ./access { Admin, Bearer, Checks, Instruments, Technician }
 import ./alerts
 import ./flags { IntervalSeconds, RecordedCheck }
 import ./instruments
@@ -16,7 +16,7 @@ import ./schedule { Window }
 import ./standards { Comparison, Readings, Standards, Verdict }
 import ./turns { Turn }
 
-pub fn add_routes(edit router: http.Router<Text>) {
+pub fn add_routes(edit router: http.Router<Bearer>) {
   router.change("POST /instruments/:id/checks", record)
   router.read("GET /instruments/:id/checks", list)
   router.change("DELETE /instruments/:id/pending-check", take_out_of_service)
@@ -77,7 +77,7 @@ fn record(
 }
 
 // Stops the schedule until a check is next recorded. Results are flagged as usual meanwhile.
-fn take_out_of_service(_: Staff<Text>, edit tx: Tx, id: Id<Instruments>) {
+fn take_out_of_service(_: Admin, edit tx: Tx, id: Id<Instruments>) {
   turns.begin(edit tx, id).set_pending_check(edit tx, none)
 }
 
@@ -166,7 +166,7 @@ fn save(edit tx: Tx, turn: Turn, window: Window, measurement: Measurement?) -> C
   check
 }
 
-fn list(_: SignedIn<Text>, id: Id<Instruments>, paging: owned.Wanted<100>) -> Page<Check> {
+fn list(_: SignedIn<Bearer>, id: Id<Instruments>, paging: owned.Wanted<100>) -> Page<Check> {
   _ = instruments.find(id)
   db.page<Check>(access.checks().where("instrument_id = {id}"), "id desc", paging.page())
 }

@@ -8,12 +8,12 @@ import server/http
 import server/row_ids { Id }
 import server/sheets
 import server/verbs { Verbs }
-import ./access { Auditor, Instruments }
+import ./access { Auditor, Bearer, Instruments }
 import ./checks { Check }
 import ./instruments
 import ./results { SampleResult }
 
-pub fn add_routes(edit router: http.Router<Text>) {
+pub fn add_routes(edit router: http.Router<Bearer>) {
   router.stream("GET /instruments/:id/flags.csv", send_flags)
   router.stream("GET /instruments/:id/checks.csv", send_checks)
 }

@@ -5,18 +5,18 @@ import json { Json }
 import smtp
 import sql { Row }
 import server/db { Page, Tx }
-import server/http { Created, SignedIn, Staff }
+import server/http { Created, SignedIn }
 import server/owned
 import server/row
 import server/row_ids { Id }
 import server/verbs { Verbs }
-import ./access { Instruments }
+import ./access { Admin, Bearer, Instruments }
 import ./flags { IntervalSeconds }
 import ./schedule { Window }
 import ./standards { Standards }
 import ./turns
 
-pub fn add_routes(edit router: http.Router<Text>) {
+pub fn add_routes(edit router: http.Router<Bearer>) {
   router.change("POST /instruments", register)
   router.read("GET /instruments", list)
   router.read("GET /instruments/:id", show)
@@ -61,7 +61,7 @@ pub fn database_time(edit tx: Tx) -> Moment {
   row.required(tx.one<Moment>("select greatest(now(), clock_timestamp())"))
 }
 
-fn register(admin: Staff<Text>, edit tx: Tx, new: Profile) -> Created<Instrument> {
+fn register(admin: Admin, edit tx: Tx, new: Profile) -> Created<Instrument> {
   first = schedule.starting(database_time(edit tx), new.allowed_seconds)
   added = tx.execute_one<Stored>("""
     insert into {access.instruments_for_admin(admin)}
@@ -81,7 +81,7 @@ data Editable is Row { id: Id<Instruments>, profile: Profile }
 // The checks on record keep the standards and the interval that they had, so no flag changes, and
 // nor does the pending check's deadline. The turn first saves any lapses, under the old profile.
 fn change(
-  admin: Staff<Text>,
+  admin: Admin,
   edit tx: Tx,
   id: Id<Instruments>,
   patch: http.Patch<Profile>,
@@ -92,12 +92,12 @@ fn change(
   row.required(tx.find<Stored>(rows, id)).instrument()
 }
 
-fn list(_: SignedIn<Text>, paging: owned.Wanted<100>) -> Page<Instrument> {
+fn list(_: SignedIn<Bearer>, paging: owned.Wanted<100>) -> Page<Instrument> {
   page = db.page<Stored>(access.instruments(), "id", paging.page())
   Page { items: page.items.map(stored => stored.instrument()), next: page.next }
 }
 
-fn show(_: SignedIn<Text>, id: Id<Instruments>) -> Instrument { find(id) }
+fn show(_: SignedIn<Bearer>, id: Id<Instruments>) -> Instrument { find(id) }
 
 pub fn find(id: Id<Instruments>) -> Instrument {
   error.found(db.find<Stored>(access.instruments(), id)).instrument()

@@ -9,7 +9,7 @@ import system
 import server/config
 import server/db { Db }
 import server/http
-import ./access { Role }
+import ./access { Bearer, Role }
 import ./accounts
 import ./alerts { Mailer }
 import ./checks
@@ -32,7 +32,7 @@ claim before turns.Turn.set_pending_check(turn, _, _) {
 
 claim never uses checks.end_missed_checks except [turns.begin]
 
-fn add_routes(edit router: http.Router<Text>, mailer: Mailer) {
+fn add_routes(edit router: http.Router<Bearer>, mailer: Mailer) {
   from mailer
 
   // Only /healthz is open to strangers.

@@ -9,13 +9,13 @@ import server/owned
 import server/row
 import server/row_ids { Id }
 import server/verbs { Verbs }
-import ./access { Analyst, Checks, Instruments, Results }
+import ./access { Analyst, Bearer, Checks, Instruments, Results }
 import ./flags { Flag, RecordedCheck }
 import ./instruments
 import ./standards { Absorbance, Wavelength }
 import ./turns { Turn }
 
-pub fn add_routes(edit router: http.Router<Text>) {
+pub fn add_routes(edit router: http.Router<Bearer>) {
   router.change("POST /instruments/:id/results", post)
   router.read("GET /instruments/:id/results", list)
 }
@@ -83,7 +83,7 @@ fn latest_check_before(edit tx: Tx, turn: Turn, taken_at: Moment) -> LatestCheck
     """)
 }
 
-fn list(_: SignedIn<Text>, id: Id<Instruments>, paging: owned.Wanted<100>) -> Page<SampleResult> {
+fn list(_: SignedIn<Bearer>, id: Id<Instruments>, paging: owned.Wanted<100>) -> Page<SampleResult> {
   _ = instruments.find(id)
   db.page<SampleResult>(access.results().where("instrument_id = {id}"), "id desc", paging.page())
 }
