@@ -1,6 +1,6 @@
 import tasks
 import server/scenarios { anonymous, wait }
-import ./lab { admin, with_server }
+import ./lab { Bench, admin, with_server }
 
 with scenarios
 
@@ -46,5 +46,23 @@ test "an admin who is shut out can't add an account by a request that's under wa
 
     expect replaced.status() == 201 and added.status() == 401
     expect admin().get("/accounts").int_at("items.size") == 2
+  })
+}
+
+test "a token's replacement isn't answered until the writes that it let in are saved" {
+  with_server(() => {
+    bench = Bench.new("UV-1")
+    _ = tasks.all(
+      () => lab.keep_instruments_locked(),
+      () => {
+        wait(500ms)
+        expect bench.technician.post("{bench.path}/checks", lab.good).status() == 201
+      },
+      () => {
+        wait(1s)
+        expect admin().post("/accounts/2/token", "").status() == 201
+        expect admin().get("{bench.path}/checks").int_at("items.size") == 1
+      },
+    )
   })
 }

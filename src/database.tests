@@ -219,17 +219,6 @@ test "the database refuses a check that's before a result because the clock has 
   })
 }
 
-// Runs the statement, and commits two seconds later. A transaction can't sleep, so it keeps busy.
-fn execute_slowly(statement: Sql) {
-  with db.Pool = db.new_pool(), Db = test_db.of_scene() {
-    db.transaction(tx => {
-      _ = tx.execute_one<Int>(db.unchecked(statement))
-      until = Clock.monotonic() + 2s
-      while Clock.monotonic() < until { _ = tx.one<Int>("select 1") }
-    })
-  }
-}
-
 fn move_clock_in_a_second(by: Duration) {
   wait(1s)
   move_clock(by)
@@ -238,7 +227,7 @@ fn move_clock_in_a_second(by: Duration) {
 test "the database refuses a check whose transaction was held open for over a minute" {
   with_history(() => {
     insert = CheckRow {}.insert()
-    expect tasks.all(() => execute_slowly(insert), () => move_clock_in_a_second(1m)) fails e
+    expect tasks.all(() => lab.execute_slowly(insert), () => move_clock_in_a_second(1m)) fails e
       and "{e.detail()}".contains("check_is_dated_by_clock")
   })
 }
@@ -248,29 +237,11 @@ test "a check is still recorded if the clock goes back while it waits for its tu
     bench = Bench.new("UV-1")
     move_clock(1h)
     _ = tasks.all(
-      () => execute_slowly("update instrument set name = name"),
+      () => lab.keep_instruments_locked(),
       () => move_clock_in_a_second(-30s),
       () => {
         wait(500ms)
         expect bench.technician.post("{bench.path}/checks", good).status() == 201
-      },
-    )
-  })
-}
-
-test "a token's replacement isn't answered until the writes that it let in are saved" {
-  with_server(() => {
-    bench = Bench.new("UV-1")
-    _ = tasks.all(
-      () => execute_slowly("update instrument set name = name"),
-      () => {
-        wait(500ms)
-        expect bench.technician.post("{bench.path}/checks", good).status() == 201
-      },
-      () => {
-        wait(1s)
-        expect lab.admin().post("/accounts/2/token", "").status() == 201
-        expect lab.admin().get("{bench.path}/checks").int_at("items.size") == 1
       },
     )
   })

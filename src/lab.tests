@@ -1,7 +1,8 @@
 // Helpers for the tests that run the real server, on a simulated network and clock.
 import json
+import sql
 import time
-import server/db { Schema }
+import server/db { Db, Schema }
 import server/scenarios { Reply, TestClient, as_user, checkpoint, mail_relay_address }
 import server/test_db
 import ./database
@@ -38,6 +39,19 @@ pub fn now() -> Moment { Moment.from_ms(checkpoint().at) }
 pub fn moment_at(reply: Reply, field: Str) -> Moment {
   time.parse(reply.text_at(field)) else panic("that isn't a time")
 }
+
+// Runs the statement, and commits two seconds later. A transaction can't sleep, so it keeps busy.
+pub fn execute_slowly(statement: Sql) {
+  with db.Pool = db.new_pool(), Db = test_db.of_scene() {
+    db.transaction(tx => {
+      _ = tx.execute_one<Int>(db.unchecked(statement))
+      until = Clock.monotonic() + 2s
+      while Clock.monotonic() < until { _ = tx.one<Int>("select 1") }
+    })
+  }
+}
+
+pub fn keep_instruments_locked() { execute_slowly("update instrument set name = name") }
 
 pub const holmium: Str =
   `[{"reference_pm":241130,"tolerance_pm":1000},{"reference_pm":536640,"tolerance_pm":3000}]`

@@ -1,5 +1,5 @@
 import tasks
-import server/scenarios { move_clock }
+import server/scenarios { move_clock, wait }
 import ./lab { Bench, admin, bad_absorbance, bad_peak, good, moment_at, with_server }
 
 with scenarios
@@ -49,6 +49,27 @@ test "a late check doesn't clear a result that was taken before it, whenever tha
     expect bench.analyst.get("{bench.path}/results").json_at("items.0") == early.body
     expect bench.flag(moment_at(early, "taken_at")) == "check_expired"
     expect bench.flag() == "none"
+  })
+}
+
+test "a check doesn't clear a result that had already been sent, and was waiting for its turn" {
+  with_server(() => {
+    bench = Bench.new("UV-1")
+    _ = bench.check(bad_peak)
+    (_, passed_at, (sent_at, posted)) = tasks.all(
+      () => lab.keep_instruments_locked(),
+      () => {
+        wait(500ms)
+        bench.check(good)
+      },
+      () => {
+        wait(1s)
+        (lab.now(), bench.post())
+      },
+    )
+
+    expect sent_at + 500ms < passed_at
+    expect lab.flag_of(posted) == "check_failed"
   })
 }
 
