@@ -73,6 +73,36 @@ test "a check doesn't clear a result that had already been sent, and was waiting
   })
 }
 
+// A crowd of over 16 takes every connection to the database, so even signing in has to wait.
+fn post_behind(crowd: Size, was_qualified: Bool) {
+  with_server(() => {
+    bench = Bench.new("UV-1")
+    (before, after) = if was_qualified { (good, bad_peak) } else { (bad_peak, good) }
+    _ = bench.check(before)
+    (_, _, (sent_at, posted)) = tasks.all(
+      () => lab.keep_instruments_locked(),
+      () => {
+        wait(500ms)
+        tasks.map_index(crowd, _ => bench.check(after))
+      },
+      () => {
+        wait(1s)
+        (lab.now(), bench.post())
+      },
+    )
+
+    expect sent_at <= moment_at(posted, "taken_at") < sent_at + 20ms
+    expect moment_at(posted, "posted_at") > sent_at + 500ms
+    expect posted.int_at("check_id") == 1
+    expect lab.flag_of(posted) == if was_qualified { "none" } else { "check_failed" }
+  })
+}
+
+test "a result with no time of its own is judged as of its arrival, whatever it waits for" {
+  set_time_limit(5m)
+  post_behind(each(0, 1, 4, 24), each(false, true))
+}
+
 test "a failure counts for the next result even if the clock steps back between them" {
   with_server(() => {
     bench = Bench.new("UV-1")
