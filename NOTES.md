@@ -23,7 +23,7 @@
 - A result whose `taken_at` is ahead of the database's clock is refused, since a check could still come before it.
 - New standards or a new interval apply from the next check. They don't move the pending check's deadline.
 - An instrument that's out of service gets no lapses, and so no mail as its last pass runs out. Its results are still taken, and flagged by the usual rule.
-- If the database's clock goes back, an instrument's times still go forward. While the clock is a minute or more behind its last write, it takes no checks, results or changes, which get 503.
+- If the database's clock goes back, an instrument's times still go forward, and until it has caught up, a result with no `taken_at` is dated when it's saved. While the clock is a minute or more behind its last write, it takes no checks, results or changes, which get 503.
 - A check gets 500, and isn't saved, if the database's clock moves on by over a minute while it's being saved, as when that clock jumps. It can be sent again.
 - A lapse shows the standards and the interval that the instrument had at its deadline.
 - A mail goes to whoever is the bench lead when it's sent. It's tried until the relay takes it or rejects the address or the message, and may arrive twice after a crash.

@@ -42,7 +42,7 @@ In another shell that has the same ADMIN_TOKEN:
 
     as $AUD /instruments/1/flags.csv
 
-Wavelengths are whole picometres, and absorbances have up to six places. A check's readings go in the order of the instrument's standards. A result may have a `taken_at` in RFC 3339, which is otherwise now. Its `flag` is null, `check_failed`, `check_expired` or `never_checked`.
+Wavelengths are whole picometres, and absorbances have up to six places. A check's readings go in the order of the instrument's standards. A result may have a `taken_at` in RFC 3339, which is otherwise when it reached the server. Its `flag` is null, `check_failed`, `check_expired` or `never_checked`.
 
 | Route | Who | |
 |-|-|-|

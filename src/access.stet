@@ -26,14 +26,15 @@ claim every role: Role { (Int(role) >= Int(Role.admin)) == (role is :admin) }
 // The first migration adds this account, which is an admin.
 const admin_id = 1
 
-// Who signed in, and by which stored token. ADMIN_TOKEN is a setting, so it has no hash.
-pub type Bearer { account_id: Int, token_hash: [u8; 32]? }
+// Who signed in, by which stored token, and when. ADMIN_TOKEN is a setting, so it has no hash.
+pub type Bearer { account_id: Int, token_hash: [u8; 32]?, arrived: MonotonicTime }
 
 fn Bearer.name(self) -> Text { "{@account_id}" }
 
 data TokenOwner is Row { id: Int, role: Role }
 
 pub fn sign_in(request: http.SignInRequest, admin_token: keys.Key) -> auth.SignIn<Bearer> {
+  arrived = Clock.monotonic()  // This is before any wait for the database.
   proof = auth.verify_key("ADMIN_TOKEN", request.bearer(), admin_token) catch e {
     return auth.key_unavailable(e)
   }
@@ -41,7 +42,7 @@ pub fn sign_in(request: http.SignInRequest, admin_token: keys.Key) -> auth.SignI
   if proof is not none {
     return auth.by_proof_lookup_with_id(
       proof,
-      _ => :found(Bearer { account_id: admin_id, token_hash: none }, Int(Role.admin)),
+      _ => :found(Bearer { account_id: admin_id, token_hash: none, arrived }, Int(Role.admin)),
       bearer => bearer.name(),
     )
   }
@@ -50,7 +51,7 @@ pub fn sign_in(request: http.SignInRequest, admin_token: keys.Key) -> auth.SignI
     request.bearer(),
     hash => {
       owner = Accounts.whole().find_by_token<TokenOwner>("token_hash", hash) else return :unknown
-      :found(Bearer { account_id: owner.id, token_hash: hash }, Int(owner.role))
+      :found(Bearer { account_id: owner.id, token_hash: hash, arrived }, Int(owner.role))
     },
     bearer => bearer.name(),
   )
@@ -113,7 +114,7 @@ pub Technician is verbs.Caller<Bearer> {
   }
 }
 
-pub check Analyst { pub readonly account_id: Int }
+pub check Analyst { pub readonly account_id: Int, pub readonly arrived: MonotonicTime }
 
 pub Analyst is verbs.Caller<Bearer> {
   checks = ["analyst"]
@@ -123,7 +124,7 @@ pub Analyst is verbs.Caller<Bearer> {
 
     require_role(by, :analyst)
     hold_token(edit tx, by.id)
-    Analyst { account_id: by.id.account_id }
+    Analyst { account_id: by.id.account_id, arrived: by.id.arrived }
   }
 }
 

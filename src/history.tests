@@ -8,13 +8,17 @@ fn lines_of(download: Reply) -> List<Text> {
   text.lines().map(line => line.replace("\"", ""))
 }
 
+fn times_of(posted: Reply) -> Text {
+  "{moment_at(posted, "taken_at")},{moment_at(posted, "posted_at")}"
+}
+
 test "the flag history has each of the instrument's results, and the check that decided it" {
   with_server(() => {
     (bench, other) = (Bench.new("UV-1"), Bench.new("UV-2"))
-    unchecked_at = moment_at(bench.post(), "taken_at")
+    unchecked = times_of(bench.post())
     passed_at = bench.check(good)
     _ = bench.check(bad_peak)
-    failed_at = moment_at(bench.post(), "taken_at")
+    failed = times_of(bench.post())
     posted_at = moment_at(bench.post(passed_at + 1us), "posted_at")
     _ = other.post()
 
@@ -23,8 +27,8 @@ test "the flag history has each of the instrument's results, and the check that 
     expect download.header("content-disposition").contains("instrument-1-flags.csv")
     expect lines_of(download) == [
       "result_id,sample,taken_at,posted_at,analyst,wavelength_pm,absorbance,flagged,reason,check_id",
-      "1,S-1,{unchecked_at},{unchecked_at},Ana,260000,0.431200,yes,never_checked,",
-      "2,S-1,{failed_at},{failed_at},Ana,260000,0.431200,yes,check_failed,2",
+      "1,S-1,{unchecked},Ana,260000,0.431200,yes,never_checked,",
+      "2,S-1,{failed},Ana,260000,0.431200,yes,check_failed,2",
       "3,S-1,{passed_at + 1us},{posted_at},Ana,260000,0.431200,no,,1",
     ]
   })

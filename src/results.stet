@@ -53,7 +53,9 @@ fn post(
   new: NewResult,
 ) -> Created<SampleResult> {
   turn = turns.begin(edit tx, id)
-  taken_at = new.taken_at else turn.now
+
+  // It was taken before it was sent, so a check that it has waited behind mustn't count.
+  taken_at = new.taken_at else turn.time_of(analyst.arrived)
   if taken_at > turn.now {
     fail error.bad_request("taken_at is later than the database's clock.", code: "in_the_future")
   }

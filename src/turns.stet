@@ -11,7 +11,14 @@ import ./instruments { Instrument }
 import ./schedule { Window }
 
 // Shows that this transaction has locked the instrument.
-pub check Turn { pub readonly instrument: Instrument, pub readonly now: Moment }
+pub check Turn {
+  pub readonly instrument: Instrument,
+  pub readonly now: Moment,
+  clock: ClockReading,
+}
+
+// What the database's clock said, and when this server asked it.
+data ClockReading { time: Moment, asked: MonotonicTime }
 
 // Every turn first saves any lapses, since the deadline's job passes over an instrument that's
 // locked, and a busy one nearly always is. Fails with 404 if there's no such instrument.
@@ -38,17 +45,29 @@ pub fn begin(edit tx: Tx, id: Id<Instruments>) -> Turn {
     locked.set_pending_check(edit tx, pending_check)
   }
 
-  Turn { instrument: Instrument { ..locked.instrument, pending_check }, now: locked.now }
+  instrument = Instrument { ..locked.instrument, pending_check }
+  Turn { instrument, now: locked.now, clock: locked.clock }
 }
 
 fn lock(edit tx: Tx, id: Id<Instruments>) -> Turn {
   rows = access.instruments_for_turn()
   instrument = error.found(tx.find_for_update<instruments.Stored>(rows, id)).instrument()
   last = row.required(tx.one<Moment>("select last_turn_at from {rows} where id = {id}"))
-  now = next_time(last, instruments.database_time(edit tx))
+  asked = Clock.monotonic()
+  clock = ClockReading { time: instruments.database_time(edit tx), asked }
+  now = next_time(last, clock.time)
     else fail error.unavailable("the database's clock has gone back", code: "clock_went_back")
   tx.must_change("update {rows} set last_turn_at = {now} where id = {id}")
-  Turn { instrument, now }
+  Turn { instrument, now, clock }
+}
+
+// The instrument's time when something happened on this server, before the wait for this turn. If
+// the clock has gone back, that's just the turn's own time, which is after all that's on record.
+pub fn Turn.time_of(self, event: MonotonicTime) -> Moment {
+  claim result <= @now
+
+  if @now != @clock.time { return @now }
+  @now - max(@clock.asked - event, 0s)
 }
 
 pub fn Turn.set_pending_check(self, edit tx: Tx, window: Window?) {
