@@ -1,7 +1,7 @@
 import server/scenarios {
   becomes_true, checkpoint, consistently, kill, last_as_reply, move_clock, set_peer, start, wait,
 }
-import ./lab { Bench, bad_absorbance, bad_peak, good, with_server }
+import ./lab { Bench, admin, bad_absorbance, bad_peak, good, with_server }
 
 with scenarios
 
@@ -56,6 +56,22 @@ test "a mail outlasts a restart, and a relay that's down for a week" {
     set_peer("smtp", :ok)
     expect becomes_true(15m, () => since.outgoing_calls(to_lead).size == 7)
     expect bench.outcomes() == ["failed"] + List<Text>.filled(6, "lapsed")
+  })
+}
+
+test "a mail that's refused for a mistyped address goes to the lead once that's corrected" {
+  with_server(() => {
+    bench = Bench.new("UV-1")
+    expect admin().patch(bench.path, `{"lead_email":"laed@lab.example"}`).status() == 200
+    set_peer("smtp", :status(550))
+    _ = bench.check(bad_peak)
+    wait(5s)
+
+    since = checkpoint()
+    expect admin().patch(bench.path, `{"lead_email":"lead@lab.example"}`).status() == 200
+    set_peer("smtp", :ok)
+    move_clock(1h)
+    expect becomes_true(5s, () => since.outgoing_calls(to_lead).size == 1)
   })
 }
 
