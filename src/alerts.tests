@@ -75,6 +75,27 @@ test "a mail that's refused for a mistyped address goes to the lead once that's 
   })
 }
 
+test "however the relay refuses a mail, and for however long, it's sent once the relay takes it" {
+  set_time_limit(5m)
+  with_server(() => {
+    bench = Bench.new("UV-1")
+    set_peer("smtp", :status(each(421, 450, 452, 530, 550, 551, 552, 553, 554)))
+    _ = bench.check(bad_peak)
+    expect admin().delete("{bench.path}/pending-check").status() == 204  // So there's no lapse.
+    for _ in 0..2 {
+      wait(3s)
+      move_clock(24h * 40)
+    }
+
+    wait(3s)
+    since = checkpoint()
+    set_peer("smtp", :ok)
+    move_clock(1h)
+    expect becomes_true(15m, () => since.outgoing_calls(to_lead).size == 1)
+    expect consistently(3s, () => since.outgoing_calls("MAIL").size == 1)
+  })
+}
+
 test "whatever goes wrong, the lead hears of a failure if and only if it was saved" {
   set_time_limit(5m)
   with_server(() => {
