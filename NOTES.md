@@ -26,6 +26,6 @@
 - If the database's clock goes back, an instrument's times still go forward, and until it has caught up, a result with no `taken_at` is dated when it's saved. While the clock is a minute or more behind its last write, it takes no checks, results or changes, which get 503.
 - A check gets 500, and isn't saved, if the database's clock moves on by over a minute while it's being saved, as when that clock jumps. It can be sent again.
 - A lapse shows the standards and the interval that the instrument had at its deadline.
-- A mail goes to whoever is the bench lead when it's sent. It's tried until the relay takes it or rejects the address or the message, and may arrive twice after a crash.
+- A mail goes to whoever is the bench lead when it's sent. It's tried until the relay takes it, and may arrive twice after a crash. If the relay rejects the address or the message, that's logged, and it's tried again every hour.
 - An account has one role, and no role includes another's work. ADMIN_TOKEN always signs in as account 1, even if that's given another token.
 - Instruments' names are unique. A name has up to 100 characters, and a sample's up to 200. An instrument has 1 to 100 peaks and 1 to 100 absorbances, and an interval of up to ten years. A wavelength is from 1 pm to 1 mm, and an absorbance from -100 to 100.

@@ -38,8 +38,7 @@ pub fn queue(edit tx: Tx, check: Check) {
   Alerts {}.add(edit tx, "{check.instrument_id}", Alert { check_id: check.id.value })
 }
 
-// Runs until the server stops. A mail is tried until the relay takes it, or says that it never
-// will.
+// Runs until the server stops. A mail is tried until the relay takes it.
 pub fn Mailer.run(self) {
   Alerts {}.run_calls(:one_peer, (_: Text, job: jobs.Job<Alert>) => @send(job), jobs.Options {
     give_up: :not_ever,
@@ -61,7 +60,16 @@ fn Mailer.send(self, job: jobs.Job<Alert>) {
     text: describe(profile.name, check),
   }
 
-  jobs.require_sent(mail.try_send_smtp(@relay, job.idempotency_key, email))
+  verdict = mail.try_send_smtp(@relay, job.idempotency_key, email)
+
+  // Even a flat refusal may end, as when a full mailbox is emptied or an admin corrects the
+  // address.
+  if verdict is :give_up(refusal, _) {
+    Log.line("the mail about check {job.value.check_id} is tried again in an hour: {refusal}")
+    fail jobs.again_in(1h)
+  }
+
+  jobs.require_sent(verdict)
 }
 
 fn describe(instrument_name: Str, check: Check) -> Text {
