@@ -58,6 +58,20 @@ test "the database refuses a result with the wrong flag" {
   })
 }
 
+test "the database refuses the word none as a flag" {
+  with_history(() => {
+    expect_refused(
+      """
+        insert into sample_result
+        select 99, instrument_id, sample, wavelength_pm, absorbance, taken_at, posted_at,
+          analyst_id, 'none', check_id
+        from sample_result where id = 1
+        """,
+      "known_flag",
+    )
+  })
+}
+
 // A copy of a result that names another check.
 fn result_naming(id: Int, check_id: Int?) -> Sql {
   """
