@@ -268,5 +268,15 @@ pub Migrations is db.Schema {
         """,
     ).ignorable(),
     db_rules.drop("check_uses_instruments_profile").ignorable(),
+
+    // flag_follows_latest_check alone would take 'none' for null, and the server can't read that.
+    // It's `not valid` so that an old row, which can't be mended, doesn't keep the server down.
+    db.step(
+      "limit_flags",
+      """
+        alter table sample_result add constraint known_flag
+          check (flag in ('never_checked', 'check_failed', 'check_expired')) not valid
+        """,
+    ).ignorable(),
   ]
 }
