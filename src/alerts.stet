@@ -35,19 +35,23 @@ Alert is Json { is_saved = true }
 
 // Call this in the transaction that saves the check, so that neither is kept without the other.
 pub fn queue(edit tx: Tx, check: Check) {
+  claim jobs_sql.Queue.add<Alerts, Text>.calls.size == 1
+
   Alerts {}.add(edit tx, "{check.instrument_id}", Alert { check_id: check.id.value })
 }
 
 // Runs until the server stops. A mail is tried until the relay takes it.
 pub fn Mailer.run(self) {
-  Alerts {}.run_calls(:one_peer, (_: Text, job: jobs.Job<Alert>) => @send(job), jobs.Options {
-    give_up: :not_ever,
-    try_timeout: mail.try_timeout,
-  })
+  options = jobs.Options { give_up: :not_ever, try_timeout: mail.try_timeout }
+  Alerts {}.run_calls(:one_peer, (_: Text, job: jobs.Job<Alert>) => {
+    // A job only counts as done once the relay has taken its mail.
+    claim if succeeds { mail.try_send_smtp returned :done(_) }
+
+    @send(job)
+  }, options)
 }
 
 fn Mailer.send(self, job: jobs.Job<Alert>) {
-  // A job only counts as done once the relay has taken its mail.
   claim if succeeds { mail.try_send_smtp returned :done(_) }
 
   check = row.required(db.find<Check>(access.checks(), job.value.check_id))

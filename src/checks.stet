@@ -100,6 +100,12 @@ pub fn end_missed_checks(edit tx: Tx, turn: Turn) -> Window? {
     save.calls.size == windows_missed(first, turn.now)
   }
 
+  claim before save(_, _, missed, _) {
+    if turn.now < year_10000 and turn.instrument.pending_check is some(first) {
+      missed.closes_at.micros() == first.closes_at.micros() + save.calls.size * day_micros
+    }
+  }
+
   first = try turn.instrument.pending_check
   var window = first
   while window.has_closed(turn.now) {

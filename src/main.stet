@@ -32,13 +32,13 @@ claim before turns.Turn.set_pending_check(turn, _, _) {
 
 claim never uses checks.end_missed_checks except [turns.begin]
 
+// Only /healthz is open to strangers.
+claim before http.Router.adds(_, route, _) {
+  route.entry is :credential | :staff or route.text == "GET /healthz"
+}
+
 fn add_routes(edit router: http.Router<Bearer>, mailer: Mailer) {
   from mailer
-
-  // Only /healthz is open to strangers.
-  claim before http.Router.adds(_, route, _) {
-    route.entry is :credential | :staff or route.text == "GET /healthz"
-  }
 
   accounts.add_routes(edit router)
   instruments.add_routes(edit router)

@@ -22,6 +22,9 @@ pub fn after_check(check: RecordedCheck) -> Window {
     result.due_at == check.recorded_at
   }
 
+  // A failure doesn't put off the next alarm by any more than a pass does.
+  claim result.closes_at == check.recorded_at + Duration.from_seconds(check.allowed_seconds)
+
   window = starting(check.recorded_at, check.allowed_seconds)
   if not check.passed { return window }
   Window { ..window, due_at: min(check.recorded_at + 24h, window.closes_at) }
