@@ -5,6 +5,11 @@
 - **Can a technician say when a check was measured?** No. A check's only time is when it's recorded, by the database's clock. So one that's typed in hours later qualifies the instrument from then, for the whole interval, and if it failed, it doesn't flag the results from those hours.
 - **How long is the allowed interval, and when is a check's window?** Each instrument has an interval of its own. A check's window closes when the one before it gets too old, and not at a fixed time of day, so the bench lead is mailed just as results begin to be flagged.
 - **Can one half of a check be repeated alone?** No. A daily check has both the holmium and the dichromate readings, and passes only if both halves do.
+- **Should `taken_at` be required?** It isn't, and a result without one counts as taken when it reaches the server. So a sample that's measured while the instrument is unqualified, and posted without its time after a check has passed, isn't flagged. Requiring it would close that, and refuse clients that leave it out.
+- **Should a shorter interval apply at once?** It applies from the next check. So if an admin cuts 72 hours to 8, results stay unflagged for the rest of the 72, or until a check is recorded. The alternative is to flag by the shorter of the two from the time of the change.
+- **Should auditors see when an instrument was out of service?** They don't. An admin can stop its lapses and their mail, and checks.csv then just has a gap, though results are still flagged. The alternative is a row in the history for it.
+- **What should happen after the database's clock has been far ahead by mistake?** Each day that it skipped is saved and mailed as a lapse. Once it's corrected, every instrument that was written to meanwhile gets 503 until the clock reaches that time, and no route can end that. The alternative is a way for an admin to void those records, which rule 3 forbids today.
+- **May two accounts have the same name?** They may, and the downloads show only the name, so an auditor can't tell the two apart there. The alternatives are unique names, or a column for the account's id.
 
 ## Rules that must always hold
 1. A wavelength check passes exactly when every measured peak is within its tolerance of the reference, in whole picometres. The same goes for the absorbances, and no reading can be left out.
@@ -13,11 +18,13 @@
 4. An instrument never has more than one pending check.
 5. The bench lead is mailed about every check that fails or lapses, and about no other.
 6. Only a technician records a check, only an analyst posts a result, and only an admin sets what an instrument is checked against.
+7. Once a token's replacement has been answered, nothing more is saved with the old token.
 
 ## Other rules
 - After a pass, the next check is due in 24 hours, or when the interval ends if that's sooner. After a failure, and for a new instrument, it's due at once. Either way it lapses when the interval ends.
 - A check may be recorded before it's due, and any number of times a day. Each ends the pending one.
 - After a lapse, the next check is due at once, and lapses 24 hours later. So each missed day has its own lapse and its own mail, even a day when the service was down.
+- A lapse is saved within about a second of its deadline, or by the instrument's next write. But a nonstop stream of refused writes to the instrument puts it off, along with its mail, while that lasts.
 - A lapse isn't a check for the purpose of flags. A result after one goes by the last check that was recorded.
 - A reading right at its tolerance passes, and a result right at the end of the interval isn't flagged. A check at the very same microsecond as a result isn't before it.
 - A result whose `taken_at` is ahead of the database's clock is refused, since a check could still come before it.

@@ -65,24 +65,27 @@ Proved, for all inputs:
 - Readings pass exactly when every peak and every absorbance is within its tolerance. They get no verdict unless there's one for each standard.
 - The comparisons that the mail and checks.csv are written from have each reading beside its own standard, marked as within tolerance exactly when it is. They're all within it exactly when the readings pass. Writing them out is only tested.
 - Given the latest check before a result, the result is flagged exactly when that failed, is older than its interval, or doesn't exist. Finding that check isn't proved, but the database checks it.
-- The deadline that's worked out from a pass is exactly when results begin to be flagged, and the next check is due within a day. Saving that deadline is only tested.
-- The time that's chosen for a check or a result is later than the instrument's last one, and at most a minute ahead of the clock. Reading those two under the instrument's lock is only tested.
+- The deadline that's worked out from a check is the end of its interval. After a pass, that's exactly when results begin to be flagged, and the next check is due within a day. Saving that deadline is only tested.
+- The time at which a check is recorded or a result is posted is later than the instrument's last one, and at most a minute ahead of the clock. Reading those two under the instrument's lock is only tested, as is dating a result by its arrival.
 
 Proved of every route and job, including those that are added later:
 - A check is only handed over for saving with the verdict that its readings earn by the instrument's standards.
-- A window only lapses once it has closed. Before a pending check is ended or replaced, one lapse is saved for each window that has closed by then. (The proofs about closing times hold until the year 10000.) That the job wakes at a deadline is only tested.
-- One mail is queued with each check that's saved as failed or lapsed, and with no other. Its job only succeeds once the relay has taken it. The retries, the recipient and the wording are only tested.
-- Every route but /healthz needs a token. A route for technicians, analysts or auditors admits that role and no other.
+- A window only lapses once it has closed. Before a check or a result is saved, or a pending check is replaced, one lapse is saved for each window that has closed by then. (The proofs about closing times hold until the year 10000.) That the job wakes at a deadline is only tested.
+- One mail is queued with each check that's saved as failed or lapsed, and with no other. Its job only succeeds once the relay has taken it. The retries, the recipient, and which check it tells of and in what words, are only tested.
+- Every route but /healthz needs a token. A route for technicians, analysts or auditors admits that role and no other. That a replaced token saves nothing more is only tested.
 - By their types, saving readings needs a technician, and saving a result needs an analyst. Matching a token to its role, and keeping the admin's routes to admins, are only tested.
 
-The proofs see which functions are called, and not what a SQL statement does. So they wouldn't notice an admin's route that moved a deadline by a statement of its own. They trust Stet's libraries, and that src/access.stet gives out the tables in no new way.
+The proofs see which functions are called, and not what a SQL statement does. So they wouldn't notice an admin's route that moved a deadline by a statement of its own, and the database only does if that deadline has passed. They trust Stet's libraries, and that src/access.stet gives out the tables in no new way.
 
 Checked by the database on every write, even another program's:
-- A new check's outcome follows from the readings and standards that are saved with it. Those standards, and its interval, are the instrument's.
+- A newly recorded check's outcome follows from the readings and standards that are saved with it. Those standards, and its interval, are the instrument's.
 - A new result names the latest check of its instrument before it, and its flag agrees with that check.
 - No check or result is changed or deleted, and no check is recorded with a time before a result that's already there.
-- A check isn't dated before its transaction began, nor over a minute before its commit. So a late check doesn't clear a result that has yet to be posted either, unless that was taken while the check was being saved. This goes by the database's clock, and nothing checks that clock or an analyst's `taken_at`.
+- A recorded check isn't dated before its transaction began, nor over a minute before its commit. So a late check doesn't clear a result that has yet to be posted either, unless that was taken while the check was being saved. This goes by the database's clock, and nothing checks that clock or an analyst's `taken_at`.
 - No recorded check or result is dated over a minute ahead of the clock.
 - An instrument has at most one pending check, since that's kept in its own row.
+- Once its deadline has passed, that deadline, its standards and its interval only change along with a lapse for each missed day, which shows them as they were.
 
-The rest is only tested, including the locking and the downloads. The tests run the server on a simulated clock with crashes, outages and races, and race two real copies. They compare its checks, flags and mail with a plain model, as two instruments are used, changed, taken out of service and left through restarts. They also find the routes by themselves, try each as each role, and search for a request that gets a 500. Mail has only been sent to a simulated relay, with no login.
+The database doesn't check that another program's numbers are in the server's ranges, or that a lapse which it adds was due. Nor did these rules look at the rows from before they were added.
+
+The rest is only tested, including the locking and the downloads. The tests run the server on a simulated clock with crashes, outages and races, and race two real copies. They compare its checks, flags and mail with a plain model, as two instruments are used, changed, taken out of service and left through restarts. They also find the routes by themselves, try each as each role, and search for a request that gets a 500. Their mail goes to a simulated relay, with no login.
