@@ -52,6 +52,34 @@ test "a late check doesn't clear a result that was taken before it, whenever tha
   })
 }
 
+// A result whose `taken_at` is this JSON, or is left out.
+fn sample_with(taken_at: Str?) -> Text {
+  fields = `"sample":"S-1","wavelength_pm":260000,"absorbance":0.4312`
+  if taken_at is some(value) { "\{{fields},\"taken_at\":{value}}" } else { "\{{fields}}" }
+}
+
+test "a result that's posted after a late check has to say when it was taken" {
+  with_server(() => {
+    bench = Bench.new("UV-1")
+    path = "{bench.path}/results"
+    failure = bench.technician.post("{bench.path}/checks", bad_peak)
+    move_clock(1h)
+    taken_at = lab.now()
+    move_clock(1h)
+    _ = bench.check(good)
+
+    for unsaid in [none, some("null"), some(`""`), some(`"NOW"`), some(`"today"`)] {
+      refused = bench.analyst.post(path, sample_with(unsaid))
+      expect refused.status() == 400 and refused.text_at("field") == "taken_at"
+    }
+
+    expect bench.analyst.get(path).int_at("items.size") == 0
+    posted = bench.post(taken_at)
+    expect posted.status() == 201 and posted.text_at("flag") == "check_failed"
+    expect posted.int_at("check_id") == failure.int_at("id")
+  })
+}
+
 test "a check doesn't clear a result that had already been sent, and was waiting for its turn" {
   with_server(() => {
     bench = Bench.new("UV-1")
