@@ -1,3 +1,4 @@
+import json
 import tasks
 import server/scenarios { move_clock, wait }
 import ./lab { Bench, admin, bad_absorbance, bad_peak, good, moment_at, with_server }
@@ -77,6 +78,60 @@ test "a result that's posted after a late check has to say when it was taken" {
     posted = bench.post(taken_at)
     expect posted.status() == 201 and posted.text_at("flag") == "check_failed"
     expect posted.int_at("check_id") == failure.int_at("id")
+  })
+}
+
+// What a client may put for `taken_at`.
+type Said = nothing | anything(json.Sample) | time(minutes_ago: Minutes, Spelling) | now(Spelling)
+
+type Minutes = Int where -60 <= it <= 180
+type Spelling = plain | upper | lower | padded | cut_short | in_a_list
+type Sayings = List<Said> where it.size <= 24
+
+fn Spelling.json_of(self, text: Str) -> Text {
+  match self {
+    :plain => json.quote(text)
+    :upper => json.quote(text.upper_ascii())
+    :lower => json.quote(text.lower_ascii())
+    :padded => json.quote("{text} ")
+    :cut_short => json.quote(text.first_bytes(text.size - 1))
+    :in_a_list => "[{json.quote(text)}]"
+  }
+}
+
+fn Said.json(self) -> Text? {
+  match self {
+    :nothing => none
+    :anything(value) => json.encode(value.tree())
+    :time(minutes_ago, spelling) => spelling.json_of("{lab.now() - 1m * minutes_ago}")
+    :now(spelling) => spelling.json_of("now")
+  }
+}
+
+test "a result is saved with the time that its analyst gave, or not at all" (sayings: Sayings) {
+  set_time_limit(5m)
+  with_server(() => {
+    bench = Bench.new("UV-1")
+    path = "{bench.path}/results"
+    var saved = 0
+    for said in sayings {
+      (value, sent_at) = (said.json(), lab.now())
+      reply = bench.analyst.post(path, sample_with(value))
+      stated = if value is some(text) { json.try_decode<Moment>(text) } else { none }
+      if value == `"now"` {
+        expect sent_at <= moment_at(reply, "taken_at") <= moment_at(reply, "posted_at")
+        saved += 1
+      } else if stated is some(at) and at <= sent_at {
+        expect moment_at(reply, "taken_at") == at
+        saved += 1
+      } else if stated is not none {
+        expect reply.status() == 400 and reply.text_at("code") == "in_the_future"
+      } else {
+        expect reply.status() == 400 and reply.text_at("field") == "taken_at"
+      }
+    }
+
+    expect bench.analyst.get(path).int_at("items.size") == saved
   })
 }
 
