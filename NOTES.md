@@ -5,7 +5,6 @@
 - **Can a technician say when a check was measured?** No. A check's only time is when it's recorded, by the database's clock. So one that's typed in hours later qualifies the instrument from then, for the whole interval, and if it failed, it doesn't flag the results from those hours.
 - **How long is the allowed interval, and when is a check's window?** Each instrument has an interval of its own. A check's window closes when the one before it gets too old, and not at a fixed time of day, so the bench lead is mailed just as results begin to be flagged.
 - **Can one half of a check be repeated alone?** No. A daily check has both the holmium and the dichromate readings, and passes only if both halves do.
-- **Should `taken_at` be required?** It isn't, and a result without one counts as taken when it reaches the server. So a sample that's measured while the instrument is unqualified, and posted without its time after a check has passed, isn't flagged. Requiring it would close that, and refuse clients that leave it out.
 - **Should a shorter interval apply at once?** It applies from the next check. So if an admin cuts 72 hours to 8, results stay unflagged for the rest of the 72, or until a check is recorded. The alternative is to flag by the shorter of the two from the time of the change.
 - **Should auditors see when an instrument was out of service?** They don't. An admin can stop its lapses and their mail, and checks.csv then just has a gap, though results are still flagged. The alternative is a row in the history for it.
 - **What should happen after the database's clock has been far ahead by mistake?** Each day that it skipped is saved and mailed as a lapse. Once it's corrected, every instrument that was written to meanwhile gets 503 until the clock reaches that time, and no route can end that. The alternative is a way for an admin to void those records, which rule 3 forbids today.
@@ -14,11 +13,12 @@
 ## Rules that must always hold
 1. A wavelength check passes exactly when every measured peak is within its tolerance of the reference, in whole picometres. The same goes for the absorbances, and no reading can be left out.
 2. A result is flagged exactly when the latest check before it failed, or is older than the allowed interval, or there is none.
-3. A check that's recorded late never clears the flag on a result that was taken before it was recorded. Nothing in the history is ever changed or removed.
+3. A check that's recorded late never clears the flag on a result that was taken before it was recorded, including one that's sent as `"now"`. Nothing in the history is ever changed or removed.
 4. An instrument never has more than one pending check.
 5. The bench lead is mailed about every check that fails or lapses, and about no other.
 6. Only a technician records a check, only an analyst posts a result, and only an admin sets what an instrument is checked against.
 7. Once a token's replacement has been answered, nothing more is saved with the old token.
+8. No result is saved unless its analyst said when it was taken.
 
 ## Other rules
 - After a pass, the next check is due in 24 hours, or when the interval ends if that's sooner. After a failure, and for a new instrument, it's due at once. Either way it lapses when the interval ends.
@@ -30,7 +30,7 @@
 - A result whose `taken_at` is ahead of the database's clock is refused, since a check could still come before it.
 - New standards or a new interval apply from the next check. They don't move the pending check's deadline.
 - An instrument that's out of service gets no lapses, and so no mail as its last pass runs out. Its results are still taken, and flagged by the usual rule.
-- If the database's clock goes back, an instrument's times still go forward, and until it has caught up, a result with no `taken_at` is dated when it's saved. While the clock is a minute or more behind its last write, it takes no checks, results or changes, which get 503.
+- If the database's clock goes back, an instrument's times still go forward, and until it has caught up, a result that's sent as `"now"` is dated when it's saved. While the clock is a minute or more behind its last write, it takes no checks, results or changes, which get 503.
 - A check gets 500, and isn't saved, if the database's clock moves on by over a minute while it's being saved, as when that clock jumps. It can be sent again.
 - A lapse shows the standards and the interval that the instrument had at its deadline.
 - A mail goes to whoever is the bench lead when it's sent. It's tried until the relay takes it, and may arrive twice after a crash. If the relay rejects the address or the message, that's logged, and it's tried again every hour.

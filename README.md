@@ -34,15 +34,17 @@ In another shell that has the same ADMIN_TOKEN:
 
     # A check passes, so the result after it has "flag": null.
     as $TESS /instruments/1/checks --json '{"holmium_pm": [241200, 536500], "dichromate": [0.751]}'
-    as $ANA /instruments/1/results --json '{"sample": "S-1", "wavelength_pm": 260000, "absorbance": 0.4312}'
+    as $ANA /instruments/1/results --json '{"sample": "S-1", "wavelength_pm": 260000, "absorbance": 0.4312, "taken_at": "now"}'
 
     # One fails, so the lead is mailed, and the next result has "flag": "check_failed".
     as $TESS /instruments/1/checks --json '{"holmium_pm": [243000, 536500], "dichromate": [0.751]}'
-    as $ANA /instruments/1/results --json '{"sample": "S-2", "wavelength_pm": 260000, "absorbance": 0.4407}'
+    as $ANA /instruments/1/results --json '{"sample": "S-2", "wavelength_pm": 260000, "absorbance": 0.4407, "taken_at": "now"}'
 
     as $AUD /instruments/1/flags.csv
 
-Wavelengths are whole picometres, and absorbances have up to six places. A check's readings go in the order of the instrument's standards. A result may have a `taken_at` in RFC 3339, which is otherwise when it reached the server. Its `flag` is null, `check_failed`, `check_expired` or `never_checked`.
+Wavelengths are whole picometres, and absorbances have up to six places. A check's readings go in the order of the instrument's standards. A result's `flag` is null, `check_failed`, `check_expired` or `never_checked`.
+
+A result has to have a `taken_at`. That's a time in RFC 3339, or exactly `"now"` for a result that's sent as it's measured, which is dated by when it reached the server. **The service trusts the analyst's `taken_at`, so `"now"` is wrong for a sample that was measured earlier.** Such a result would be judged by any check that has been recorded since, and its flag can never be corrected.
 
 | Route | Who | |
 |-|-|-|
@@ -66,7 +68,7 @@ Proved, for all inputs:
 - The comparisons that the mail and checks.csv are written from have each reading beside its own standard, marked as within tolerance exactly when it is. They're all within it exactly when the readings pass. Writing them out is only tested.
 - Given the latest check before a result, the result is flagged exactly when that failed, is older than its interval, or doesn't exist. Finding that check isn't proved, but the database checks it.
 - The deadline that's worked out from a check is the end of its interval. After a pass, that's exactly when results begin to be flagged, and the next check is due within a day. Saving that deadline is only tested.
-- The time at which a check is recorded or a result is posted is later than the instrument's last one, and at most a minute ahead of the clock. Reading those two under the instrument's lock is only tested, as is dating a result by its arrival.
+- The time at which a check is recorded or a result is posted is later than the instrument's last one, and at most a minute ahead of the clock. Reading those two under the instrument's lock is only tested, as are requiring `taken_at` and dating `"now"` by its arrival.
 
 Proved of every route and job, including those that are added later:
 - A check is only handed over for saving with the verdict that its readings earn by the instrument's standards.

@@ -76,9 +76,15 @@ pub const good: Str = `{"holmium_pm":[242130,533640],"dichromate":[0.758]}`
 pub const bad_peak: Str = `{"holmium_pm":[242130,533639],"dichromate":[0.758]}`
 pub const bad_absorbance: Str = `{"holmium_pm":[242130,533640],"dichromate":[0.758001]}`
 
-pub fn sample(taken_at: Moment? = none) -> Text {
+// A result whose `taken_at` is this JSON, or is left out.
+pub fn sample_with(taken_at: Str?) -> Text {
   fields = `"sample":"S-1","wavelength_pm":260000,"absorbance":0.4312`
-  if taken_at is some(at) { "\{{fields},\"taken_at\":\"{at}\"}" } else { "\{{fields}}" }
+  if taken_at is some(value) { "\{{fields},\"taken_at\":{value}}" } else { "\{{fields}}" }
+}
+
+// With no time, it's sent as "now".
+pub fn sample(taken_at: Moment? = none) -> Text {
+  sample_with(if taken_at is some(at) { json.encode(at) } else { `"now"` })
 }
 
 pub fn flag_of(posted: Reply) -> Text {

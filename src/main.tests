@@ -136,8 +136,9 @@ fn Model.check(edit self, errors: Spread) {
 }
 
 fn Model.post(edit self, taken_at: Moment?) {
-  reply = @bench.post(taken_at)
+  (sent_at, reply) = (lab.now(), @bench.post(taken_at))
   at = taken_at else moment_at(reply, "taken_at")
+  if taken_at is none { expect sent_at <= at <= moment_at(reply, "posted_at") }
   expect (reply.json_at("flag"), reply.json_at("check_id")) == @flag(at)
   @results.push(at)
 }

@@ -22,11 +22,30 @@ pub fn add_routes(edit router: http.Router<Bearer>) {
 
 type SampleName = Text where 1 <= it.char_count() <= 200
 
+// Only the analyst knows when a sample was measured, so there's no default. "now" is for a result
+// that's sent as it's measured.
+type TakenAt = now | at(Moment)
+
+TakenAt is Shown, FromText {
+  misfit = `must be a date and time, such as 2026-01-02T03:04:05Z, or "now"`
+
+  fn text(self) -> Text {
+    match self {
+      :now => "now"
+      :at(moment) => "{moment}"
+    }
+  }
+
+  fn read(text: Str) -> TakenAt? {
+    if text == "now" { :now } else { :at(try json.try_decode<Moment>(json.quote(text))) }
+  }
+}
+
 data NewResult is Json {
   sample: SampleName,
   wavelength_pm: Wavelength,
   absorbance: Absorbance,
-  taken_at: Moment? = none,
+  taken_at: TakenAt,
 }
 
 // `check_id` is the latest check before `taken_at`, which decided the flag.
@@ -53,9 +72,12 @@ fn post(
   new: NewResult,
 ) -> Created<SampleResult> {
   turn = turns.begin(edit tx, id)
+  taken_at = match new.taken_at {
+    :at(moment) => moment
+    // It was taken before it was sent, so a check that it has waited behind mustn't count.
+    :now => turn.time_of(analyst.arrived)
+  }
 
-  // It was taken before it was sent, so a check that it has waited behind mustn't count.
-  taken_at = new.taken_at else turn.time_of(analyst.arrived)
   if taken_at > turn.now {
     fail error.bad_request("taken_at is later than the database's clock.", code: "in_the_future")
   }

@@ -53,12 +53,6 @@ test "a late check doesn't clear a result that was taken before it, whenever tha
   })
 }
 
-// A result whose `taken_at` is this JSON, or is left out.
-fn sample_with(taken_at: Str?) -> Text {
-  fields = `"sample":"S-1","wavelength_pm":260000,"absorbance":0.4312`
-  if taken_at is some(value) { "\{{fields},\"taken_at\":{value}}" } else { "\{{fields}}" }
-}
-
 test "a result that's posted after a late check has to say when it was taken" {
   with_server(() => {
     bench = Bench.new("UV-1")
@@ -70,7 +64,7 @@ test "a result that's posted after a late check has to say when it was taken" {
     _ = bench.check(good)
 
     for unsaid in [none, some("null"), some(`""`), some(`"NOW"`), some(`"today"`)] {
-      refused = bench.analyst.post(path, sample_with(unsaid))
+      refused = bench.analyst.post(path, lab.sample_with(unsaid))
       expect refused.status() == 400 and refused.text_at("field") == "taken_at"
     }
 
@@ -116,7 +110,7 @@ test "a result is saved with the time that its analyst gave, or not at all" (say
     var saved = 0
     for said in sayings {
       (value, sent_at) = (said.json(), lab.now())
-      reply = bench.analyst.post(path, sample_with(value))
+      reply = bench.analyst.post(path, lab.sample_with(value))
       stated = if value is some(text) { json.try_decode<Moment>(text) } else { none }
       if value == `"now"` {
         expect sent_at <= moment_at(reply, "taken_at") <= moment_at(reply, "posted_at")
@@ -133,6 +127,41 @@ test "a result is saved with the time that its analyst gave, or not at all" (say
 
     expect bench.analyst.get(path).int_at("items.size") == saved
   })
+}
+
+test "a result that's sent as now gets a time, which a retry doesn't change" {
+  with_server(() => {
+    bench = Bench.new("UV-1")
+    passed_at = bench.check(good)
+    (analyst, path) = (bench.analyst.with_header("idempotency-key", "k"), "{bench.path}/results")
+    posted = analyst.post(path, lab.sample_with(`"now"`))
+    expect posted.status() == 201 and posted.json_at("flag") == "null"
+    taken_at = moment_at(posted, "taken_at")
+    expect passed_at < taken_at <= moment_at(posted, "posted_at")
+
+    wait(3s)
+    expect analyst.post(path, lab.sample_with(`"now"`)).body == posted.body
+    rows = lab.add_account("Aud", "auditor").get("{bench.path}/flags.csv").body.lines()
+    expect rows.size == 2 and rows[1].replace("\"", "").starts_with("1,S-1,{taken_at},")
+  })
+}
+
+test "a time is read in each of the forms that JSON has for one" {
+  time = each(
+    "2027-03-01T10:00:00+01:00",
+    "2027-03-01t09:00:00z",
+    "2027-03-01 09:00:00Z",
+    "2027-03-01T09:00:00.123456789Z",
+    "2016-12-31T23:59:60Z",
+    "0000-01-01T00:00:00+01:00",
+    "9999-12-31T23:59:59-01:00",
+    "2027-03-01T09:00:00",
+    "2027-03-01",
+    "1803891600",
+  )
+
+  expect json.try_decode<TakenAt>(json.quote(time))
+    == json.try_decode<Moment>(json.quote(time)).map(moment => TakenAt.at(moment))
 }
 
 test "a check doesn't clear a result that had already been sent, and was waiting for its turn" {
@@ -181,7 +210,7 @@ fn post_behind(crowd: Size, was_qualified: Bool) {
   })
 }
 
-test "a result with no time of its own is judged as of its arrival, whatever it waits for" {
+test "a result that's sent as now is judged as of its arrival, whatever it waits for" {
   set_time_limit(5m)
   post_behind(each(0, 1, 4, 24), each(false, true))
 }

@@ -60,7 +60,7 @@ def moment(text):
     return datetime.fromisoformat(text.replace("Z", "+00:00"))
 
 
-SAMPLE = {"sample": "S-1", "wavelength_pm": 260000, "absorbance": 0.4312}
+SAMPLE = {"sample": "S-1", "wavelength_pm": 260000, "absorbance": 0.4312, "taken_at": "now"}
 
 
 def racing_writes_get_the_right_flags(technician, analyst, auditor):
