@@ -1,5 +1,5 @@
 import tasks
-import server/scenarios { becomes_true, consistently, kill, move_clock, start }
+import server/scenarios { becomes_true, checkpoint, consistently, kill, move_clock, start, wait }
 import ./lab { Bench, admin, bad_absorbance, bad_peak, good, moment_at, with_server }
 
 with scenarios
@@ -151,5 +151,54 @@ test "an instrument that's out of service misses no more checks, until one is re
 
     back_at = bench.check(good)
     expect moment_at(admin().get(bench.path), "pending_check.closes_at") == back_at + 26h
+  })
+}
+
+// Twelve clients each repeat `refuse` from a second before the instrument's deadline until the
+// lapse has had a second to be saved.
+fn expect_lapse_despite(bench: Bench, refuse: concurrent fn(Int)) {
+  (before, since) = (admin().get(bench.path), checkpoint())
+  deadline = moment_at(before, "pending_check.closes_at")
+  move_clock(deadline - 1s - lab.now())
+  _ = tasks.all(
+    () => tasks.each_index(12, client => {
+      while lab.now() < deadline + 1200ms { refuse(client) }
+    }),
+    () => {
+      wait(deadline + 1s - lab.now())
+      expect bench.outcomes() == ["lapsed"]
+    },
+  )
+
+  wait(2s)
+  expect bench.outcomes() == ["lapsed"] and since.outgoing_calls("MAIL").size == 1
+  expect moment_at(admin().get("{bench.path}/checks"), "items.0.ended_at") == deadline
+  expect admin().get("{bench.path}/results").int_at("items.size") == 0
+  expect admin().get(bench.path).json_at("profile") == before.json_at("profile")
+}
+
+test "results that are refused, nonstop, don't hold back a lapse" {
+  with_server(() => {
+    bench = Bench.new("UV-1")
+    expect_lapse_despite(bench, _ => {
+      expect bench.post(lab.now() + 1h).text_at("code") == "in_the_future"
+    })
+  })
+}
+
+test "nor do checks and changes that are refused" {
+  with_server(() => {
+    bench = Bench.new("UV-1")
+    move_clock(1h)
+    _ = lab.register("UV-2")
+    one_peak = `{"holmium_pm":[241130],"dichromate":[0.748]}`
+    expect_lapse_despite(bench, client => {
+      if client < 6 {
+        refused = bench.technician.post("{bench.path}/checks", one_peak)
+        expect refused.text_at("code") == "wrong_readings"
+      } else {
+        expect admin().patch(bench.path, `{"name":"UV-2"}`).status() == 409
+      }
+    })
   })
 }

@@ -1,8 +1,8 @@
 #!/usr/bin/env python3
 """Runs two copies of the built server on one database, by the real clock."""
-import csv, io, json, os, subprocess, time, urllib.request
+import csv, io, json, os, subprocess, time, urllib.error, urllib.request
 from concurrent.futures import ThreadPoolExecutor
-from datetime import datetime
+from datetime import datetime, timedelta, timezone
 
 ADMIN = "an-admin-token-for-this-script"
 PORTS = [int(os.environ["PORT"]), int(os.environ["PORT"]) + 1]
@@ -116,6 +116,57 @@ def a_busy_instrument_lapses_on_time(technician, analyst):
     wait_until(lambda: mails("Crowded: the daily check lapsed") == 1)
 
 
+def refusal(*request, copy):
+    """Returns the status and the code of a request that has to be refused."""
+    try:
+        saved = call(*request, copy=copy)
+    except urllib.error.HTTPError as reply:
+        return reply.code, json.load(reply).get("code")
+    raise AssertionError(f"it was accepted: {saved}")
+
+
+def now():
+    return datetime.now(timezone.utc)
+
+
+def lapses_on_time_despite(name, refusals):
+    """For 10 seconds, twelve clients each repeat one of `refusals`, as (request, answer)."""
+    path = register(name, 2)
+    closes_at = moment(call(ADMIN, "GET", path)["pending_check"]["closes_at"])
+
+    def repeat(client):
+        (token, method, route, body), answer = refusals[client % len(refusals)]
+        while now() < closes_at + timedelta(seconds=8):
+            assert refusal(token, method, path + route, body, copy=client // 6) == answer
+
+    def checks():
+        listed = call(ADMIN, "GET", f"{path}/checks")["items"]
+        return [(check["outcome"], moment(check["ended_at"])) for check in listed]
+
+    with ThreadPoolExecutor(12) as pool:
+        clients = pool.map(repeat, range(12))
+        wait_until(checks)
+        delay = (now() - closes_at).total_seconds()
+        list(clients)
+
+    assert delay < 1.5, f"the lapse was saved {delay} s after its deadline"
+    assert checks() == [("lapsed", closes_at)]
+    assert mails(f"{name}: the daily check lapsed") == 1
+    assert call(ADMIN, "GET", f"{path}/results")["items"] == []
+    assert call(ADMIN, "GET", path)["profile"]["name"] == name
+
+
+def refused_requests_hold_back_no_lapse(technician, analyst):
+    early = SAMPLE | {"taken_at": (now() + timedelta(hours=1)).isoformat()}
+    from_the_future = (analyst, "POST", "/results", early), (400, "in_the_future")
+    lapses_on_time_despite("Fast clock", [from_the_future])
+
+    short = readings(True) | {"dichromate": []}
+    reading_left_out = (technician, "POST", "/checks", short), (400, "wrong_readings")
+    name_taken = (ADMIN, "PATCH", "", {"name": "Fast clock"}), (409, None)
+    lapses_on_time_despite("Careless", [reading_left_out, name_taken])
+
+
 def the_largest_checks_fit(technician, auditor):
     path = register("\N{MICROSCOPE}" * 100, 315_360_000, size=100)
     for _ in range(100):
@@ -145,6 +196,7 @@ try:
     racing_writes_get_the_right_flags(**tokens)
     a_window_lapses_once(tokens["auditor"])
     a_busy_instrument_lapses_on_time(tokens["technician"], tokens["analyst"])
+    refused_requests_hold_back_no_lapse(tokens["technician"], tokens["analyst"])
     the_largest_checks_fit(tokens["technician"], tokens["auditor"])
 except BaseException:
     for port in PORTS[: len(servers)]:
