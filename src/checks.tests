@@ -4,6 +4,8 @@ import ./lab { Bench, admin, bad_absorbance, bad_peak, good, moment_at, with_ser
 
 with scenarios
 
+const one_peak: Str = `{"holmium_pm":[241130],"dichromate":[0.748]}`
+
 test "a pass schedules tomorrow's check, and a failure asks for another at once" {
   with_server(() => {
     (path, tess) = (lab.register("UV-1"), lab.add_account("Tess", "technician"))
@@ -37,7 +39,6 @@ test "only a technician records a check, with all of its readings and no time of
       expect other.post("{path}/checks", good).status() == 403
     }
 
-    one_peak = `{"holmium_pm":[241130],"dichromate":[0.748]}`
     expect tess.post("{path}/checks", one_peak).text_at("code") == "wrong_readings"
     backdated = good.replace("\{", `{"ended_at":"2027-02-01T00:00:00Z",`)
     expect tess.post("{path}/checks", backdated).status() == 400
@@ -154,15 +155,23 @@ test "an instrument that's out of service misses no more checks, until one is re
   })
 }
 
-// Twelve clients each repeat `refuse` from a second before the instrument's deadline until the
-// lapse has had a second to be saved.
-fn expect_lapse_despite(bench: Bench, refuse: concurrent fn(Int)) {
+// Each client repeats `send` from a second before the instrument's deadline until the lapse has had
+// a second to be saved. Meanwhile another program keeps the instruments in `locked` locked.
+fn expect_lapse_despite(
+  bench: Bench,
+  clients: Size = 12,
+  locked: [Int] = [],
+  send: concurrent fn(Int),
+) {
   (before, since) = (admin().get(bench.path), checkpoint())
   deadline = moment_at(before, "pending_check.closes_at")
   move_clock(deadline - 1s - lab.now())
   _ = tasks.all(
-    () => tasks.each_index(12, client => {
-      while lab.now() < deadline + 1200ms { refuse(client) }
+    () => if not locked.is_empty() {
+      lab.execute_slowly("update instrument set name = name where id = any({locked})", 2500ms)
+    },
+    () => tasks.each_index(clients, client => {
+      while lab.now() < deadline + 1200ms { send(client) }
     }),
     () => {
       wait(deadline + 1s - lab.now())
@@ -171,7 +180,8 @@ fn expect_lapse_despite(bench: Bench, refuse: concurrent fn(Int)) {
   )
 
   wait(2s)
-  expect bench.outcomes() == ["lapsed"] and since.outgoing_calls("MAIL").size == 1
+  expect bench.outcomes() == ["lapsed"]
+  expect since.outgoing_calls("MAIL").count(mail => mail.contains("of UV-1 lapsed")) == 1
   expect moment_at(admin().get("{bench.path}/checks"), "items.0.ended_at") == deadline
   expect admin().get("{bench.path}/results").int_at("items.size") == 0
   expect admin().get(bench.path).json_at("profile") == before.json_at("profile")
@@ -191,7 +201,6 @@ test "nor do checks and changes that are refused" {
     bench = Bench.new("UV-1")
     move_clock(1h)
     _ = lab.register("UV-2")
-    one_peak = `{"holmium_pm":[241130],"dichromate":[0.748]}`
     expect_lapse_despite(bench, client => {
       if client < 6 {
         refused = bench.technician.post("{bench.path}/checks", one_peak)
@@ -199,6 +208,66 @@ test "nor do checks and changes that are refused" {
       } else {
         expect admin().patch(bench.path, `{"name":"UV-2"}`).status() == 409
       }
+    })
+  })
+}
+
+// Requests that end at each stage of a write: the sign-in, the role, the idempotency key, the
+// handler, the database's constraints and the commit.
+type Stream =
+  | unknown_token
+  | wrong_role
+  | under_one_key
+  | from_the_future
+  | reading_left_out
+  | bad_address
+  | swapping_names
+  | accepted
+
+fn Stream.send(self, bench: Bench, path: Str, client: Int) {
+  (results, ahead) = ("{path}/results", lab.sample(lab.now() + 1h))
+  (reply, status) = match self {
+    :unknown_token => (lab.with_token("Eve", "one that nobody issued").post(results, ahead), 401)
+    :wrong_role => (bench.technician.post(results, ahead), 403)
+    :under_one_key => (bench.analyst.with_header("idempotency-key", "k").post(results, ahead), 400)
+    :from_the_future => (bench.analyst.post(results, ahead), 400)
+    :reading_left_out => (bench.technician.post("{path}/checks", one_peak), 400)
+    :bad_address => (admin().patch(path, `{"lead_email":"nobody"}`), 400)
+    :swapping_names => {
+      (id, other) = if client % 2 == 0 { (1, 2) } else { (2, 1) }
+      (admin().patch("/instruments/{id}", "\{\"name\":\"UV-{other}\"}"), 409)
+    }
+    :accepted => (admin().patch(path, `{"lead_email":"lead@lab.example"}`), 200)
+  }
+
+  expect reply.status() == status
+}
+
+type Target = itself | another | another_that_is_locked
+
+// 24 clients are more than the server has connections to the database.
+test "no stream of requests holds back a lapse, whichever instrument it's for" {
+  set_time_limit(5m)
+  (stream, target) = (each(Stream.all), each(Target.all))
+  with_server(() => {
+    bench = Bench.new("UV-1")
+    move_clock(1h)
+    other = lab.register("UV-2")
+    path = if target is :itself { bench.path } else { other }
+    locked: List<Int> = if target is :another_that_is_locked { [2] } else { [] }
+    expect_lapse_despite(bench, 24, locked, client => stream.send(bench, path, client))
+  })
+}
+
+test "overdue instruments that another program has locked hold back no other's lapse" {
+  set_time_limit(5m)
+  (locked, clients) = each((1, 12), (20, 0))
+  with_server(() => {
+    for i in 0..locked { _ = lab.register("Locked {i}") }
+    bench = Bench.new("UV-1")
+    ids = List.filled_by(locked, i => i + 1)
+    expect_lapse_despite(bench, clients, ids, client => {
+      Stream.from_the_future.send(bench, bench.path, client)
     })
   })
 }

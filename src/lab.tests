@@ -40,12 +40,12 @@ pub fn moment_at(reply: Reply, field: Str) -> Moment {
   time.parse(reply.text_at(field)) else panic("that isn't a time")
 }
 
-// Runs the statement, and commits two seconds later. A transaction can't sleep, so it keeps busy.
-pub fn execute_slowly(statement: Sql) {
+// Runs the statement, and commits after `delay`. A transaction can't sleep, so it keeps busy.
+pub fn execute_slowly(statement: Sql, delay: Duration = 2s) {
   with db.Pool = db.new_pool(), Db = test_db.of_scene() {
     db.transaction(tx => {
       _ = tx.execute_one<Int>(db.unchecked(statement))
-      until = Clock.monotonic() + 2s
+      until = Clock.monotonic() + delay
       while Clock.monotonic() < until { _ = tx.one<Int>("select 1") }
     })
   }
