@@ -87,9 +87,19 @@ fn change(
   patch: http.Patch<Profile>,
 ) -> Instrument {
   current = Editable { id, profile: turns.begin(edit tx, id).instrument.profile }
+  profile = patch.applied_to(current.profile)
+  if profile.name != current.profile.name { refuse_taken_name(edit tx, profile.name) }
+
   rows = access.instruments_for_admin(admin)
-  tx.save(rows, current, Editable { id, profile: patch.applied_to(current.profile) })
+  tx.save(rows, current, Editable { id, profile })
   row.required(tx.find<Stored>(rows, id)).instrument()
+}
+
+// The unique index gives the same answer, but first waits for the other instrument's turn to end.
+// That wait, or a deadlock, would keep this instrument locked and so hold back its lapse.
+fn refuse_taken_name(edit tx: Tx, name: Name) {
+  owner = tx.one<Int>("select id from {access.instruments()} where name = {name}")
+  if owner is not none { fail error.conflict("it already exists") }
 }
 
 fn list(_: SignedIn<Bearer>, paging: owned.Wanted<100>) -> Page<Instrument> {

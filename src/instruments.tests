@@ -1,5 +1,5 @@
 import tasks
-import server/scenarios { anonymous, becomes_true, checkpoint, move_clock }
+import server/scenarios { anonymous, becomes_true, checkpoint, move_clock, wait }
 import ./lab { Bench, admin, moment_at, with_server }
 
 with scenarios
@@ -116,5 +116,34 @@ test "mail goes to the new bench lead, and a bad change is refused" {
 
     _ = bench.check(lab.bad_peak)
     expect becomes_true(5s, () => since.outgoing_calls("MAIL new@lab.example").size == 1)
+  })
+}
+
+test "a name that's taken is refused without a wait for the instrument that has it" {
+  with_server(() => {
+    (path, _) = (lab.register("UV-1"), lab.register("UV-2"))
+    _ = tasks.all(
+      () => lab.execute_slowly("update instrument set name = name where id = 2"),
+      () => {
+        wait(500ms)
+        sent_at = lab.now()
+        refused = admin().patch(path, `{"name":"UV-2"}`)
+        expect refused.status() == 409 and refused.body == `{"error":"it already exists"}`
+        expect lab.now() < sent_at + 500ms
+      },
+    )
+
+    expect admin().patch(path, `{"name":"UV-1"}`).status() == 200
+  })
+}
+
+test "of two instruments that are given one name at once, one gets it" {
+  with_server(() => {
+    paths: List<Text> = [lab.register("UV-1"), lab.register("UV-2")]
+    statuses = simulate(only: [], () => {
+      tasks.map(paths, path => admin().patch(path, `{"name":"UV-3"}`).status())
+    })
+
+    expect statuses.sorted() == [200, 409]
   })
 }
