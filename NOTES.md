@@ -19,12 +19,14 @@
 6. Only a technician records a check, only an analyst posts a result, and only an admin sets what an instrument is checked against.
 7. Once a token's replacement has been answered, nothing more is saved with the old token.
 8. No result is saved unless its analyst said when it was taken.
+9. No stream of requests, accepted or refused, holds back a lapse, and each lapse is saved once.
 
 ## Other rules
 - After a pass, the next check is due in 24 hours, or when the interval ends if that's sooner. After a failure, and for a new instrument, it's due at once. Either way it lapses when the interval ends.
 - A check may be recorded before it's due, and any number of times a day. Each ends the pending one.
 - After a lapse, the next check is due at once, and lapses 24 hours later. So each missed day has its own lapse and its own mail, even a day when the service was down.
-- A lapse is saved within about a second of its deadline, or by the instrument's next write. But a nonstop stream of refused writes to the instrument puts it off, along with its mail, while that lasts.
+- A lapse is saved, and its mail queued, within about a second of its deadline.
+- A refused request saves nothing of what it asked for, so a retry under its `idempotency-key` is judged afresh.
 - A lapse isn't a check for the purpose of flags. A result after one goes by the last check that was recorded.
 - A reading right at its tolerance passes, and a result right at the end of the interval isn't flagged. A check at the very same microsecond as a result isn't before it.
 - A result whose `taken_at` is ahead of the database's clock is refused, since a check could still come before it.

@@ -12,7 +12,7 @@ For production, `stet release` builds it in out/.
 
 | Setting | |
 |-|-|
-| `DATABASE_URL` | The Postgres database |
+| `DATABASE_URL` | The Postgres database. Each copy opens up to 16 connections for requests and mail, and up to 6 more for lapses |
 | `ADMIN_TOKEN` | The first admin's token, of at least 16 bytes |
 | `SMTP`, `SMTP_LOGIN` | The mail relay as HOST:PORT, which has to offer TLS, and its login as user:password@HOST if it needs one |
 | `MAIL_FROM` | The address that mail comes from |
@@ -72,7 +72,7 @@ Proved, for all inputs:
 
 Proved of every route and job, including those that are added later:
 - A check is only handed over for saving with the verdict that its readings earn by the instrument's standards.
-- A window only lapses once it has closed. Before a check or a result is saved, or a pending check is replaced, one lapse is saved for each window that has closed by then. (The proofs about closing times hold until the year 10000.) That the job wakes at a deadline is only tested.
+- A window only lapses once it has closed. Before a check or a result is saved, or a pending check is replaced, one lapse is saved for each window that has closed by then. (The proofs about closing times hold until the year 10000.) That a lapse is saved on time, whatever requests are being sent or refused, is only tested.
 - One mail is queued with each check that's saved as failed or lapsed, and with no other. Its job only succeeds once the relay has taken it. The retries, the recipient, and which check it tells of and in what words, are only tested.
 - Every route but /healthz needs a token. A route for technicians, analysts or auditors admits that role and no other. That a replaced token saves nothing more is only tested.
 - By their types, saving readings needs a technician, and saving a result needs an analyst. Matching a token to its role, and keeping the admin's routes to admins, are only tested.

@@ -81,14 +81,6 @@ fn take_out_of_service(_: Admin, edit tx: Tx, id: Id<Instruments>) {
   turns.begin(edit tx, id).set_pending_check(edit tx, none)
 }
 
-// Runs until the server stops.
-pub fn watch_deadlines() { access.deadlines().when_due(pass_deadline) }
-
-fn pass_deadline(_: Text, edit tx: Tx, key: Str) {
-  id = key.to_int() else panic("an instrument's key is a number")
-  _ = turns.begin(edit tx, Id<Instruments>(id))  // That saves the lapses.
-}
-
 // Saves a lapse for each window that has closed, and returns the one that's open now. There are
 // several if the service has been down for days.
 pub fn end_missed_checks(edit tx: Tx, turn: Turn) -> Window? {

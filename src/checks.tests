@@ -1,5 +1,7 @@
 import tasks
-import server/scenarios { becomes_true, checkpoint, consistently, kill, move_clock, start, wait }
+import server/scenarios {
+  becomes_true, checkpoint, consistently, kill, move_clock, set_peer, start, wait,
+}
 import ./lab { Bench, admin, bad_absorbance, bad_peak, good, moment_at, with_server }
 
 with scenarios
@@ -125,7 +127,6 @@ test "a late check that races the deadline's job leaves exactly one lapse" {
   })
 }
 
-// The deadline's job passes over an instrument that's locked, as a busy one nearly always is.
 test "a result that's posted after the deadline doesn't leave the lapse to the job" {
   with_server(() => {
     bench = Bench.new("UV-1")
@@ -155,8 +156,8 @@ test "an instrument that's out of service misses no more checks, until one is re
   })
 }
 
-// Each client repeats `send` from a second before the instrument's deadline until the lapse has had
-// a second to be saved. Meanwhile another program keeps the instruments in `locked` locked.
+// Each client repeats `send` from just before the instrument's deadline until the lapse has had a
+// second to be saved. Another program has first locked the instruments in `locked`.
 fn expect_lapse_despite(
   bench: Bench,
   clients: Size = 12,
@@ -171,6 +172,7 @@ fn expect_lapse_despite(
       lab.execute_slowly("update instrument set name = name where id = any({locked})", 2500ms)
     },
     () => tasks.each_index(clients, client => {
+      wait(500ms)
       while lab.now() < deadline + 1200ms { send(client) }
     }),
     () => {
@@ -209,6 +211,31 @@ test "nor do checks and changes that are refused" {
         expect admin().patch(bench.path, `{"name":"UV-2"}`).status() == 409
       }
     })
+  })
+}
+
+test "a result that was refused after a deadline is taken once its time has come" {
+  with_server(() => {
+    bench = Bench.new("UV-1")
+    move_clock(27h)
+    analyst = bench.analyst.with_header("idempotency-key", "k")
+    (path, early) = ("{bench.path}/results", lab.sample(lab.now() + 1m))
+    expect analyst.post(path, early).text_at("code") == "in_the_future"
+    move_clock(1m)
+    expect analyst.post(path, early).status() == 201
+    expect bench.outcomes() == ["lapsed"]
+  })
+}
+
+test "a lapse is just as prompt after the database has been down" {
+  set_time_limit(5m)
+  with_server(() => {
+    bench = Bench.new("UV-1")
+    set_peer("sql", :down)
+    wait(2m)
+    set_peer("sql", :ok)
+    wait(10s)
+    expect_lapse_despite(bench, client => Stream.from_the_future.send(bench, bench.path, client))
   })
 }
 

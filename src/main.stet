@@ -14,6 +14,7 @@ import ./accounts
 import ./alerts { Mailer }
 import ./checks
 import ./database
+import ./deadlines
 import ./history
 import ./instruments
 import ./results
@@ -37,15 +38,16 @@ claim before http.Router.adds(_, route, _) {
   route.entry is :credential | :staff or route.text == "GET /healthz"
 }
 
-fn add_routes(edit router: http.Router<Bearer>, mailer: Mailer) {
-  from mailer
+fn add_routes(edit router: http.Router<Bearer>, mailer: Mailer, for_lapses: db.Database) {
+  from mailer, for_lapses
 
   accounts.add_routes(edit router)
   instruments.add_routes(edit router)
   checks.add_routes(edit router)
   results.add_routes(edit router)
   history.add_routes(edit router)
-  router.background(checks.watch_deadlines)
+  router.background(deadlines.watch_idle)
+  router.background(() => deadlines.watch_busy(for_lapses))
   router.background(() => mailer.run())
   router.health("/healthz", () => true)
 }
@@ -68,6 +70,8 @@ pub fn main() {
   // An instrument's writes wait for its lock (turns.stet), and then see all that came before them.
   var opened = db.open_from_settings(db.all_read_committed())
   opened.migrate<database.Migrations>()
+  var for_lapses = db.open_from_settings(db.all_read_committed())
+  for_lapses.set_max_connections(deadlines.connections)
 
   cores.each(config.core_count(port), _ => {
     with Db = opened {
@@ -77,7 +81,7 @@ pub fn main() {
         http_config,
         request => access.sign_in(request, admin_token),
         http.json_errors,
-        router => add_routes(edit router, mailer),
+        router => add_routes(edit router, mailer, for_lapses),
       )
     }
   })

@@ -20,8 +20,8 @@ pub check Turn {
 // What the database's clock said, and when this server asked it.
 data ClockReading { time: Moment, asked: MonotonicTime }
 
-// Every turn first saves any lapses, since the deadline's job passes over an instrument that's
-// locked, and a busy one nearly always is. Fails with 404 if there's no such instrument.
+// Every turn first saves any lapses, so that no write gets ahead of one. Fails with 404 if there's
+// no such instrument.
 pub fn begin(edit tx: Tx, id: Id<Instruments>) -> Turn {
   // Nobody gets a turn with a lapse outstanding.
   claim if succeeds and result.instrument.pending_check is some(open) {

@@ -105,7 +105,7 @@ def a_busy_instrument_lapses_on_time(technician, analyst):
     path = register("Crowded", 2)
     closes_at = moment(call(technician, "GET", path)["pending_check"]["closes_at"])
 
-    # Between them, these keep the instrument locked, so the deadline's job passes it over.
+    # Between them, these keep the instrument locked, and each saves any lapse first.
     def post_until_overdue(copy):
         while moment(call(analyst, "POST", f"{path}/results", SAMPLE, copy)["posted_at"]) < closes_at:
             pass
