@@ -1,4 +1,4 @@
-import server/scenarios { Reply, anonymous, move_clock }
+import server/scenarios { Reply, TestClient, anonymous, move_clock, wait }
 import ./lab { Bench, admin, bad_peak, good, moment_at, with_server }
 
 with scenarios
@@ -49,6 +49,42 @@ test "the check history has each lapse, and each reading beside its standard" {
       "3,failed,{failed_at},Tess,93600,holmium,536640,536640,3000,533639,no",
       "3,failed,{failed_at},Tess,93600,dichromate,235000,0.748000,0.010000,0.758000,yes",
     ]
+  })
+}
+
+// Returns the new account's id, as `GET /accounts` shows it, and its client.
+fn add_listed_account(name: Str, role: Str) -> (Int, TestClient) {
+  client = lab.add_account(name, role)
+  listed = admin().get("/accounts")
+  (listed.int_at("items.{listed.int_at("items.size") - 1}.id"), client)
+}
+
+test "the downloads tell namesakes apart" {
+  with_server(() => {
+    id = admin().post("/instruments", lab.profile("UV-1").replace("93600", "2")).int_at("id")
+    path = "/instruments/{id}"
+    wait(3s)
+    expect admin().patch(path, `{"allowed_seconds":93600}`).status() == 200
+    technicians = List.filled_by(2, _ => add_listed_account("J. Smith", "technician"))
+    analysts = List.filled_by(2, _ => add_listed_account("J. Smith", "analyst"))
+    for (_, client) in technicians { expect client.post("{path}/checks", good).status() == 201 }
+    for (_, client) in analysts {
+      expect client.post("{path}/results", lab.sample()).status() == 201
+    }
+
+    auditor = lab.add_account("Aud", "auditor")
+    checks = lines_of(auditor.get("{path}/checks.csv"))
+    expect checks.size == 8 and checks[0].ends_with(",within_tolerance,technician_id")
+    expect checks[1].starts_with("1,lapsed,") and checks[1].ends_with(",,2,,,,,,,")
+    for i, line in checks[2..] {
+      expect line.contains(",J. Smith,") and line.ends_with(",yes,{technicians[i / 3].0}")
+    }
+
+    flags = lines_of(auditor.get("{path}/flags.csv"))
+    expect flags.size == 3 and flags[0].ends_with(",check_id,analyst_id")
+    for i, line in flags[1..] {
+      expect line.contains(",J. Smith,") and line.ends_with(",no,,3,{analysts[i].0}")
+    }
   })
 }
 
