@@ -88,6 +88,57 @@ test "the downloads tell namesakes apart" {
   })
 }
 
+table Name | text: Str {
+  smith    | "J. Smith"
+  comma    | "Smith, J."
+  admin    | "admin"
+  like_id  | "2"
+}
+
+type Person = Int where 0 <= it <= 2
+type Work = pass(Person) | failure(Person) | result(Person) | lapse
+type Works = List<Work> where it.size <= 12
+
+fn last_column(download: Reply) -> List<Text> {
+  lines_of(download).map(line => line.cut_last(',').1 else panic("a row has several cells"))
+}
+
+test "each row names the account that did its work, whoever shares its name" (
+  names: [Name; 3],
+  works: Works,
+) {
+  set_time_limit(5m)
+  with_server(() => {
+    path = lab.register("UV-1")
+    technicians = names.map(name => add_listed_account(name.text, "technician"))
+    analysts = names.map(name => add_listed_account(name.text, "analyst"))
+    var technician_ids: List<Text> = ["technician_id"], analyst_ids: List<Text> = ["analyst_id"]
+    for work in works {
+      match work {
+        :pass(person) | :failure(person) => {
+          (id, client) = technicians[person]
+          _ = client.post("{path}/checks", if work is :pass(_) { good } else { bad_peak })
+          technician_ids.grow_by(3, "{id}")  // It has three readings.
+        }
+        :result(person) => {
+          (id, client) = analysts[person]
+          _ = client.post("{path}/results", lab.sample())
+          analyst_ids.push("{id}")
+        }
+        :lapse => {
+          move_clock(moment_at(admin().get(path), "pending_check.closes_at") - lab.now())
+          wait(1s)
+          technician_ids.push("")
+        }
+      }
+    }
+
+    auditor = lab.add_account("Aud", "auditor")
+    expect last_column(auditor.get("{path}/checks.csv")) == technician_ids
+    expect last_column(auditor.get("{path}/flags.csv")) == analyst_ids
+  })
+}
+
 test "a history of several batches has each check once" {
   with_server(() => {
     bench = Bench.new("UV-1")
