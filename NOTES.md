@@ -8,7 +8,6 @@
 - **Should a shorter interval apply at once?** It applies from the next check. So if an admin cuts 72 hours to 8, results stay unflagged for the rest of the 72, or until a check is recorded. The alternative is to flag by the shorter of the two from the time of the change.
 - **Should auditors see when an instrument was out of service?** They don't. An admin can stop its lapses and their mail, and checks.csv then just has a gap, though results are still flagged. The alternative is a row in the history for it.
 - **What should happen after the database's clock has been far ahead by mistake?** Each day that it skipped is saved and mailed as a lapse. Once it's corrected, every instrument that was written to meanwhile gets 503 until the clock reaches that time, and no route can end that. The alternative is a way for an admin to void those records, which rule 3 forbids today.
-- **May two accounts have the same name?** They may, and the downloads show only the name, so an auditor can't tell the two apart there. The alternatives are unique names, or a column for the account's id.
 
 ## Rules that must always hold
 1. A wavelength check passes exactly when every measured peak is within its tolerance of the reference, in whole picometres. The same goes for the absorbances, and no reading can be left out.
@@ -36,5 +35,5 @@
 - A check gets 500, and isn't saved, if the database's clock moves on by over a minute while it's being saved, as when that clock jumps. It can be sent again.
 - A lapse shows the standards and the interval that the instrument had at its deadline.
 - A mail goes to whoever is the bench lead when it's sent. It's tried until the relay takes it, and may arrive twice after a crash. If the relay rejects the address or the message, that's logged, and it's tried again every hour.
-- An account has one role, and no role includes another's work. ADMIN_TOKEN always signs in as account 1, even if that's given another token.
+- Two accounts may share a name. An account has one role, and no role includes another's work. ADMIN_TOKEN always signs in as account 1, even if that's given another token.
 - Instruments' names are unique. A name has up to 100 characters, and a sample's up to 200. An instrument has 1 to 100 peaks and 1 to 100 absorbances, and an interval of up to ten years. A wavelength is from 1 pm to 1 mm, and an absorbance from -100 to 100.

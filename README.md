@@ -60,6 +60,8 @@ A result has to have a `taken_at`. That's a time in RFC 3339, or exactly `"now"`
 | `GET /instruments/:id/checks.csv` | auditor | Every lapse, and every reading beside its standard |
 | `GET /healthz` | anyone | Says that the server is up |
 
+Names may be shared, so each row of flags.csv ends with an `analyst_id`, and each row of checks.csv with a `technician_id`, which is empty for a lapse. Those are the ids that `GET /accounts` shows.
+
 A list has up to 100 `items`, and a `next` to pass as `?after=` for more. To retry a check or a result without saving it twice, send an `idempotency-key` header.
 
 ## What's proved, and what's tested

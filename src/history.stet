@@ -28,7 +28,7 @@ fn send_flags(_: Auditor, edit out: http.Stream, id: Id<Instruments>) {
   _ = instruments.find(id)
   header: List<Text> = [
     "result_id", "sample", "taken_at", "posted_at", "analyst", "wavelength_pm", "absorbance",
-    "flagged", "reason", "check_id",
+    "flagged", "reason", "check_id", "analyst_id",
   ]
 
   send_sheet(edit out, "instrument-{id}-flags.csv", header, [:general, :words], (sheet, after) => {
@@ -57,6 +57,7 @@ fn result_cells(line: ResultLine) -> List<Text> {
     yes_or_no(posted.flag is not none),
     if posted.flag is some(flag) { "{flag}" } else { "" },
     if posted.check_id is some(check_id) { "{check_id}" } else { "" },
+    "{posted.analyst_id}",
   ]
 }
 
@@ -67,7 +68,7 @@ fn send_checks(_: Auditor, edit out: http.Stream, id: Id<Instruments>) {
   _ = instruments.find(id)
   header: List<Text> = [
     "check_id", "outcome", "ended_at", "technician", "allowed_seconds", "standard", "wavelength_pm",
-    "expected", "tolerance", "measured", "within_tolerance",
+    "expected", "tolerance", "measured", "within_tolerance", "technician_id",
   ]
 
   send_sheet(edit out, "instrument-{id}-checks.csv", header, [], (sheet, after) => {
@@ -93,7 +94,8 @@ fn write_check(edit sheet: csv.Writer, line: CheckLine) {
     "{check.allowed_seconds}",
   ]
 
-  if check.outcome is :lapsed { sheet.write_row(start + List<Text>.filled(6, "")) }
+  technician_id: Text = if check.technician_id is some(id) { "{id}" } else { "" }
+  if check.outcome is :lapsed { sheet.write_row(start + List<Text>.filled(7, "")) }
   for compared in check.comparisons() {
     sheet.write_row(
       copy start + [
@@ -103,6 +105,7 @@ fn write_check(edit sheet: csv.Writer, line: CheckLine) {
         compared.tolerance,
         compared.measured,
         yes_or_no(compared.is_within),
+        technician_id,
       ]
     )
   }

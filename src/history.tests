@@ -26,10 +26,11 @@ test "the flag history has each of the instrument's results, and the check that 
     expect download.header("content-type") == "text/csv; charset=utf-8"
     expect download.header("content-disposition").contains("instrument-1-flags.csv")
     expect lines_of(download) == [
-      "result_id,sample,taken_at,posted_at,analyst,wavelength_pm,absorbance,flagged,reason,check_id",
-      "1,S-1,{unchecked},Ana,260000,0.431200,yes,never_checked,",
-      "2,S-1,{failed},Ana,260000,0.431200,yes,check_failed,2",
-      "3,S-1,{passed_at + 1us},{posted_at},Ana,260000,0.431200,no,,1",
+      "result_id,sample,taken_at,posted_at,analyst,wavelength_pm,absorbance,flagged,reason,"
+        + "check_id,analyst_id",
+      "1,S-1,{unchecked},Ana,260000,0.431200,yes,never_checked,,3",
+      "2,S-1,{failed},Ana,260000,0.431200,yes,check_failed,2,3",
+      "3,S-1,{passed_at + 1us},{posted_at},Ana,260000,0.431200,no,,1,3",
     ]
   })
 }
@@ -44,19 +45,18 @@ test "the check history has each lapse, and each reading beside its standard" {
     failed_at = bench.check(bad_peak)
 
     expect lines_of(lab.add_account("Aud", "auditor").get("{bench.path}/checks.csv"))[1..] == [
-      "2,lapsed,{lapsed_at},,93600,,,,,,",
-      "3,failed,{failed_at},Tess,93600,holmium,241130,241130,1000,242130,yes",
-      "3,failed,{failed_at},Tess,93600,holmium,536640,536640,3000,533639,no",
-      "3,failed,{failed_at},Tess,93600,dichromate,235000,0.748000,0.010000,0.758000,yes",
+      "2,lapsed,{lapsed_at},,93600,,,,,,,",
+      "3,failed,{failed_at},Tess,93600,holmium,241130,241130,1000,242130,yes,2",
+      "3,failed,{failed_at},Tess,93600,holmium,536640,536640,3000,533639,no,2",
+      "3,failed,{failed_at},Tess,93600,dichromate,235000,0.748000,0.010000,0.758000,yes,2",
     ]
   })
 }
 
-// Returns the new account's id, as `GET /accounts` shows it, and its client.
+// Returns the new account's id and its client.
 fn add_listed_account(name: Str, role: Str) -> (Int, TestClient) {
   client = lab.add_account(name, role)
-  listed = admin().get("/accounts")
-  (listed.int_at("items.{listed.int_at("items.size") - 1}.id"), client)
+  (lab.newest_account_id(), client)
 }
 
 test "the downloads tell namesakes apart" {
@@ -136,6 +136,32 @@ test "each row names the account that did its work, whoever shares its name" (
     auditor = lab.add_account("Aud", "auditor")
     expect last_column(auditor.get("{path}/checks.csv")) == technician_ids
     expect last_column(auditor.get("{path}/flags.csv")) == analyst_ids
+  })
+}
+
+// A result that was posted with no `taken_at`, and so was dated just before its `posted_at`.
+const old_rows: Sql = """
+  insert into account (name, role) values ('J. Smith', 'analyst'), ('J. Smith', 'analyst');
+  insert into instrument (name, lead_email, allowed_seconds, standards)
+  values ('UV-1', 'lead@lab.example', 93600, '\{"holmium":[\{"reference_pm":1,"tolerance_pm":1}],
+    "dichromate":[\{"wavelength_pm":1,"certified":1,"tolerance":1}]}');
+  insert into sample_result (
+    instrument_id, sample, wavelength_pm, absorbance, taken_at, posted_at, analyst_id, flag)
+  values (
+    1, 'S-1', 260000, 0.4312, '2027-01-04T09:00:00.001Z', '2027-01-04T09:00:00.003Z', 3,
+    'never_checked')
+  """
+
+test "a result that an older build saved keeps its time and its flag, and names its analyst" {
+  with_server(inserts: [old_rows], () => {
+    auditor = lab.add_account("Aud", "auditor")
+    listed = auditor.get("/instruments/1/results")
+    expect listed.text_at("items.0.taken_at") == "2027-01-04T09:00:00.001Z"
+    expect listed.text_at("items.0.flag") == "never_checked"
+    expect lines_of(auditor.get("/instruments/1/flags.csv"))[1..] == [
+      "1,S-1,2027-01-04T09:00:00.001Z,2027-01-04T09:00:00.003Z,J. Smith,260000,0.431200,yes,"
+        + "never_checked,,3",
+    ]
   })
 }
 

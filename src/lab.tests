@@ -10,7 +10,7 @@ import ./main
 
 const admin_token: Str = "the admin's token for tests"
 
-pub fn with_server(scene: fn()) {
+pub fn with_server(inserts: [Sql] = [], scene: fn()) {
   test_db.run(
     main.main,
     database.Migrations.steps,
@@ -19,6 +19,7 @@ pub fn with_server(scene: fn()) {
       "SMTP={mail_relay_address("smtp")}",
       "MAIL_FROM=qc@lab.example",
     ],
+    inserts: inserts,
     scene,
   )
 }
@@ -32,6 +33,12 @@ pub fn admin() -> TestClient { with_token("admin", admin_token) }
 pub fn add_account(name: Str, role: Str) -> TestClient {
   body = json.object().put("name", name).put("role", role).finish()
   with_token(name, admin().post("/accounts", body).text_at("token"))
+}
+
+// As `GET /accounts` shows it.
+pub fn newest_account_id() -> Int {
+  listed = admin().get("/accounts")
+  listed.int_at("items.{listed.int_at("items.size") - 1}.id")
 }
 
 pub fn now() -> Moment { Moment.from_ms(checkpoint().at) }

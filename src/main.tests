@@ -55,6 +55,7 @@ data PastCheck {
 data Model {
   name: Text,
   bench: Bench,
+  analyst_id: Int,
   pending: Pending?,
   interval: Duration = 26h,
   tolerances: Spread = Spread { peak: 1, level: 1 },
@@ -114,7 +115,8 @@ fn standards_json(tolerances: Spread) -> Text {
 fn Model.new(name: Str) -> Model {
   bench = Bench.new(name)
   due_at = moment_at(admin().get(bench.path), "pending_check.due_at")
-  model = Model { name, bench, pending: Pending { due_at, closes_at: due_at + 26h } }
+  analyst_id = lab.newest_account_id()
+  model = Model { name, bench, analyst_id, pending: Pending { due_at, closes_at: due_at + 26h } }
   model.send_profile()
   model
 }
@@ -238,7 +240,7 @@ fn Model.expect_same_flags(self, auditor: TestClient) {
   expect lines.size == @results.size
   for i, taken_at in @results {
     (reason, check_id) = @flag(taken_at)
-    cells = "{if reason == "null" { "no" } else { "yes" }},{reason},{check_id}"
+    cells = "{if reason == "null" { "no" } else { "yes" }},{reason},{check_id},{@analyst_id}"
     expect lines[i].replace("\"", "").ends_with(cells.replace("\"", "").replace("null", ""))
   }
 }
