@@ -1,13 +1,7 @@
 # Notes
 
 ## Open questions
-- **Is a result flagged if its instrument has never been checked?** SPEC.md's rule speaks only of the latest check. It's flagged, since the instrument wasn't qualified.
-- **Can a technician say when a check was measured?** No. A check's only time is when it's recorded, by the database's clock. So one that's typed in hours later qualifies the instrument from then, for the whole interval, and if it failed, it doesn't flag the results from those hours.
-- **How long is the allowed interval, and when is a check's window?** Each instrument has an interval of its own. A check's window closes when the one before it gets too old, and not at a fixed time of day, so the bench lead is mailed just as results begin to be flagged.
-- **Can one half of a check be repeated alone?** No. A daily check has both the holmium and the dichromate readings, and passes only if both halves do.
-- **Should a shorter interval apply at once?** It applies from the next check. So if an admin cuts 72 hours to 8, results stay unflagged for the rest of the 72, or until a check is recorded. The alternative is to flag by the shorter of the two from the time of the change.
-- **Should auditors see when an instrument was out of service?** They don't. An admin can stop its lapses and their mail, and checks.csv then just has a gap, though results are still flagged. The alternative is a row in the history for it.
-- **What should happen after the database's clock has been far ahead by mistake?** Each day that it skipped is saved and mailed as a lapse. Once it's corrected, every instrument that was written to meanwhile gets 503 until the clock reaches that time, and no route can end that. The alternative is a way for an admin to void those records, which rule 3 forbids today.
+None.
 
 ## Rules that must always hold
 1. A wavelength check passes exactly when every measured peak is within its tolerance of the reference, in whole picometres. The same goes for the absorbances, and no reading can be left out.
@@ -21,6 +15,10 @@
 9. No stream of requests, accepted or refused, holds back a lapse, and each lapse is saved once.
 
 ## Other rules
+- A result from an instrument that was never checked is flagged.
+- A check's only time is when it's recorded, by the database's clock. So one that's typed in hours later qualifies the instrument from then, for the whole interval, and if it failed, it doesn't flag the results from those hours.
+- A check has both the holmium and the dichromate readings, and passes only if both halves do. One half can't be repeated alone.
+- Each instrument has its own interval. A check's window closes when the last check gets too old, and not at a fixed time of day.
 - After a pass, the next check is due in 24 hours, or when the interval ends if that's sooner. After a failure, and for a new instrument, it's due at once. Either way it lapses when the interval ends.
 - A check may be recorded before it's due, and any number of times a day. Each ends the pending one.
 - After a lapse, the next check is due at once, and lapses 24 hours later. So each missed day has its own lapse and its own mail, even a day when the service was down.
@@ -29,9 +27,10 @@
 - A lapse isn't a check for the purpose of flags. A result after one goes by the last check that was recorded.
 - A reading right at its tolerance passes, and a result right at the end of the interval isn't flagged. A check at the very same microsecond as a result isn't before it.
 - A result whose `taken_at` is ahead of the database's clock is refused, since a check could still come before it.
-- New standards or a new interval apply from the next check. They don't move the pending check's deadline.
-- An instrument that's out of service gets no lapses, and so no mail as its last pass runs out. Its results are still taken, and flagged by the usual rule.
+- New standards or a new interval, shorter or longer, apply from the next check. They don't move the pending check's deadline.
+- An instrument that's out of service gets no lapses, and so no mail as its last pass runs out. Its results are still taken, and flagged by the usual rule. Its time out of service has no row in the history.
 - If the database's clock goes back, an instrument's times still go forward, and until it has caught up, a result that's sent as `"now"` is dated when it's saved. While the clock is a minute or more behind its last write, it takes no checks, results or changes, which get 503.
+- Nobody can void a record, even one that was saved while the database's clock was far ahead by mistake.
 - A check gets 500, and isn't saved, if the database's clock moves on by over a minute while it's being saved, as when that clock jumps. It can be sent again.
 - A lapse shows the standards and the interval that the instrument had at its deadline.
 - A mail goes to whoever is the bench lead when it's sent. It's tried until the relay takes it, and may arrive twice after a crash. If the relay rejects the address or the message, that's logged, and it's tried again every hour.

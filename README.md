@@ -18,6 +18,11 @@ For production, `stet release` builds it in out/.
 | `MAIL_FROM` | The address that mail comes from |
 | `HOST`, `PORT`, `HOSTS` | Where it listens, and the names that it answers to |
 
+**Keep the database's clock right, and stop the service before anyone sets it.** If it's far ahead, even for a second while the service runs, the damage is permanent, since nobody can void a record:
+- Each day that the clock skipped is saved as a lapse of every instrument in service, and mailed to its bench lead.
+- Checks and results that are sent meanwhile keep the wrong times, and any flags that those gave them.
+- Once the clock is corrected, each instrument that had a lapse or any other write meanwhile refuses checks, results and changes with 503 `clock_went_back`, until the clock is within a minute of that write's time. It gets no lapses or mail about them until then either. No route can end that, so to go on working, register the instrument again under another name.
+
 ## A day at the bench
 In another shell that has the same ADMIN_TOKEN:
 
@@ -92,4 +97,6 @@ Checked by the database on every write, even another program's:
 
 The database doesn't check that another program's numbers are in the server's ranges, or that a lapse which it adds was due. Nor did these rules look at the rows from before they were added.
 
-The rest is only tested, including the locking and the downloads. The tests run the server on a simulated clock with crashes, outages and races, and race two real copies. They compare its checks, flags and mail with a plain model, as two instruments are used, changed, taken out of service and left through restarts. They also find the routes by themselves, try each as each role, and search for a request that gets a 500. Their mail goes to a simulated relay, with no login.
+Another program can still hold back a lapse, by keeping its instrument's row locked. If it does that to four overdue instruments at once, the lapse of any other that's busy with refused requests waits too.
+
+The rest is only tested, including the locking and the downloads. The tests run the server on a simulated clock with crashes, outages and races, and race two real copies. They compare its checks, flags and mail with a plain model, as two instruments are used, changed, taken out of service and left through restarts. They time a lapse under streams of each kind of refused request. They also find the routes by themselves, try each as each role, and search for a request that gets a 500. Their mail goes to a simulated relay, with no login.

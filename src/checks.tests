@@ -79,6 +79,22 @@ test "no check is recorded while the clock is far behind the last one" {
   })
 }
 
+test "a clock that was far ahead leaves its lapses, and shuts the instrument until it catches up" {
+  with_server(() => {
+    bench = Bench.new("UV-1")
+    move_clock(24h * 3)
+    wait(1s)
+    move_clock(-24h * 3)
+    expect bench.outcomes() == ["lapsed", "lapsed"]
+    expect bench.post().text_at("code") == "clock_went_back"
+    expect admin().patch(bench.path, `{"name":"Old"}`).text_at("code") == "clock_went_back"
+    expect Bench.new("UV-1 again").flag() == "never_checked"
+
+    move_clock(24h * 3)
+    expect bench.flag() == "never_checked" and bench.outcomes() == ["lapsed", "lapsed"]
+  })
+}
+
 test "a check lapses as its window closes, and not before" {
   with_server(() => {
     bench = Bench.new("UV-1")
