@@ -10,3 +10,7 @@ limits src/main.stet
   only src/access may use server/tables
   only src/turns may use src/access.instruments_for_turn
   nobody may use db.unchecked
+
+  // Lapses have a pool of their own, and everything else shares the one in main.
+  only src/main, src/deadlines may use db.Db.implement
+  only src/deadlines may use db.Pool.implement
