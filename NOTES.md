@@ -1,7 +1,7 @@
 # Notes
 
 ## Open questions
-None.
+- **Should `"now"` be refused just after the database's clock has been set?** It's dated as a result with no time used to be. So if the clock is stepped while the result waits behind a check, or has gone back by under a minute and not yet caught up, the result can be dated after that check, against rule 3. The alternative, for a clock that has gone back, is a 503 until it catches up.
 
 ## Rules that must always hold
 1. A wavelength check passes exactly when every measured peak is within its tolerance of the reference, in whole picometres. The same goes for the absorbances, and no reading can be left out.
