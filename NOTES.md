@@ -1,22 +1,25 @@
 # Notes
 
 ## Open questions
-- **Should `"now"` be refused just after the database's clock has been set?** It's dated as a result with no time used to be. So if the clock is stepped while the result waits behind a check, or has gone back by under a minute and not yet caught up, the result can be dated after that check, against rule 3. The alternative, for a clock that has gone back, is a 503 until it catches up.
+None.
 
 ## Rules that must always hold
 1. A wavelength check passes exactly when every measured peak is within its tolerance of the reference, in whole picometres. The same goes for the absorbances, and no reading can be left out.
 2. A result is flagged exactly when the latest check before it failed, or is older than the allowed interval, or there is none.
-3. A check that's recorded late never clears the flag on a result that was taken before it was recorded, including one that's sent as `"now"`. Nothing in the history is ever changed or removed.
+3. A check that's recorded late never clears the flag on a result that was taken before it was recorded, including one that's sent as `"now"`, unless the database's clock is being set (see below). Nothing in the history is ever changed or removed.
 4. An instrument never has more than one pending check.
 5. The bench lead is mailed about every check that fails or lapses, and about no other.
 6. Only a technician records a check, only an analyst posts a result, and only an admin sets what an instrument is checked against.
 7. Once a token's replacement has been answered, nothing more is saved with the old token.
 8. No result is saved unless its analyst said when it was taken.
 9. No stream of requests, accepted or refused, holds back a lapse, and each lapse is saved once.
+10. A result is `clear` exactly when it's unflagged and its next recorded check, if any, passed, in whatever order results and checks arrive.
+11. Only a reviewer's decision takes a result out of `open`, and no decision replaces another without `revise`.
+12. No decision changes a flag or a reading, and no decision is ever changed or removed.
 
 ## Other rules
 - A result from an instrument that was never checked is flagged.
-- A check's only time is when it's recorded, by the database's clock. So one that's typed in hours later qualifies the instrument from then, for the whole interval, and if it failed, it doesn't flag the results from those hours.
+- A check's only time is when it's recorded, by the database's clock. So one that's typed in hours later qualifies the instrument from then, for the whole interval, and if it failed, it doesn't flag the results from those hours, though it puts the unflagged ones in doubt.
 - A check has both the holmium and the dichromate readings, and passes only if both halves do. One half can't be repeated alone.
 - Each instrument has its own interval. A check's window closes when the last check gets too old, and not at a fixed time of day.
 - After a pass, the next check is due in 24 hours, or when the interval ends if that's sooner. After a failure, and for a new instrument, it's due at once. Either way it lapses when the interval ends.
@@ -29,10 +32,18 @@
 - A result whose `taken_at` is ahead of the database's clock is refused, since a check could still come before it.
 - New standards or a new interval, shorter or longer, apply from the next check. They don't move the pending check's deadline.
 - An instrument that's out of service gets no lapses, and so no mail as its last pass runs out. Its results are still taken, and flagged by the usual rule. Its time out of service has no row in the history.
-- If the database's clock goes back, an instrument's times still go forward, and until it has caught up, a result that's sent as `"now"` is dated when it's saved. While the clock is a minute or more behind its last write, it takes no checks, results or changes, which get 503.
+- If the database's clock goes back, an instrument's times still go forward, and until it has caught up, a result that's sent as `"now"` is dated when it's saved. While the clock is a minute or more behind its last write, it takes no checks, results, decisions or changes, which get 503.
+- `"now"` isn't refused while the database's clock is being set, so such a result may then be dated after a check that it was sent before. The owner has accepted that limit.
 - Nobody can void a record, even one that was saved while the database's clock was far ahead by mistake.
 - A check gets 500, and isn't saved, if the database's clock moves on by over a minute while it's being saved, as when that clock jumps. It can be sent again.
 - A lapse shows the standards and the interval that the instrument had at its deadline.
+- A check at the very same microsecond as a result is its next check. A lapse never is, and a next check counts however long after the result it comes.
+- A failed check's mail counts the results that it put in doubt and that were posted before it, whenever the mail is sent and whatever has been decided since.
+- A decision covers all of its results or none. Its refusals come in this order: 400, 404, `not_in_review`, `already_decided`, `bad_repeat`.
+- With `revise`, a decision may cover both results that have one and results that are `open`. Nothing makes a result `open` or `clear` again.
+- A repeat has to be `clear` when it's named, and may be named by several decisions. A failure on its instrument that's being saved at that very moment counts as coming later.
+- A reason is saved as it's sent. It can't have a NUL, and zero-width characters count as white space.
+- An empty `?status=` filters nothing. "Newest first" goes by when results were posted, and not by `taken_at`.
 - A mail goes to whoever is the bench lead when it's sent. It's tried until the relay takes it, and may arrive twice after a crash. If the relay rejects the address or the message, that's logged, and it's tried again every hour.
 - Two accounts may share a name. An account has one role, and no role includes another's work. ADMIN_TOKEN always signs in as account 1, even if that's given another token.
 - Instruments' names are unique. A name has up to 100 characters, and a sample's up to 200. An instrument has 1 to 100 peaks and 1 to 100 absorbances, and an interval of up to ten years. A wavelength is from 1 pm to 1 mm, and an absorbance from -100 to 100.
