@@ -198,3 +198,8 @@ pub fn results() -> sql.Rows<Results> { Results.rows().read_only() }
 pub fn results_for_analyst(_: Analyst, _: Turn) -> sql.Writable<Results, sql.Everyone> {
   Results.rows()
 }
+
+pub type Reviews {}
+Reviews is tables.Shared { name = "review" }
+
+pub fn reviews() -> sql.Rows<Reviews> { Reviews.rows().read_only() }

@@ -278,5 +278,77 @@ pub Migrations is db.Schema {
           check (flag in ('never_checked', 'check_failed', 'check_expired')) not valid
         """,
     ).ignorable(),
+
+    // `needs_review` says which results are flagged or in doubt. The table keeps that answer, so
+    // that they can be listed without reading the others. Its rows all come from the view, and
+    // foreign keys would only slow a failure that puts many results in doubt.
+    db.step(
+      "create_review",
+      """
+        create view needs_review as
+          select sample_result.id as result_id, instrument_id, taken_at, flag,
+            case when flag is null then next_check.id end as doubted_by
+          from sample_result left join lateral (
+            select id, outcome from daily_check
+            where instrument_id = sample_result.instrument_id and outcome in ('passed', 'failed')
+              and ended_at >= sample_result.taken_at
+            order by ended_at limit 1) next_check on true
+          where flag is not null or next_check.outcome = 'failed';
+        create table review (
+          result_id bigint primary key,
+          instrument_id bigint not null,
+          doubted_by bigint,
+          status text not null default 'open')
+        """,
+    ).ignorable(),
+
+    // Triggers open the reviews, so that an older build that's still serving opens them too. The
+    // server already has the instrument's lock, but without it another program's result and failure
+    // could each miss the other.
+    db.step(
+      "review_new_results",
+      """
+        create function review_new_result() returns trigger
+        language plpgsql set search_path from current as $$
+        begin
+          perform 1 from instrument where id = new.instrument_id for no key update;
+          insert into review (result_id, instrument_id, doubted_by)
+            select result_id, instrument_id, doubted_by from needs_review where result_id = new.id
+            on conflict do nothing;
+          return null;
+        end $$;
+        create trigger review_new_result after insert on sample_result
+          for each row execute function review_new_result()
+        """,
+    ).ignorable(),
+    db.step(
+      "review_before_failures",
+      """
+        create function review_before_failure() returns trigger
+        language plpgsql set search_path from current as $$
+        begin
+          perform 1 from instrument where id = new.instrument_id for no key update;
+          insert into review (result_id, instrument_id, doubted_by)
+            select result_id, instrument_id, doubted_by from needs_review
+            where instrument_id = new.instrument_id and flag is null and taken_at > coalesce(
+              (select max(ended_at) from daily_check
+                where instrument_id = new.instrument_id and outcome in ('passed', 'failed')
+                  and ended_at < new.ended_at),
+              '-infinity')
+            on conflict do nothing;
+          return null;
+        end $$;
+        create trigger review_before_failure after insert on daily_check
+          for each row when (new.outcome = 'failed') execute function review_before_failure()
+        """,
+    ).ignorable(),
+    db.step(
+      "review_old_results",
+      """
+        insert into review (result_id, instrument_id, doubted_by)
+          select result_id, instrument_id, doubted_by from needs_review order by result_id
+          on conflict do nothing
+        """,
+    ).ignorable(),
   ]
 }

@@ -11,9 +11,13 @@ import ./main
 const admin_token: Str = "the admin's token for tests"
 
 pub fn with_server(inserts: [Sql] = [], scene: fn()) {
+  run_server(database.Migrations.steps, inserts, scene)
+}
+
+fn run_server(migrated: [db.Step], inserts: [Sql], scene: fn()) {
   test_db.run(
     main.main,
-    database.Migrations.steps,
+    migrated,
     settings: [
       "ADMIN_TOKEN={admin_token}",
       "SMTP={mail_relay_address("smtp")}",
@@ -126,3 +130,27 @@ pub fn Bench.outcomes(self) -> List<Text> {
   checks = @technician.get("{@path}/checks")
   List.filled_by(checks.int_at("items.size"), i => checks.text_at("items.{i}.outcome")).reversed()
 }
+
+// Returns the check's id.
+pub fn Bench.record_failure(self) -> Int {
+  @technician.post("{@path}/checks", bad_peak).int_at("id")
+}
+
+// Each of its results as it's listed now, oldest first.
+pub fn Bench.standings(self) -> List<Text> {
+  listed = @analyst.get("{@path}/results")
+  List.filled_by(listed.int_at("items.size"), i => standing_of(listed, "items.{i}.")).reversed()
+}
+
+// A result's status, flag and `doubted_by`, as in "open null 2".
+pub fn standing_of(reply: Reply, prefix: Str = "") -> Text {
+  fields = ["status", "flag", "doubted_by"].map(field => reply.json_at("{prefix}{field}"))
+  fields.join(" ").replace("\"", "")
+}
+
+// Starts the server on a database that had these rows before there were any reviews.
+pub fn with_upgraded_server(inserts: [Sql], scene: fn()) {
+  run_server(database.Migrations.steps[..steps_before_reviews], inserts, scene)
+}
+
+const steps_before_reviews = 27

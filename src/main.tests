@@ -103,6 +103,21 @@ fn Model.flag(self, taken_at: Moment) -> (Text, Text) {
   if taken_at - latest.at > latest.interval { (`"check_expired"`, id) } else { ("null", id) }
 }
 
+// The check that puts a result in doubt.
+fn Model.doubted_by(self, taken_at: Moment) -> Int? {
+  if @flag(taken_at).0 != "null" { return none }
+  later = @checks.filter(check => check.outcome != "lapsed" and check.at >= taken_at)
+  next = try later.min_by(check => check.at)
+  if next.outcome == "failed" { next.id } else { none }
+}
+
+// As `lab.standing_of` gives it.
+fn Model.standing(self, taken_at: Moment) -> Text {
+  (flag, doubted_by) = (@flag(taken_at).0.replace("\"", ""), @doubted_by(taken_at))
+  status = if flag == "null" and doubted_by is none { "clear" } else { "open" }
+  "{status} {flag} {json.encode(doubted_by)}"
+}
+
 // ## Taking a step in both
 
 fn standards_json(tolerances: Spread) -> Text {
@@ -142,6 +157,7 @@ fn Model.post(edit self, taken_at: Moment?) {
   at = taken_at else moment_at(reply, "taken_at")
   if taken_at is none { expect sent_at <= at <= moment_at(reply, "posted_at") }
   expect (reply.json_at("flag"), reply.json_at("check_id")) == @flag(at)
+  expect lab.standing_of(reply) == @standing(at)
   @results.push(at)
 }
 
@@ -234,6 +250,7 @@ fn Model.expect_same_flags(self, auditor: TestClient) {
     expect moment_at(listed, "items.{i}.taken_at") == taken_at
     expect (listed.json_at("items.{i}.flag"), listed.json_at("items.{i}.check_id"))
       == @flag(taken_at)
+    expect lab.standing_of(listed, "items.{i}.") == @standing(taken_at)
   }
 
   lines = auditor.get("{@bench.path}/flags.csv").body.lines()[1..]

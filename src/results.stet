@@ -1,6 +1,7 @@
 // Sample results. Each is flagged as it's posted, and that's final: every check that could count
 // is already on record, since a check can't be backdated and a result can't be from the future.
 import error
+import format
 import json { Json }
 import sql { Row }
 import server/db { Page, Tx }
@@ -12,6 +13,7 @@ import server/verbs { Verbs }
 import ./access { Analyst, Bearer, Checks, Instruments, Results }
 import ./flags { Flag, RecordedCheck }
 import ./instruments
+import ./reviews { Standing, Status }
 import ./standards { Absorbance, Wavelength }
 import ./turns { Turn }
 
@@ -65,12 +67,18 @@ pub data SampleResult {
 pub SampleResult is Json { writes_null = true }
 pub SampleResult is Row
 
-fn post(
-  analyst: Analyst,
-  edit tx: Tx,
-  id: Id<Instruments>,
-  new: NewResult,
-) -> Created<SampleResult> {
+data ResultView { result: format.Flat<SampleResult>, doubted_by: Id<Checks>?, status: Status }
+ResultView is Json { writes_null = true }
+
+fn view(standing: Standing) -> ResultView {
+  ResultView {
+    result: format.Flat(standing.result),
+    doubted_by: standing.doubted_by,
+    status: standing.status,
+  }
+}
+
+fn post(analyst: Analyst, edit tx: Tx, id: Id<Instruments>, new: NewResult) -> Created<ResultView> {
   turn = turns.begin(edit tx, id)
   taken_at = match new.taken_at {
     :at(moment) => moment
@@ -84,15 +92,17 @@ fn post(
 
   latest = latest_check_before(edit tx, turn, taken_at)
   flag = flags.flag_for(latest?.recorded, taken_at)
-  Created(row.required(tx.execute_one<SampleResult>("""
+  result_id = row.required(tx.execute_one<Id<Results>>("""
     insert into {access.results_for_analyst(analyst, turn)} (
       instrument_id, sample, wavelength_pm, absorbance, taken_at, posted_at, analyst_id,
       flag, check_id)
     values (
       {id}, {new.sample}, {new.wavelength_pm}, {new.absorbance}, {taken_at}, {turn.now},
       {analyst.account_id}, {flag}, {latest?.id})
-    returning *
-    """)))
+    returning id
+    """))
+
+  Created(view(row.required(tx.find<Standing>(reviews.standings(), result_id))))
 }
 
 data LatestCheck is Row { id: Id<Checks>, recorded: RecordedCheck }
@@ -107,7 +117,9 @@ fn latest_check_before(edit tx: Tx, turn: Turn, taken_at: Moment) -> LatestCheck
     """)
 }
 
-fn list(_: SignedIn<Bearer>, id: Id<Instruments>, paging: owned.Wanted<100>) -> Page<SampleResult> {
+fn list(_: SignedIn<Bearer>, id: Id<Instruments>, paging: owned.Wanted<100>) -> Page<ResultView> {
   _ = instruments.find(id)
-  db.page<SampleResult>(access.results().where("instrument_id = {id}"), "id desc", paging.page())
+  rows = reviews.standings().where("instrument_id = {id}")
+  page = db.page<Standing>(rows, "id desc", paging.page())
+  Page { items: page.items.map(view), next: page.next }
 }

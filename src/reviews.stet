@@ -1,0 +1,25 @@
+// Where each result stands. The database opens a review for each result that's flagged or in doubt,
+// as that result or its next check is saved (database.stet). A result with no review is clear.
+import json { Json }
+import sql { Row }
+import server/row_ids { Id }
+import ./access { Checks }
+import ./results { SampleResult }
+
+pub type Status = clear | open
+pub Status is Json
+pub Status is Row
+
+// `doubted_by` is the result's next check, if that failed and the result isn't flagged.
+pub data Standing { result: SampleResult, status: Status, doubted_by: Id<Checks>? }
+pub Standing is Row
+
+// Every result. The `limit` has Postgres look up each one's review, where a plain join could read
+// all of the reviews for each page.
+pub fn standings() -> sql.Rows<Standing> {
+  """
+    select sample_result.*, coalesce(its.status, 'clear') as status, its.doubted_by
+    from {access.results()} left join lateral (
+      select * from {access.reviews()} where result_id = sample_result.id limit 1) its on true
+    """
+}

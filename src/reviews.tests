@@ -1,0 +1,131 @@
+import tasks
+import server/scenarios { move_clock, wait }
+import ./lab { Bench, admin, bad_peak, good, moment_at, standing_of, with_server }
+
+with scenarios
+
+test "a failure puts in doubt its own instrument's results since the last pass" {
+  with_server(() => {
+    (bench, other) = (Bench.new("UV-1"), Bench.new("UV-2"))
+    _ = (bench.check(good), other.check(good), other.post())
+    for _ in 0..2 { expect standing_of(bench.post()) == "clear null null" }
+
+    failure = bench.record_failure()
+    _ = (bench.post(), bench.check(good), bench.post())
+    doubted = "open null {failure}"
+    expect bench.standings() == [doubted, doubted, "open check_failed null", "clear null null"]
+    expect other.standings() == ["clear null null"]
+  })
+}
+
+test "only the next check counts, to the microsecond, even for a result that's posted later" {
+  with_server(() => {
+    bench = Bench.new("UV-1")
+    _ = (bench.check(good), bench.post())
+    passed_at = bench.check(good)
+    taken_at = moment_at(bench.post(), "taken_at")
+    failure = bench.technician.post("{bench.path}/checks", bad_peak)
+    _ = (bench.check(bad_peak), bench.check(good))
+    (doubted, failed_at) = ("open null {failure.int_at("id")}", moment_at(failure, "ended_at"))
+    expect bench.standings() == ["clear null null", doubted]
+
+    expect standing_of(bench.post(taken_at)) == doubted
+    expect standing_of(bench.post(failed_at)) == doubted
+    expect standing_of(bench.post(failed_at + 1us)) == "open check_failed null"
+    expect standing_of(bench.post(passed_at)) == "clear null null"
+    expect standing_of(bench.post(passed_at + 1us)) == doubted
+  })
+}
+
+test "a result at the very microsecond of a pass isn't put in doubt by the failure after it" {
+  with_server(() => {
+    bench = Bench.new("UV-1")
+    _ = bench.check(good)
+    passed_at = bench.check(good)
+    _ = (bench.post(passed_at), bench.post(passed_at + 1us))
+    failure = bench.record_failure()
+    expect bench.standings() == ["clear null null", "open null {failure}"]
+  })
+}
+
+test "a lapse puts nothing in doubt, and doesn't shield a result from the failure after it" {
+  with_server(() => {
+    bench = Bench.new("UV-1")
+    expect admin().patch(bench.path, `{"allowed_seconds":2}`).status() == 200
+    _ = (bench.check(good), bench.post())
+    wait(3s)
+    expect bench.outcomes() == ["passed", "lapsed"] and bench.standings() == ["clear null null"]
+    expect standing_of(bench.post()) == "open check_expired null"
+
+    failure = bench.record_failure()
+    expect bench.standings() == ["open null {failure}", "open check_expired null"]
+  })
+}
+
+test "no result that races a failure is left clear" {
+  with_server(() => {
+    bench = Bench.new("UV-1")
+    _ = bench.check(good)
+    move_clock(1h)
+    earlier = lab.now()
+    _ = simulate(only: [], () => {
+      tasks.all(() => bench.post(earlier), () => bench.check(bad_peak), () => bench.post())
+    })
+
+    standings = bench.standings()
+    expect standings.size == 2 and standings.has("open null 2")
+    expect standings.all(standing => standing is "open null 2" | "open check_failed null")
+  })
+}
+
+// Hourly, from four hours ago: a pass, a lapse, a failure and a pass. There's a result half an hour
+// before the first, and half an hour after each. The database would refuse checks that old.
+const old_history: Sql = """
+  alter table daily_check disable trigger user;
+  insert into account (name, role) values ('Tess', 'technician'), ('Ana', 'analyst');
+  insert into instrument (name, lead_email, allowed_seconds, standards)
+  values ('UV-1', 'lead@lab.example', 93600, '\{"holmium":[\{"reference_pm":1,"tolerance_pm":1}],
+    "dichromate":[\{"wavelength_pm":1,"certified":1,"tolerance":1}]}');
+  insert into daily_check (
+    instrument_id, outcome, due_at, closes_at, ended_at, technician_id, allowed_seconds,
+    standards, readings, wavelength_passed, photometric_passed)
+  select 1, outcome, now(), now(), now() - hours * interval '1 hour', technician, 93600,
+    standards, readings::jsonb, passed, passed
+  from instrument, (values
+    (4, 'passed', 2, '\{"holmium_pm":[1],"dichromate":[1]}', true),
+    (3, 'lapsed', null, null, null),
+    (2, 'failed', 2, '\{"holmium_pm":[9],"dichromate":[9]}', false),
+    (1, 'passed', 2, '\{"holmium_pm":[1],"dichromate":[1]}', true)
+  ) old (hours, outcome, technician, readings, passed) order by hours desc;
+  alter table daily_check enable trigger user;
+  insert into sample_result (
+    instrument_id, sample, wavelength_pm, absorbance, taken_at, posted_at, analyst_id, flag,
+    check_id)
+  select 1, 'S-1', 260000, 0.4312, at, at, 3, flag, check_id
+  from (values
+    (4.5, 'never_checked', null), (3.5, null, 1), (2.5, null, 1), (1.5, 'check_failed', 3),
+    (0.5, null, 4)
+  ) old (hours, flag, check_id), lateral (select now() - hours * interval '1 hour' as at) taken
+  order by hours desc
+  """
+
+test "the results that were on record before there were reviews are judged in the same way" {
+  lab.with_upgraded_server([old_history], () => {
+    bench = Bench {
+      path: "/instruments/1",
+      technician: lab.add_account("Tom", "technician"),
+      analyst: lab.add_account("Al", "analyst"),
+    }
+
+    before: List<Text> = [
+      "open never_checked null",
+      "open null 3",
+      "open null 3",
+      "open check_failed null",
+    ]
+    expect bench.standings() == before + ["clear null null"]
+    readings = `{"holmium_pm":[9],"dichromate":[9]}`
+    failure = bench.technician.post("{bench.path}/checks", readings).int_at("id")
+    expect bench.standings() == before + ["open null {failure}"]
+  })
+}
