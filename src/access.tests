@@ -27,7 +27,7 @@ fn set_up_bench(name: Str) -> Customer {
   second = "/instruments/{manager.post("/instruments", two_levels).int_at("id")}"
   expect technician.post("{second}/checks", lab.good.replace("0.758", "0.758,0.7")).status() == 201
 
-  reads = "/instruments /instruments/:id /instruments/:id/checks /instruments/:id/results"
+  reads = "/instruments /instruments/:id /instruments/:id/checks /instruments/:id/results /results"
   Customer {
     people: [manager, technician, analyst, auditor],
     refused: [

@@ -350,5 +350,12 @@ pub Migrations is db.Schema {
           on conflict do nothing
         """,
     ).ignorable(),
+    db.step(
+      "index_reviews_by_status",
+      """
+        create index review_by_status on review (status, result_id);
+        create index review_by_instrument on review (instrument_id, status, result_id)
+        """,
+    ),
   ]
 }

@@ -142,6 +142,10 @@ pub fn Bench.standings(self) -> List<Text> {
   List.filled_by(listed.int_at("items.size"), i => standing_of(listed, "items.{i}.")).reversed()
 }
 
+pub fn ids_in(page: Reply) -> List<Int> {
+  List.filled_by(page.int_at("items.size"), i => page.int_at("items.{i}.id"))
+}
+
 // A result's status, flag and `doubted_by`, as in "open null 2".
 pub fn standing_of(reply: Reply, prefix: Str = "") -> Text {
   fields = ["status", "flag", "doubted_by"].map(field => reply.json_at("{prefix}{field}"))

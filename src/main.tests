@@ -52,6 +52,8 @@ data PastCheck {
   lead: Lead,
 }
 
+data PastResult { id: Int, taken_at: Moment }
+
 data Model {
   name: Text,
   bench: Bench,
@@ -61,7 +63,7 @@ data Model {
   tolerances: Spread = Spread { peak: 1, level: 1 },
   lead: Lead = :ann,
   checks: List<PastCheck> = [],
-  results: List<Moment> = [],
+  results: List<PastResult> = [],
 }
 
 fn Model.end_check(edit self, id: Int?, outcome: Str, window: Pending, at: Moment) {
@@ -158,7 +160,7 @@ fn Model.post(edit self, taken_at: Moment?) {
   if taken_at is none { expect sent_at <= at <= moment_at(reply, "posted_at") }
   expect (reply.json_at("flag"), reply.json_at("check_id")) == @flag(at)
   expect lab.standing_of(reply) == @standing(at)
-  @results.push(at)
+  @results.push(PastResult { id: reply.int_at("id"), taken_at: at })
 }
 
 fn Model.post_by_last_check(edit self, edge: Edge) {
@@ -246,7 +248,7 @@ fn Model.expect_same_checks(self) {
 fn Model.expect_same_flags(self, auditor: TestClient) {
   listed = auditor.get("{@bench.path}/results")
   expect listed.int_at("items.size") == @results.size
-  for i, taken_at in @results.reversed() {
+  for i, PastResult { taken_at, .. } in @results.reversed() {
     expect moment_at(listed, "items.{i}.taken_at") == taken_at
     expect (listed.json_at("items.{i}.flag"), listed.json_at("items.{i}.check_id"))
       == @flag(taken_at)
@@ -255,10 +257,26 @@ fn Model.expect_same_flags(self, auditor: TestClient) {
 
   lines = auditor.get("{@bench.path}/flags.csv").body.lines()[1..]
   expect lines.size == @results.size
-  for i, taken_at in @results {
+  for i, PastResult { taken_at, .. } in @results {
     (reason, check_id) = @flag(taken_at)
     cells = "{if reason == "null" { "no" } else { "yes" }},{reason},{check_id},{@analyst_id}"
     expect lines[i].replace("\"", "").ends_with(cells.replace("\"", "").replace("null", ""))
+  }
+}
+
+fn Model.ids_with(self, status: Str) -> List<Int> {
+  @results.filter(posted => @standing(posted.taken_at).starts_with(status)).map(posted => posted.id)
+}
+
+fn expect_same_lists(models: [Model], reader: TestClient) {
+  for status in ["clear", "open"] {
+    for model in models {
+      listed = reader.get("{model.bench.path}/results?status={status}")
+      expect lab.ids_in(listed) == model.ids_with(status).reversed()
+    }
+
+    expect lab.ids_in(reader.get("/results?status={status}"))
+      == models.flat_map(model => model.ids_with(status)).sorted().reversed()
   }
 }
 
@@ -282,6 +300,8 @@ fn compare_with_model(steps: [Step]) {
       model.expect_same_flags(auditor)
       model.expect_same_mail(since)
     }
+
+    expect_same_lists(models, auditor)
   })
 }
 

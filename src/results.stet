@@ -20,6 +20,7 @@ import ./turns { Turn }
 pub fn add_routes(edit router: http.Router<Bearer>) {
   router.change("POST /instruments/:id/results", post)
   router.read("GET /instruments/:id/results", list)
+  router.read("GET /results", list_all)
 }
 
 type SampleName = Text where 1 <= it.char_count() <= 200
@@ -117,9 +118,23 @@ fn latest_check_before(edit tx: Tx, turn: Turn, taken_at: Moment) -> LatestCheck
     """)
 }
 
-fn list(_: SignedIn<Bearer>, id: Id<Instruments>, paging: owned.Wanted<100>) -> Page<ResultView> {
+data Filter is http.Query { status: Status? }
+
+fn list(
+  _: SignedIn<Bearer>,
+  id: Id<Instruments>,
+  filter: Filter,
+  paging: owned.Wanted<100>,
+) -> Page<ResultView> {
   _ = instruments.find(id)
-  rows = reviews.standings().where("instrument_id = {id}")
+  newest_first(reviews.with_status(filter.status).where("instrument_id = {id}"), paging)
+}
+
+fn list_all(_: SignedIn<Bearer>, filter: Filter, paging: owned.Wanted<100>) -> Page<ResultView> {
+  newest_first(reviews.with_status(filter.status), paging)
+}
+
+fn newest_first(rows: sql.Rows<Standing>, paging: owned.Wanted<100>) -> Page<ResultView> {
   page = db.page<Standing>(rows, "id desc", paging.page())
   Page { items: page.items.map(view), next: page.next }
 }

@@ -23,3 +23,23 @@ pub fn standings() -> sql.Rows<Standing> {
       select * from {access.reviews()} where result_id = sample_result.id limit 1) its on true
     """
 }
+
+// The results that have this status, or all of them if it's none.
+pub fn with_status(status: Status?) -> sql.Rows<Standing> {
+  match status {
+    none => standings()
+    some(:clear) => standings().where("flag is null and status = 'clear'")
+    some(wanted) => in_review(wanted)
+  }
+}
+
+// The two ids are the review's, so that its indexes find a page, however rare the status is.
+fn in_review(status: Status) -> sql.Rows<Standing> {
+  """
+    select result_id as id, review.instrument_id, sample, wavelength_pm, absorbance, taken_at,
+      posted_at, analyst_id, flag, check_id, status, doubted_by
+    from {access.reviews()} cross join lateral (
+      select * from {access.results()} where id = review.result_id limit 1) its
+    where status = {status}
+    """
+}

@@ -1,6 +1,6 @@
 import tasks
-import server/scenarios { move_clock, wait }
-import ./lab { Bench, admin, bad_peak, good, moment_at, standing_of, with_server }
+import server/scenarios { anonymous, move_clock, wait }
+import ./lab { Bench, admin, bad_peak, good, ids_in, moment_at, standing_of, with_server }
 
 with scenarios
 
@@ -75,6 +75,51 @@ test "no result that races a failure is left clear" {
     standings = bench.standings()
     expect standings.size == 2 and standings.has("open null 2")
     expect standings.all(standing => standing is "open null 2" | "open check_failed null")
+  })
+}
+
+test "both lists are newest first, and can be narrowed to a status" {
+  with_server(() => {
+    (bench, other) = (Bench.new("UV-1"), Bench.new("UV-2"))
+    _ = (bench.check(good), bench.post(), bench.post(), bench.check(bad_peak), bench.post())
+    _ = (bench.check(good), bench.post(), other.post(lab.now() - 1h))
+    _ = (other.check(good), other.post())
+
+    (reader, own) = (bench.technician, "{bench.path}/results")
+    expect ids_in(reader.get("{own}?status=open")) == [3, 2, 1]
+    expect ids_in(reader.get("{own}?status=clear")) == [4]
+    expect ids_in(reader.get("/results?status=open")) == [5, 3, 2, 1]
+    expect ids_in(reader.get("/results?status=clear")) == [6, 4]
+    for path in ["/results", "/results?status="] {
+      expect ids_in(reader.get(path)) == [6, 5, 4, 3, 2, 1]
+    }
+
+    expect reader.get("/results?status=open").json_at("items.3")
+      == reader.get(own).json_at("items.3")
+    for path in [copy own, "/results"] {
+      refused = reader.get("{path}?status=flagged")
+      expect refused.status() == 400 and refused.text_at("field") == "status"
+    }
+
+    expect reader.get("/instruments/99/results?status=open").status() == 404
+    expect anonymous().get("/results").status() == 401
+  })
+}
+
+test "the pages of a status have each of its results once" {
+  with_server(() => {
+    bench = Bench.new("UV-1")
+    for readings in [bad_peak, good, bad_peak, good, good] {
+      _ = (bench.check(readings), bench.post())
+    }
+
+    for list in ["/results", "{bench.path}/results"] {
+      for (status, newest, rest) in [("open", 3, "[2, 1]"), ("clear", 5, "[4]")] {
+        first = bench.analyst.get("{list}?status={status}&limit=1")
+        second = bench.analyst.get("{list}?status={status}&after={first.text_at("next")}")
+        expect ids_in(first) == [newest] and "{ids_in(second)}" == rest
+      }
+    }
   })
 }
 
