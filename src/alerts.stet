@@ -11,6 +11,7 @@ import server/row
 import ./access
 import ./checks { Check }
 import ./instruments
+import ./reviews
 
 pub type Mailer { relay: mail.Relay, sender: smtp.Address }
 
@@ -79,6 +80,10 @@ fn Mailer.send(self, job: jobs.Job<Alert>) {
 fn describe(instrument_name: Str, check: Check) -> Text {
   var text = "Check {check.id} of {instrument_name} {check.outcome} at {check.ended_at}.\n"
   text.add("Results that are taken from then until a check passes are flagged.\n")
+  if check.outcome is :failed {
+    text.add("Results put in doubt: {reviews.count_doubted_by(check)}\n")
+  }
+
   for compared in check.comparisons() {
     if compared.is_within { continue }
     text.add("""

@@ -41,6 +41,41 @@ test "the lead is mailed once for each window that closes, even if a late check 
   })
 }
 
+test "a failure's mail counts the results that it put in doubt, and a lapse's has no count" {
+  with_server(() => {
+    (bench, since) = (Bench.new("UV-1"), checkpoint())
+    _ = (bench.check(good), bench.post(), bench.check(good), bench.post(), bench.post())
+    move_clock(27h)
+    expect becomes_true(5s, () => since.outgoing_calls(to_lead).size == 1)
+    expect not last_as_reply(since.outgoing_calls(to_lead)).contains("doubt")
+
+    expect bench.flag() == "check_expired"
+    _ = bench.check(bad_peak)
+    expect becomes_true(5s, () => since.outgoing_calls(to_lead).size == 2)
+    expect last_as_reply(since.outgoing_calls(to_lead)).body.lines().has("Results put in doubt: 2")
+  })
+}
+
+test "the count leaves out results that are posted after the failure, however late the mail is" {
+  with_server(() => {
+    bench = Bench.new("UV-1")
+    set_peer("smtp", :down)
+    _ = (bench.check(good), bench.post(), bench.check(good))
+    taken_at = lab.moment_at(bench.post(), "taken_at")
+    (first, second) = (bench.check(bad_peak), bench.check(bad_peak))
+    _ = (bench.check(good), bench.post(taken_at), bench.post(first), bench.post(first + 1us))
+
+    since = checkpoint()
+    set_peer("smtp", :ok)
+    expect becomes_true(15m, () => since.outgoing_calls(to_lead).size == 2)
+    for (failed_at, count) in [(first, 1), (second, 0)] {
+      expect since.outgoing_calls(to_lead).any(mail => {
+        mail.contains("failed at {failed_at}") and mail.contains("Results put in doubt: {count}")
+      })
+    }
+  })
+}
+
 test "a mail outlasts a restart, and a relay that's down for a week" {
   with_server(() => {
     bench = Bench.new("UV-1")

@@ -357,5 +357,9 @@ pub Migrations is db.Schema {
         create index review_by_instrument on review (instrument_id, status, result_id)
         """,
     ),
+    db.step(
+      "index_reviews_by_doubt",
+      "create index review_by_doubt on review (doubted_by) where doubted_by is not null",
+    ),
   ]
 }

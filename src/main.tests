@@ -2,7 +2,7 @@
 // code. The model only takes times and ids from the server's replies.
 import json { Json }
 import server/scenarios {
-  Checkpoint, TestClient, becomes_true, checkpoint, kill, move_clock, start, wait,
+  Checkpoint, TestClient, becomes_true, checkpoint, kill, last_as_reply, move_clock, start, wait,
 }
 import ./lab { Bench, admin, moment_at, with_server }
 
@@ -50,6 +50,7 @@ data PastCheck {
   interval: Duration,
   tolerances: Spread,
   lead: Lead,
+  results_on_record: Size,
 }
 
 data PastResult { id: Int, taken_at: Moment }
@@ -75,6 +76,7 @@ fn Model.end_check(edit self, id: Int?, outcome: Str, window: Pending, at: Momen
     interval: @interval,
     tolerances: @tolerances,
     lead: @lead,
+    results_on_record: @results.size,
   })
 }
 
@@ -283,7 +285,17 @@ fn expect_same_lists(models: [Model], reader: TestClient) {
 fn Model.expect_same_mail(self, since: Checkpoint) {
   for check in @checks.filter(check => check.outcome != "passed") {
     mails = since.outgoing_calls("MAIL {check.lead}@lab.example")
-    expect mails.count(mail => mail.contains("of {@name} {check.outcome} at {check.at}")) == 1
+    about_it = mails.filter(mail => mail.contains("of {@name} {check.outcome} at {check.at}"))
+    expect about_it.size == 1
+
+    counts = last_as_reply(about_it).body.lines().filter(line => line.contains("doubt"))
+    if check.outcome == "lapsed" {
+      expect counts.is_empty()
+    } else {
+      on_record = @results[..check.results_on_record]
+      doubted = on_record.count(posted => @doubted_by(posted.taken_at) == check.id)
+      expect counts == ["Results put in doubt: {doubted}"]
+    }
   }
 }
 

@@ -2,8 +2,11 @@
 // as that result or its next check is saved (database.stet). A result with no review is clear.
 import json { Json }
 import sql { Row }
+import server/db
+import server/row
 import server/row_ids { Id }
 import ./access { Checks }
+import ./checks { Check }
 import ./results { SampleResult }
 
 pub type Status = clear | open
@@ -42,4 +45,13 @@ fn in_review(status: Status) -> sql.Rows<Standing> {
       select * from {access.results()} where id = review.result_id limit 1) its
     where status = {status}
     """
+}
+
+// How many results a failure put in doubt as it was recorded. That never changes, since a result
+// that's posted afterward has a later time than the check (turns.stet).
+pub fn count_doubted_by(check: Check) -> Int {
+  row.required(db.one<Int>("""
+    select count(*) from {access.reviews()} join {access.results()} on id = result_id
+    where doubted_by = {check.id} and posted_at < {check.ended_at}
+    """))
 }
