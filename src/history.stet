@@ -11,7 +11,7 @@ import server/verbs { Verbs }
 import ./access { Auditor, Bearer, Instruments }
 import ./checks { Check }
 import ./instruments
-import ./results { SampleResult }
+import ./reviews { Standing }
 
 pub fn add_routes(edit router: http.Router<Bearer>) {
   router.stream("GET /instruments/:id/flags.csv", send_flags)
@@ -21,31 +21,31 @@ pub fn add_routes(edit router: http.Router<Bearer>) {
 const results_per_batch = 1_000
 const checks_per_batch = 50  // Each has up to 200 readings.
 
-data ResultLine is Row { result: SampleResult, analyst: Text }
+data ResultLine is Row { standing: Standing, analyst: Text }
 
 // A row for each result, flagged or not, since a lab has to show that the others were qualified.
 fn send_flags(_: Auditor, edit out: http.Stream, id: Id<Instruments>) {
   _ = instruments.find(id)
   header: List<Text> = [
     "result_id", "sample", "taken_at", "posted_at", "analyst", "wavelength_pm", "absorbance",
-    "flagged", "reason", "check_id", "analyst_id",
+    "flagged", "reason", "check_id", "analyst_id", "status", "doubted_by",
   ]
 
   send_sheet(edit out, "instrument-{id}-flags.csv", header, [:general, :words], (sheet, after) => {
     lines = db.all<ResultLine>("""
-      select sample_result.*, account.name as analyst
-      from {access.results()} join {access.accounts()} on account.id = analyst_id
-      where instrument_id = {id} and sample_result.id > {after}
-      order by sample_result.id limit {results_per_batch}
+      select standing.*, account.name as analyst
+      from {reviews.standings()} standing join {access.accounts()} on account.id = analyst_id
+      where instrument_id = {id} and standing.id > {after}
+      order by standing.id limit {results_per_batch}
       """)
 
     for line in lines { sheet.write_row(result_cells(line)) }
-    lines.last()?.result.id.value
+    lines.last()?.standing.result.id.value
   })
 }
 
 fn result_cells(line: ResultLine) -> List<Text> {
-  posted = line.result
+  posted = line.standing.result
   [
     "{posted.id}",
     posted.sample,
@@ -58,6 +58,8 @@ fn result_cells(line: ResultLine) -> List<Text> {
     if posted.flag is some(flag) { "{flag}" } else { "" },
     if posted.check_id is some(check_id) { "{check_id}" } else { "" },
     "{posted.analyst_id}",
+    "{line.standing.status}",
+    if line.standing.doubted_by is some(check_id) { "{check_id}" } else { "" },
   ]
 }
 
@@ -116,8 +118,8 @@ fn yes_or_no(is_so: Bool) -> Text {
 }
 
 // `write_batch` writes some of the rows after an id, and returns the last one's id, or none at the
-// end. That misses no row, since an instrument's rows are never changed, and are committed in the
-// order of their ids (turns.stet).
+// end. That misses no row, since an instrument's rows are never removed, and are committed in the
+// order of their ids (turns.stet). A result's status is as it was when its batch was read.
 fn send_sheet(
   edit out: http.Stream,
   file_name: Str,

@@ -27,10 +27,10 @@ test "the flag history has each of the instrument's results, and the check that 
     expect download.header("content-disposition").contains("instrument-1-flags.csv")
     expect lines_of(download) == [
       "result_id,sample,taken_at,posted_at,analyst,wavelength_pm,absorbance,flagged,reason,"
-        + "check_id,analyst_id",
-      "1,S-1,{unchecked},Ana,260000,0.431200,yes,never_checked,,3",
-      "2,S-1,{failed},Ana,260000,0.431200,yes,check_failed,2,3",
-      "3,S-1,{passed_at + 1us},{posted_at},Ana,260000,0.431200,no,,1,3",
+        + "check_id,analyst_id,status,doubted_by",
+      "1,S-1,{unchecked},Ana,260000,0.431200,yes,never_checked,,3,open,",
+      "2,S-1,{failed},Ana,260000,0.431200,yes,check_failed,2,3,open,",
+      "3,S-1,{passed_at + 1us},{posted_at},Ana,260000,0.431200,no,,1,3,open,2",
     ]
   })
 }
@@ -81,9 +81,9 @@ test "the downloads tell namesakes apart" {
     }
 
     flags = lines_of(auditor.get("{path}/flags.csv"))
-    expect flags.size == 3 and flags[0].ends_with(",check_id,analyst_id")
+    expect flags.size == 3 and flags[0].ends_with(",check_id,analyst_id,status,doubted_by")
     for i, line in flags[1..] {
-      expect line.contains(",J. Smith,") and line.ends_with(",no,,3,{analysts[i].0}")
+      expect line.contains(",J. Smith,") and line.ends_with(",no,,3,{analysts[i].0},clear,")
     }
   })
 }
@@ -99,8 +99,9 @@ type Person = Int where 0 <= it <= 2
 type Work = pass(Person) | failure(Person) | result(Person) | lapse
 type Works = List<Work> where it.size <= 12
 
-fn last_column(download: Reply) -> List<Text> {
-  lines_of(download).map(line => line.cut_last(',').1 else panic("a row has several cells"))
+// It counts from the right, since a name may have a comma.
+fn column(download: Reply, from_last: Size) -> List<Text> {
+  lines_of(download).map(line => copy line.split(',').list().reversed()[from_last])
 }
 
 test "each row names the account that did its work, whoever shares its name" (
@@ -134,8 +135,8 @@ test "each row names the account that did its work, whoever shares its name" (
     }
 
     auditor = lab.add_account("Aud", "auditor")
-    expect last_column(auditor.get("{path}/checks.csv")) == technician_ids
-    expect last_column(auditor.get("{path}/flags.csv")) == analyst_ids
+    expect column(auditor.get("{path}/checks.csv"), from_last: 0) == technician_ids
+    expect column(auditor.get("{path}/flags.csv"), from_last: 2) == analyst_ids
   })
 }
 
@@ -160,7 +161,7 @@ test "a result that an older build saved keeps its time and its flag, and names 
     expect listed.text_at("items.0.flag") == "never_checked"
     expect lines_of(auditor.get("/instruments/1/flags.csv"))[1..] == [
       "1,S-1,2027-01-04T09:00:00.001Z,2027-01-04T09:00:00.003Z,J. Smith,260000,0.431200,yes,"
-        + "never_checked,,3",
+        + "never_checked,,3,open,",
     ]
   })
 }

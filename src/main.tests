@@ -115,11 +115,14 @@ fn Model.doubted_by(self, taken_at: Moment) -> Int? {
   if next.outcome == "failed" { next.id } else { none }
 }
 
+fn Model.status(self, taken_at: Moment) -> Text {
+  if @flag(taken_at).0 == "null" and @doubted_by(taken_at) is none { "clear" } else { "open" }
+}
+
 // As `lab.standing_of` gives it.
 fn Model.standing(self, taken_at: Moment) -> Text {
-  (flag, doubted_by) = (@flag(taken_at).0.replace("\"", ""), @doubted_by(taken_at))
-  status = if flag == "null" and doubted_by is none { "clear" } else { "open" }
-  "{status} {flag} {json.encode(doubted_by)}"
+  flag = @flag(taken_at).0.replace("\"", "")
+  "{@status(taken_at)} {flag} {json.encode(@doubted_by(taken_at))}"
 }
 
 // ## Taking a step in both
@@ -261,13 +264,14 @@ fn Model.expect_same_flags(self, auditor: TestClient) {
   expect lines.size == @results.size
   for i, PastResult { taken_at, .. } in @results {
     (reason, check_id) = @flag(taken_at)
-    cells = "{if reason == "null" { "no" } else { "yes" }},{reason},{check_id},{@analyst_id}"
+    cells = "{if reason == "null" { "no" } else { "yes" }},{reason},{check_id},{@analyst_id},"
+      + "{@status(taken_at)},{json.encode(@doubted_by(taken_at))}"
     expect lines[i].replace("\"", "").ends_with(cells.replace("\"", "").replace("null", ""))
   }
 }
 
 fn Model.ids_with(self, status: Str) -> List<Int> {
-  @results.filter(posted => @standing(posted.taken_at).starts_with(status)).map(posted => posted.id)
+  @results.filter(posted => @status(posted.taken_at) == status).map(posted => posted.id)
 }
 
 fn expect_same_lists(models: [Model], reader: TestClient) {
