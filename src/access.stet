@@ -17,7 +17,7 @@ import ./turns { Turn }
 // ## Callers
 
 // The library knows a role by its number, and takes the highest for its staff, so admin is last.
-pub type Role = analyst | technician | auditor | admin
+pub type Role = analyst | technician | auditor | reviewer | admin
 pub Role is Json
 pub Role is Row
 
@@ -128,6 +128,20 @@ pub Analyst is verbs.Caller<Bearer> {
   }
 }
 
+pub check Reviewer { pub readonly account_id: Int }
+
+pub Reviewer is verbs.Caller<Bearer> {
+  checks = ["reviewer"]
+  fn admit(take by: SignedIn<Bearer>, _given: (), edit tx: Tx) -> Reviewer {
+    claim succeeds == (by.role == Int(Role.reviewer) and hold_token(bearer: by.id) returned _)
+    claim if by.role == Int(Role.reviewer) { hold_token(bearer: by.id) called }
+
+    require_role(by, :reviewer)
+    hold_token(edit tx, by.id)
+    Reviewer { account_id: by.id.account_id }
+  }
+}
+
 pub check Auditor { pub readonly account_id: Int }
 
 pub Auditor is verbs.Caller<Bearer> {
@@ -203,3 +217,21 @@ pub type Reviews {}
 Reviews is tables.Shared { name = "review" }
 
 pub fn reviews() -> sql.Rows<Reviews> { Reviews.rows().read_only() }
+
+pub fn reviews_for_reviewer(_: Reviewer, _: Turn) -> sql.Writable<Reviews, sql.Everyone> {
+  Reviews.rows()
+}
+
+pub type Decisions {}
+Decisions is tables.Shared { name = "decision" }
+
+pub Decisions is row_ids.Table {
+  Key = Int
+  fn column() -> row_ids.Column { Decisions.whole().ids_in("id") }
+}
+
+pub fn decisions() -> sql.Rows<Decisions> { Decisions.rows().read_only() }
+
+pub fn decisions_for_reviewer(_: Reviewer, _: Turn) -> sql.Writable<Decisions, sql.Everyone> {
+  Decisions.rows()
+}

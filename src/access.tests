@@ -14,12 +14,17 @@ fn set_up_bench(name: Str) -> Customer {
   technician = lab.add_account("{name} technician", "technician")
   analyst = lab.add_account("{name} analyst", "analyst")
   auditor = lab.add_account("{name} auditor", "auditor")
+  reviewer = lab.add_account("{name} reviewer", "reviewer")
   manager = lab.add_account("{name} admin", "admin")
   bench = Bench { path, technician, analyst }
   _ = bench.check(lab.good)
-  _ = bench.post()
+  doubted = bench.post().int_at("id")
+  _ = (bench.check(lab.bad_peak), bench.post())
 
-  // The tests can't make up these two requests, so they need one of each to copy.
+  // The tests can't make up these three requests, so they need one of each to copy. Without
+  // `revise`, a decision only works once, so decisions.tests tries that form as each role.
+  decision = lab.decision([doubted], "accepted", "{name} is content", lab.revise)
+  expect reviewer.post("{path}/decisions", decision).status() == 201
   spare = admin().post("/accounts", "\{\"name\":\"{name} spare\",\"role\":\"auditor\"}")
   expect manager.post("/accounts/{spare.int_at("id")}/token", "").status() == 201
   two_levels = lab.profile("{name} 2")
@@ -29,22 +34,30 @@ fn set_up_bench(name: Str) -> Customer {
 
   reads = "/instruments /instruments/:id /instruments/:id/checks /instruments/:id/results /results"
   Customer {
-    people: [manager, technician, analyst, auditor],
+    people: [manager, technician, analyst, reviewer, auditor],
     refused: [
       (technician, "POST PUT PATCH DELETE /* except /instruments/:id/checks"),
       (analyst, "POST PUT PATCH DELETE /* except /instruments/:id/results"),
+      (reviewer, "POST PUT PATCH DELETE /* except /instruments/:id/decisions"),
+      (manager, "POST /instruments/:id/decisions"),
       (auditor, "POST PUT PATCH DELETE /*"),
       (technician, "GET /* except {reads}"),
       (analyst, "GET /* except {reads}"),
+      (reviewer, "GET /* except {reads}"),
       (auditor, "GET /* except {reads} /instruments/:id/flags.csv /instruments/:id/checks.csv"),
       (manager, "GET /* except {reads} /accounts"),
     ],
     never_changes: [
-      ([manager, analyst, auditor], "select * from daily_check where outcome <> 'lapsed'"),
-      ([manager, technician, auditor], "select * from sample_result"),
-      ([technician, analyst, auditor], "select account::text from account"),
       (
-        [technician, analyst, auditor],
+        [manager, analyst, reviewer, auditor],
+        "select * from daily_check where outcome <> 'lapsed'",
+      ),
+      ([manager, technician, reviewer, auditor], "select * from sample_result"),
+      ([manager, technician, analyst, auditor], "select * from decision"),
+      ([manager, technician, analyst, auditor], "select * from review where status <> 'open'"),
+      ([technician, analyst, reviewer, auditor], "select account::text from account"),
+      (
+        [technician, analyst, reviewer, auditor],
         "select id, name, lead_email, allowed_seconds, standards, due_at is null from instrument",
       ),
     ],
@@ -65,7 +78,7 @@ test "no route writes for a token that's replaced while its request is on the wa
   with_server(() => {
     for (method, pattern) in served_routes().filter(route => route.0 != "GET") {
       var statuses = List<Int>()
-      for role in ["admin", "technician", "analyst"] {
+      for role in ["admin", "technician", "analyst", "reviewer"] {
         account = admin().post("/accounts", "\{\"name\":\"Eve\",\"role\":\"{role}\"}")
         eve = lab.with_token("Eve", account.text_at("token")).with_slow_body(500ms)
         (reply, _) = tasks.all(

@@ -10,7 +10,7 @@ test "only an admin adds an account" {
     expect anonymous().post("/accounts", body).status() == 401
     expect lab.with_token("eve", "a token that nobody issued").post("/accounts", body).status()
       == 401
-    for role in ["analyst", "technician", "auditor"] {
+    for role in ["analyst", "technician", "auditor", "reviewer"] {
       expect lab.add_account(role, role).post("/accounts", body).status() == 403
     }
 

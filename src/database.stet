@@ -361,5 +361,22 @@ pub Migrations is db.Schema {
       "index_reviews_by_doubt",
       "create index review_by_doubt on review (doubted_by) where doubted_by is not null",
     ),
+
+    // This isn't ignorable, since an older build can't read a reviewer's account.
+    db.step(
+      "create_decision",
+      """
+        create table decision (
+          id bigserial primary key,
+          instrument_id bigint not null references instrument,
+          result_ids bigint[] not null,
+          outcome text not null,
+          reason text not null,
+          revise boolean not null,
+          reviewer_id bigint not null references account,
+          decided_at timestamptz not null)
+        """,
+    ),
+    db.step("add_latest_decision", "alter table review add decision_id bigint"),
   ]
 }

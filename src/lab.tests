@@ -158,3 +158,20 @@ pub fn with_upgraded_server(inserts: [Sql], scene: fn()) {
 }
 
 const steps_before_reviews = 27
+
+// A decision's body. `more` has any other fields, each after a comma.
+pub fn decision(ids: [Int], outcome: Str, reason: Str = "It's too small.", more: Str = "") -> Text {
+  """
+    \{"result_ids":{json.encode(ids)},"outcome":"{outcome}","reason":{json.quote(reason)}{more}}
+    """
+}
+
+pub const revise: Str = `,"revise":true`
+
+// Results 1 and 2 are put in doubt by check 2, result 3 is flagged, and result 4 is clear.
+pub fn Bench.drift(self) {
+  _ = (@check(good), @post(), @post(), @check(bad_peak), @post(), @check(good), @post())
+}
+
+// The status of each of its results, oldest first.
+pub fn Bench.statuses(self) -> List<Text> { @standings().map(standing => copy standing.cut(' ').0) }

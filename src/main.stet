@@ -15,6 +15,7 @@ import ./alerts { Mailer }
 import ./checks
 import ./database
 import ./deadlines
+import ./decisions
 import ./history
 import ./instruments
 import ./results
@@ -45,6 +46,7 @@ fn add_routes(edit router: http.Router<Bearer>, mailer: Mailer, for_lapses: db.D
   instruments.add_routes(edit router)
   checks.add_routes(edit router)
   results.add_routes(edit router)
+  decisions.add_routes(edit router)
   history.add_routes(edit router)
   router.background(deadlines.watch_idle)
   router.background(() => deadlines.watch_busy(for_lapses))

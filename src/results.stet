@@ -11,6 +11,7 @@ import server/row
 import server/row_ids { Id }
 import server/verbs { Verbs }
 import ./access { Analyst, Bearer, Checks, Instruments, Results }
+import ./decisions { Decision }
 import ./flags { Flag, RecordedCheck }
 import ./instruments
 import ./reviews { Standing, Status }
@@ -68,13 +69,20 @@ pub data SampleResult {
 pub SampleResult is Json { writes_null = true }
 pub SampleResult is Row
 
-data ResultView { result: format.Flat<SampleResult>, doubted_by: Id<Checks>?, status: Status }
+data ResultView {
+  result: format.Flat<SampleResult>,
+  doubted_by: Id<Checks>?,
+  decision: Decision?,
+  status: Status,
+}
+
 ResultView is Json { writes_null = true }
 
-fn view(standing: Standing) -> ResultView {
+fn view(standing: Standing, take decision: Decision?) -> ResultView {
   ResultView {
     result: format.Flat(standing.result),
     doubted_by: standing.doubted_by,
+    decision,
     status: standing.status,
   }
 }
@@ -103,7 +111,7 @@ fn post(analyst: Analyst, edit tx: Tx, id: Id<Instruments>, new: NewResult) -> C
     returning id
     """))
 
-  Created(view(row.required(tx.find<Standing>(reviews.standings(), result_id))))
+  Created(view(row.required(tx.find<Standing>(reviews.standings(), result_id)), decision: none))
 }
 
 data LatestCheck is Row { id: Id<Checks>, recorded: RecordedCheck }
@@ -136,5 +144,10 @@ fn list_all(_: SignedIn<Bearer>, filter: Filter, paging: owned.Wanted<100>) -> P
 
 fn newest_first(rows: sql.Rows<Standing>, paging: owned.Wanted<100>) -> Page<ResultView> {
   page = db.page<Standing>(rows, "id desc", paging.page())
-  Page { items: page.items.map(view), next: page.next }
+  latest = decisions.latest_on(page.items)
+  items = page.items.map(standing => {
+    view(standing, latest.first_where(decision => decision.id == standing.decision_id))
+  })
+
+  Page { items, next: page.next }
 }

@@ -5,23 +5,30 @@ import sql { Row }
 import server/db
 import server/row
 import server/row_ids { Id }
-import ./access { Checks }
+import ./access { Checks, Decisions }
 import ./checks { Check }
 import ./results { SampleResult }
 
-pub type Status = clear | open
+pub type Status = clear | open | accepted | withdrawn
 pub Status is Json
 pub Status is Row
 
 // `doubted_by` is the result's next check, if that failed and the result isn't flagged.
-pub data Standing { result: SampleResult, status: Status, doubted_by: Id<Checks>? }
+// `decision_id` is its latest decision.
+pub data Standing {
+  result: SampleResult,
+  status: Status,
+  doubted_by: Id<Checks>?,
+  decision_id: Id<Decisions>?,
+}
+
 pub Standing is Row
 
 // Every result. The `limit` has Postgres look up each one's review, where a plain join could read
 // all of the reviews for each page.
 pub fn standings() -> sql.Rows<Standing> {
   """
-    select sample_result.*, coalesce(its.status, 'clear') as status, its.doubted_by
+    select sample_result.*, coalesce(its.status, 'clear') as status, doubted_by, decision_id
     from {access.results()} left join lateral (
       select * from {access.reviews()} where result_id = sample_result.id limit 1) its on true
     """
@@ -40,7 +47,7 @@ pub fn with_status(status: Status?) -> sql.Rows<Standing> {
 fn in_review(status: Status) -> sql.Rows<Standing> {
   """
     select result_id as id, review.instrument_id, sample, wavelength_pm, absorbance, taken_at,
-      posted_at, analyst_id, flag, check_id, status, doubted_by
+      posted_at, analyst_id, flag, check_id, status, doubted_by, decision_id
     from {access.reviews()} cross join lateral (
       select * from {access.results()} where id = review.result_id limit 1) its
     where status = {status}

@@ -94,6 +94,10 @@ test "both lists are newest first, and can be narrowed to a status" {
       expect ids_in(reader.get(path)) == [6, 5, 4, 3, 2, 1]
     }
 
+    for i in 0..6 {
+      expect reader.get("/results").json_at("items.{i}.decision") == "null"
+    }
+
     expect reader.get("/results?status=open").json_at("items.3")
       == reader.get(own).json_at("items.3")
     for path in [copy own, "/results"] {

@@ -1,0 +1,116 @@
+// What reviewers decide about the results that are flagged or in doubt. A decision is one row that
+// never changes, and each result's review names its latest.
+import error
+import json { Json }
+import sql { Row }
+import server/db { Tx }
+import server/http { Created }
+import server/row
+import server/row_ids { Id }
+import server/verbs { Verbs }
+import ./access { Bearer, Decisions, Instruments, Results, Reviewer }
+import ./reviews { Standing }
+import ./turns { Turn }
+
+pub fn add_routes(edit router: http.Router<Bearer>) {
+  router.change("POST /instruments/:id/decisions", decide)
+}
+
+// Each is also the name of a status.
+pub type Outcome = accepted | withdrawn
+pub Outcome is Json
+pub Outcome is Row
+
+type ResultIds = List<Int>
+  where 1 <= it.size <= 1_000 and Set.of(it).size == it.size, "must have 1 to 1,000 different ids"
+
+// Postgres can't store a NUL.
+type Reason = Text
+  where it.char_count() <= 1_000 and not it.is_blank() and not it.has(0),
+    "must have up to 1,000 characters, with no NUL, and not be blank"
+
+data NewDecision is Json {
+  result_ids: ResultIds,
+  outcome: Outcome,
+  reason: Reason,
+  revise: Bool = false,
+}
+
+pub data Decision {
+  id: Id<Decisions>,
+  outcome: Outcome,
+  reason: Text,
+  reviewer_id: Int,
+  decided_at: Moment,
+}
+
+pub Decision is Json { writes_null = true }
+pub Decision is Row
+
+// This leaves out `result_ids`, which can be long.
+const columns: Sql = "id, outcome, reason, reviewer_id, decided_at"
+
+fn decide(
+  reviewer: Reviewer,
+  edit tx: Tx,
+  id: Id<Instruments>,
+  new: NewDecision,
+) -> Created<Decision> {
+  // Nothing else can change these results' statuses until the turn ends.
+  turn = turns.begin(edit tx, id)
+  found = tx.all<Standing>("""
+    select * from {reviews.standings()} standing
+    where instrument_id = {id} and id = any({new.result_ids})
+    """)
+
+  if refusal(new, found) is some(reason) { fail reason.error() }
+  Created(save(edit tx, reviewer, turn, new))
+}
+
+type Refusal = unknown_result | not_in_review | already_decided
+
+// `found` has those of the results that are the instrument's.
+fn refusal(new: NewDecision, found: [Standing]) -> Refusal? {
+  if found.size != new.result_ids.size { return :unknown_result }
+  if found.any(standing => standing.status is :clear) { return :not_in_review }
+  if not new.revise and found.any(standing => standing.status is not :open) {
+    return :already_decided
+  }
+
+  none
+}
+
+table Refusal.error(self) -> error.Error {
+  :unknown_result  => error.not_found("One of result_ids isn't this instrument's result.")
+  :not_in_review   => error.conflict("One of the results is clear.", code: "not_in_review")
+  :already_decided => error.conflict(
+    "One of the results has a decision. Send revise to replace it.",
+    code: "already_decided",
+  )
+}
+
+fn save(edit tx: Tx, reviewer: Reviewer, turn: Turn, new: NewDecision) -> Decision {
+  decision = row.required(tx.execute_one<Decision>("""
+    insert into {access.decisions_for_reviewer(reviewer, turn)} (
+      instrument_id, result_ids, outcome, reason, revise, reviewer_id, decided_at)
+    values (
+      {turn.instrument.id}, {new.result_ids}::bigint[], {new.outcome}, {new.reason}, {new.revise},
+      {reviewer.account_id}, {turn.now})
+    returning {columns}
+    """))
+
+  tx.must_change("""
+    update {access.reviews_for_reviewer(reviewer, turn)}
+    set decision_id = {decision.id}, status = {new.outcome}
+    where result_id = any({new.result_ids})
+    """)
+
+  decision
+}
+
+// The latest decisions on these results.
+pub fn latest_on(standings: [Standing]) -> List<Decision> {
+  ids = standings.filter_map(standing => standing.decision_id?.value)
+  if ids.is_empty() { return [] }
+  db.all<Decision>("select {columns} from {access.decisions()} where id = any({ids})")
+}

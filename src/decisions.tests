@@ -1,0 +1,174 @@
+import json
+import tasks
+import server/scenarios { Reply, TestClient, move_clock }
+import server/test_db
+import ./lab { Bench, admin, decision, good, ids_in, moment_at, revise, with_server }
+
+with scenarios
+
+data Desk { bench: Bench, reviewer: TestClient }
+
+fn Desk.send(self, body: Str) -> Reply { @reviewer.post("{@bench.path}/decisions", body) }
+
+// Results 1 and 2 are in doubt, result 3 is flagged, and result 4 is clear.
+fn with_desk(scene: fn(Desk)) {
+  with_server(() => {
+    bench = Bench.new("UV-1")
+    bench.drift()
+    scene(Desk { bench, reviewer: lab.add_account("Rev", "reviewer") })
+  })
+}
+
+fn count_decisions() -> Int { test_db.rows("select id from decision").size }
+
+fn is_conflict(reply: Reply, code: Str) -> Bool {
+  reply.status() == 409 and reply.text_at("code") == code
+}
+
+test "a decision covers all of its results or none, and changes no flag" {
+  with_desk(desk => {
+    expect is_conflict(desk.send(decision([1, 2, 4], "accepted")), "not_in_review")
+    expect desk.bench.statuses() == ["open", "open", "open", "clear"]
+
+    sent_at = lab.now()
+    decided = desk.send(decision([3, 1, 2], "accepted", " It's small.\n"))
+    decided_at = moment_at(decided, "decided_at")
+    expect decided.status() == 201 and sent_at <= decided_at <= lab.now() + 1ms
+    expect decided.body
+      == json.object()
+        .put("id", 1)
+        .put("outcome", "accepted")
+        .put("reason", " It's small.\n")
+        .put("reviewer_id", lab.newest_account_id())
+        .put("decided_at", decided_at)
+        .finish()
+
+    expect desk.bench.standings()
+      == ["accepted null 2", "accepted null 2", "accepted check_failed null", "clear null null"]
+    listed = desk.reviewer.get("/results")
+    expect listed.json_at("items.0.decision") == "null"
+    for i in 1..4 { expect listed.json_at("items.{i}.decision") == decided.body }
+  })
+}
+
+test "a retry gets the same answer, and only revise replaces a decision" {
+  with_desk(desk => {
+    keyed = Desk { ..desk, reviewer: desk.reviewer.with_header("idempotency-key", "k") }
+    accept = decision([1, 2], "accepted")
+    first = keyed.send(accept)
+    again = keyed.send(accept)
+    expect again.status() == 201 and again.body == first.body
+    expect is_conflict(desk.send(accept), "already_decided")
+    expect is_conflict(desk.send(decision([3, 2], "withdrawn")), "already_decided")
+
+    revised = desk.send(decision([3, 2], "withdrawn", more: revise))
+    expect keyed.send(accept).body == first.body and count_decisions() == 2
+    expect desk.bench.statuses() == ["accepted", "withdrawn", "withdrawn", "clear"]
+    withdrawn = desk.reviewer.get("/results?status=withdrawn")
+    expect ids_in(withdrawn) == [3, 2] and withdrawn.json_at("items.1.decision") == revised.body
+    expect desk.reviewer.get("/results?status=accepted").json_at("items.0.decision") == first.body
+    expect ids_in(desk.reviewer.get("/results?status=open")).is_empty()
+  })
+}
+
+test "no later check or lapse changes a result's status once its review is open" {
+  with_desk(desk => {
+    _ = (desk.send(decision([1], "accepted")), desk.bench.check(good))
+    move_clock(27h)
+    _ = desk.bench.record_failure()
+    expect desk.bench.statuses() == ["accepted", "open", "open", "clear"]
+  })
+}
+
+test "only a reviewer decides, and a reviewer does nobody else's work" {
+  with_desk(desk => {
+    (bench, reviewer, auditor) = (desk.bench, desk.reviewer, lab.add_account("Aud", "auditor"))
+    for other in [admin(), copy bench.technician, copy bench.analyst, auditor] {
+      expect other.post("{bench.path}/decisions", decision([1], "accepted")).status() == 403
+    }
+
+    expect count_decisions() == 0
+    expect reviewer.post("{bench.path}/checks", good).status() == 403
+    expect reviewer.post("{bench.path}/results", lab.sample()).status() == 403
+    expect reviewer.post("/instruments", lab.profile("UV-2")).status() == 403
+    for path in ["/instruments", bench.path, "{bench.path}/checks", "{bench.path}/results"] {
+      expect reviewer.get(path).status() == 200
+    }
+  })
+}
+
+test "a badly formed decision gets 400 with its field, before anything is looked up" {
+  with_desk(desk => {
+    for (body, field) in [
+      (decision([], "accepted"), "result_ids"),
+      (decision(List.filled_by(1_001, i => i + 1), "accepted"), "result_ids"),
+      (decision([1, 2, 1], "accepted"), "result_ids"),
+      (decision([1], "open"), "outcome"),
+      (decision([1], "clear"), "outcome"),
+      (decision([1], "accepted", ""), "reason"),
+      (decision([1], "accepted", "   "), "reason"),
+      (decision([1], "accepted", "\t\n\u{a0}\u{3000}"), "reason"),
+      (decision([1], "accepted", "a\u{0}b"), "reason"),
+      (decision([1], "accepted", "é".repeat(1_001)), "reason"),
+      (decision([1], "accepted", more: `,"revise":"yes"`), "revise"),
+      (decision([1], "accepted", more: `,"reviewer_id":1`), "reviewer_id"),
+    ] {
+      for refused in [desk.send(body), desk.reviewer.post("/instruments/99/decisions", body)] {
+        expect refused.status() == 400 and refused.text_at("field") == field
+      }
+    }
+
+    expect count_decisions() == 0
+    expect desk.send(decision([1], "accepted", "🔬".repeat(1_000))).status() == 201
+  })
+}
+
+test "an unknown result is refused before a clear one, and that before one that's decided" {
+  with_desk(desk => {
+    others = Bench.new("UV-2").post().int_at("id")
+    expect desk.reviewer.post("/instruments/99/decisions", decision([1], "accepted")).status()
+      == 404
+    expect desk.send(decision([2], "accepted")).status() == 201
+    for unknown in [others, 99, 0, -1, Int.max_value()] {
+      expect desk.send(decision([1, unknown], "accepted")).status() == 404
+      expect desk.send(decision([2, 4, unknown], "accepted")).status() == 404
+    }
+
+    expect desk.send(decision(List.filled_by(1_000, i => i + 1), "accepted")).status() == 404
+    expect is_conflict(desk.send(decision([2, 4], "accepted")), "not_in_review")
+    expect is_conflict(desk.send(decision([4], "accepted", more: revise)), "not_in_review")
+    expect count_decisions() == 1
+  })
+}
+
+test "of two reviewers who decide the same result at once, one is refused" {
+  with_desk(desk => {
+    second = Desk { ..desk, reviewer: lab.add_account("Rex", "reviewer") }
+    (accepted, withdrawn) = simulate(only: [], () => {
+      tasks.all(
+        () => desk.send(decision([1, 2], "accepted")),
+        () => second.send(decision([3, 2], "withdrawn")),
+      )
+    })
+
+    expect count_decisions() == 1
+    if accepted.status() == 201 {
+      expect is_conflict(withdrawn, "already_decided")
+      expect desk.bench.statuses() == ["accepted", "accepted", "open", "clear"]
+    } else {
+      expect is_conflict(accepted, "already_decided") and withdrawn.status() == 201
+      expect desk.bench.statuses() == ["open", "withdrawn", "withdrawn", "clear"]
+    }
+  })
+}
+
+test "a retry doesn't revise twice, even if a reply is lost" {
+  set_time_limit(5m)
+  with_desk(desk => {
+    keyed = Desk { ..desk, reviewer: desk.reviewer.with_header("idempotency-key", "k") }
+    body = decision([1, 3], "accepted", more: revise)
+    _ = simulate(only: [:lost_reply], () => keyed.send(body))
+    expect keyed.send(body).status() == 201 and count_decisions() == 1
+    expect desk.bench.statuses() == ["accepted", "open", "accepted", "clear"]
+  })
+}
