@@ -19,12 +19,17 @@ fn set_up_bench(name: Str) -> Customer {
   bench = Bench { path, technician, analyst }
   _ = bench.check(lab.good)
   doubted = bench.post().int_at("id")
-  _ = (bench.check(lab.bad_peak), bench.post())
+  _ = (bench.check(lab.bad_peak), bench.post(), bench.check(lab.good))
+  repeat = lab.repeated(doubted, bench.post().int_at("id"), lab.revise)
+  _ = bench.check(lab.good)
 
-  // The tests can't make up these three requests, so they need one of each to copy. Without
+  // The tests can't make up these requests, so they need one of each to copy. Without
   // `revise`, a decision only works once, so decisions.tests tries that form as each role.
   decision = lab.decision([doubted], "accepted", "{name} is content", lab.revise)
-  expect reviewer.post("{path}/decisions", decision).status() == 201
+  for body in [decision, repeat] {
+    expect reviewer.post("{path}/decisions", body).status() == 201
+  }
+
   spare = admin().post("/accounts", "\{\"name\":\"{name} spare\",\"role\":\"auditor\"}")
   expect manager.post("/accounts/{spare.int_at("id")}/token", "").status() == 201
   two_levels = lab.profile("{name} 2")

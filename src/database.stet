@@ -378,5 +378,6 @@ pub Migrations is db.Schema {
         """,
     ),
     db.step("add_latest_decision", "alter table review add decision_id bigint"),
+    db.step("add_repeat", "alter table decision add repeat_id bigint references sample_result"),
   ]
 }

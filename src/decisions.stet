@@ -9,6 +9,7 @@ import server/row
 import server/row_ids { Id }
 import server/verbs { Verbs }
 import ./access { Bearer, Decisions, Instruments, Results, Reviewer }
+import ./results { SampleResult }
 import ./reviews { Standing }
 import ./turns { Turn }
 
@@ -17,7 +18,7 @@ pub fn add_routes(edit router: http.Router<Bearer>) {
 }
 
 // Each is also the name of a status.
-pub type Outcome = accepted | withdrawn
+pub type Outcome = accepted | withdrawn | repeated
 pub Outcome is Json
 pub Outcome is Row
 
@@ -33,13 +34,27 @@ data NewDecision is Json {
   result_ids: ResultIds,
   outcome: Outcome,
   reason: Reason,
+  repeat_id: Int?,
   revise: Bool = false,
+}
+
+fn NewDecision.check_form(self) {
+  is_repeated = @outcome is :repeated
+  if is_repeated and @result_ids.size != 1 {
+    fail error.with_field(error.bad_request("repeated takes just one result."), "result_ids")
+  }
+
+  if is_repeated != (@repeat_id is not none) {
+    message = error.bad_request("repeated needs a repeat_id, and no other outcome takes one.")
+    fail error.with_field(message, "repeat_id")
+  }
 }
 
 pub data Decision {
   id: Id<Decisions>,
   outcome: Outcome,
   reason: Text,
+  repeat_id: Id<Results>?,
   reviewer_id: Int,
   decided_at: Moment,
 }
@@ -48,7 +63,7 @@ pub Decision is Json { writes_null = true }
 pub Decision is Row
 
 // This leaves out `result_ids`, which can be long.
-const columns: Sql = "id, outcome, reason, reviewer_id, decided_at"
+const columns: Sql = "id, outcome, reason, repeat_id, reviewer_id, decided_at"
 
 fn decide(
   reviewer: Reviewer,
@@ -56,6 +71,8 @@ fn decide(
   id: Id<Instruments>,
   new: NewDecision,
 ) -> Created<Decision> {
+  new.check_form()
+
   // Nothing else can change these results' statuses until the turn ends.
   turn = turns.begin(edit tx, id)
   found = tx.all<Standing>("""
@@ -63,21 +80,42 @@ fn decide(
     where instrument_id = {id} and id = any({new.result_ids})
     """)
 
-  if refusal(new, found) is some(reason) { fail reason.error() }
+  // The repeat's instrument isn't locked, since waiting for it could hold back this one's lapse. A
+  // failure that it's saving just now counts as coming after the decision.
+  repeat = if new.repeat_id is some(repeat_id) {
+    tx.find<Standing>(reviews.standings(), repeat_id)
+  } else {
+    none
+  }
+
+  if refusal(new, found, repeat) is some(reason) { fail reason.error() }
   Created(save(edit tx, reviewer, turn, new))
 }
 
-type Refusal = unknown_result | not_in_review | already_decided
+type Refusal = unknown_result | not_in_review | already_decided | bad_repeat
 
-// `found` has those of the results that are the instrument's.
-fn refusal(new: NewDecision, found: [Standing]) -> Refusal? {
+// `found` has those of the results that are the instrument's, and `repeat` is the result that
+// `repeat_id` names, if there is one.
+fn refusal(new: NewDecision, found: [Standing], repeat: Standing?) -> Refusal? {
   if found.size != new.result_ids.size { return :unknown_result }
   if found.any(standing => standing.status is :clear) { return :not_in_review }
   if not new.revise and found.any(standing => standing.status is not :open) {
     return :already_decided
   }
 
+  if new.outcome is :repeated {
+    again = repeat else return :bad_repeat
+    if not found.all(standing => can_replace(again, standing.result)) { return :bad_repeat }
+  }
+
   none
+}
+
+fn can_replace(repeat: Standing, original: SampleResult) -> Bool {
+  repeat.status is :clear
+    and repeat.result.sample == original.sample
+    and repeat.result.wavelength_pm == original.wavelength_pm
+    and repeat.result.taken_at > original.taken_at
 }
 
 table Refusal.error(self) -> error.Error {
@@ -87,15 +125,19 @@ table Refusal.error(self) -> error.Error {
     "One of the results has a decision. Send revise to replace it.",
     code: "already_decided",
   )
+  :bad_repeat      => error.conflict(
+    "The repeat has to be a clear result of the same sample and wavelength, taken later.",
+    code: "bad_repeat",
+  )
 }
 
 fn save(edit tx: Tx, reviewer: Reviewer, turn: Turn, new: NewDecision) -> Decision {
   decision = row.required(tx.execute_one<Decision>("""
     insert into {access.decisions_for_reviewer(reviewer, turn)} (
-      instrument_id, result_ids, outcome, reason, revise, reviewer_id, decided_at)
+      instrument_id, result_ids, outcome, reason, repeat_id, revise, reviewer_id, decided_at)
     values (
-      {turn.instrument.id}, {new.result_ids}::bigint[], {new.outcome}, {new.reason}, {new.revise},
-      {reviewer.account_id}, {turn.now})
+      {turn.instrument.id}, {new.result_ids}::bigint[], {new.outcome}, {new.reason},
+      {new.repeat_id}, {new.revise}, {reviewer.account_id}, {turn.now})
     returning {columns}
     """))
 

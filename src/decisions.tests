@@ -1,8 +1,8 @@
 import json
 import tasks
-import server/scenarios { Reply, TestClient, move_clock }
+import server/scenarios { Reply, TestClient, move_clock, wait }
 import server/test_db
-import ./lab { Bench, admin, decision, good, ids_in, moment_at, revise, with_server }
+import ./lab { Bench, admin, decision, good, ids_in, moment_at, repeated, revise, with_server }
 
 with scenarios
 
@@ -39,6 +39,7 @@ test "a decision covers all of its results or none, and changes no flag" {
         .put("id", 1)
         .put("outcome", "accepted")
         .put("reason", " It's small.\n")
+        .put("repeat_id", json.Tree.null)
         .put("reviewer_id", lab.newest_account_id())
         .put("decided_at", decided_at)
         .finish()
@@ -110,6 +111,11 @@ test "a badly formed decision gets 400 with its field, before anything is looked
       (decision([1], "accepted", "\t\n\u{a0}\u{3000}"), "reason"),
       (decision([1], "accepted", "a\u{0}b"), "reason"),
       (decision([1], "accepted", "é".repeat(1_001)), "reason"),
+      (decision([1, 2], "repeated", more: `,"repeat_id":4`), "result_ids"),
+      (decision([1], "repeated"), "repeat_id"),
+      (decision([1], "repeated", more: `,"repeat_id":null`), "repeat_id"),
+      (decision([1], "accepted", more: `,"repeat_id":4`), "repeat_id"),
+      (decision([1], "withdrawn", more: `,"repeat_id":4`), "repeat_id"),
       (decision([1], "accepted", more: `,"revise":"yes"`), "revise"),
       (decision([1], "accepted", more: `,"reviewer_id":1`), "reviewer_id"),
     ] {
@@ -138,6 +144,78 @@ test "an unknown result is refused before a clear one, and that before one that'
     expect is_conflict(desk.send(decision([2, 4], "accepted")), "not_in_review")
     expect is_conflict(desk.send(decision([4], "accepted", more: revise)), "not_in_review")
     expect count_decisions() == 1
+  })
+}
+
+test "a repeat is a clear, later result of the very same sample and wavelength" {
+  with_server(() => {
+    (bench, other) = (Bench.new("UV-1"), Bench.new("UV-2"))
+    desk = Desk { bench: copy bench, reviewer: lab.add_account("Rev", "reviewer") }
+    _ = (bench.check(good), other.check(good))
+    original = bench.post()
+    (id, taken_at) = (original.int_at("id"), moment_at(original, "taken_at"))
+    _ = (other.check(good), bench.record_failure())
+
+    var misfits = [other.post(taken_at), other.post(taken_at - 1us), bench.post()].map(
+      posted => posted.int_at("id")
+    )
+    for (old_text, new_text) in [("S-1", "s-1"), ("S-1", "S-1 "), ("260000", "260001")] {
+      body = lab.sample().replace(old_text, new_text)
+      misfits.push(other.analyst.post("{other.path}/results", body).int_at("id"))
+    }
+
+    _ = other.check(good)
+    (doubted, accepted) = (other.post().int_at("id"), other.post().int_at("id"))
+    _ = (other.record_failure(), other.check(good))
+    expect desk.reviewer.post("{other.path}/decisions", decision([accepted], "accepted")).status()
+      == 201
+    for misfit in misfits + [doubted, accepted, id, 99, -1] {
+      expect is_conflict(desk.send(repeated(id, misfit)), "bad_repeat")
+    }
+
+    expect count_decisions() == 1
+    just_after = other.post(taken_at + 1us).int_at("id")
+    expect desk.send(repeated(id, just_after)).int_at("repeat_id") == just_after
+  })
+}
+
+test "a repeat that falls into doubt needs its own review, and the original stays repeated" {
+  with_desk(desk => {
+    other = Bench.new("UV-2")
+    _ = other.check(good)
+    repeat_id = other.post().int_at("id")
+    expect desk.send(repeated(1, repeat_id)).status() == 201
+
+    _ = other.record_failure()
+    expect other.statuses() == ["open"]
+    listed = desk.reviewer.get("/results?status=repeated")
+    expect ids_in(listed) == [1] and listed.int_at("items.0.decision.repeat_id") == repeat_id
+  })
+}
+
+test "a bad repeat is the last thing to be refused" {
+  with_desk(desk => {
+    expect desk.send(repeated(99, 99)).status() == 404
+    expect is_conflict(desk.send(repeated(4, 99)), "not_in_review")
+    expect desk.send(repeated(1, 4)).status() == 201
+    expect is_conflict(desk.send(repeated(1, 99)), "already_decided")
+    expect is_conflict(desk.send(repeated(1, 99, revise)), "bad_repeat")
+  })
+}
+
+test "a decision doesn't wait for its repeat's instrument" {
+  with_desk(desk => {
+    other = Bench.new("UV-2")
+    _ = other.check(good)
+    repeat_id = other.post().int_at("id")
+    _ = tasks.all(
+      () => lab.execute_slowly("select id from instrument where id = 2 for update"),
+      () => {
+        wait(500ms)
+        sent_at = lab.now()
+        expect desk.send(repeated(1, repeat_id)).status() == 201 and lab.now() < sent_at + 500ms
+      },
+    )
   })
 }
 

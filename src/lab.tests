@@ -166,6 +166,10 @@ pub fn decision(ids: [Int], outcome: Str, reason: Str = "It's too small.", more:
     """
 }
 
+pub fn repeated(id: Int, repeat_id: Int, more: Str = "") -> Text {
+  decision([id], "repeated", more: ",\"repeat_id\":{repeat_id}{more}")
+}
+
 pub const revise: Str = `,"revise":true`
 
 // Results 1 and 2 are put in doubt by check 2, result 3 is flagged, and result 4 is clear.

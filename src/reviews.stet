@@ -9,7 +9,7 @@ import ./access { Checks, Decisions }
 import ./checks { Check }
 import ./results { SampleResult }
 
-pub type Status = clear | open | accepted | withdrawn
+pub type Status = clear | open | accepted | withdrawn | repeated
 pub Status is Json
 pub Status is Row
 
