@@ -19,13 +19,15 @@ fn set_up_bench(name: Str) -> Customer {
   bench = Bench { path, technician, analyst }
   _ = bench.check(lab.good)
   doubted = bench.post().int_at("id")
-  _ = (bench.check(lab.bad_peak), bench.post(), bench.check(lab.good))
+  _ = bench.check(lab.bad_peak)
+  flagged = bench.post().int_at("id")
+  _ = (bench.post(), bench.check(lab.good))  // That result stays open.
   repeat = lab.repeated(doubted, bench.post().int_at("id"), lab.revise)
   _ = bench.check(lab.good)
 
   // The tests can't make up these requests, so they need one of each to copy. Without
   // `revise`, a decision only works once, so decisions.tests tries that form as each role.
-  decision = lab.decision([doubted], "accepted", "{name} is content", lab.revise)
+  decision = lab.decision([doubted, flagged], "accepted", "{name} is content", lab.revise)
   for body in [decision, repeat] {
     expect reviewer.post("{path}/decisions", body).status() == 201
   }
@@ -38,6 +40,8 @@ fn set_up_bench(name: Str) -> Customer {
   expect technician.post("{second}/checks", lab.good.replace("0.758", "0.758,0.7")).status() == 201
 
   reads = "/instruments /instruments/:id /instruments/:id/checks /instruments/:id/results /results"
+  downloads =
+    "/instruments/:id/flags.csv /instruments/:id/checks.csv /instruments/:id/decisions.csv"
   Customer {
     people: [manager, technician, analyst, reviewer, auditor],
     refused: [
@@ -49,7 +53,7 @@ fn set_up_bench(name: Str) -> Customer {
       (technician, "GET /* except {reads}"),
       (analyst, "GET /* except {reads}"),
       (reviewer, "GET /* except {reads}"),
-      (auditor, "GET /* except {reads} /instruments/:id/flags.csv /instruments/:id/checks.csv"),
+      (auditor, "GET /* except {reads} {downloads}"),
       (manager, "GET /* except {reads} /accounts"),
     ],
     never_changes: [

@@ -379,5 +379,9 @@ pub Migrations is db.Schema {
     ),
     db.step("add_latest_decision", "alter table review add decision_id bigint"),
     db.step("add_repeat", "alter table decision add repeat_id bigint references sample_result"),
+    db.step(
+      "index_decisions_by_instrument",
+      "create index decision_by_instrument on decision (instrument_id, id)",
+    ),
   ]
 }

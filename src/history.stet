@@ -10,16 +10,19 @@ import server/sheets
 import server/verbs { Verbs }
 import ./access { Auditor, Bearer, Instruments }
 import ./checks { Check }
+import ./decisions { Decision }
 import ./instruments
 import ./reviews { Standing }
 
 pub fn add_routes(edit router: http.Router<Bearer>) {
   router.stream("GET /instruments/:id/flags.csv", send_flags)
   router.stream("GET /instruments/:id/checks.csv", send_checks)
+  router.stream("GET /instruments/:id/decisions.csv", send_decisions)
 }
 
 const results_per_batch = 1_000
 const checks_per_batch = 50  // Each has up to 200 readings.
+const decisions_per_batch = 200
 
 data ResultLine is Row { standing: Standing, analyst: Text }
 
@@ -111,6 +114,55 @@ fn write_check(edit sheet: csv.Writer, line: CheckLine) {
       ]
     )
   }
+}
+
+data DecisionLine is Row { decision: Decision, result_id: Int, sample: Text, reviewer: Text }
+
+// A row for each result of each decision, even if that has since been revised.
+fn send_decisions(_: Auditor, edit out: http.Stream, id: Id<Instruments>) {
+  _ = instruments.find(id)
+  header: List<Text> = [
+    "decision_id", "result_id", "sample", "outcome", "reason", "repeat_id", "decided_at",
+    "reviewer", "reviewer_id",
+  ]
+
+  formats: List<csv.ColumnFormat> = [:general, :general, :words, :general, :words]
+  send_sheet(edit out, "instrument-{id}-decisions.csv", header, formats, (sheet, after) => {
+    // A batch has whole decisions, and each can have 1,000 results, so it ends once it has enough.
+    lines = db.all<DecisionLine>("""
+      select batch.id, outcome, reason, repeat_id, reviewer_id, decided_at, result_id, sample,
+        account.name as reviewer
+      from (
+        select *, sum(cardinality(result_ids)) over (order by id) as rows_so_far
+        from (
+          select * from {access.decisions()} where instrument_id = {id} and id > {after}
+          order by id limit {decisions_per_batch}) next_ones) batch
+      join {access.accounts()} on account.id = reviewer_id
+      cross join unnest(result_ids) decided (result_id)
+      cross join lateral (
+        select sample from {access.results()} where id = decided.result_id limit 1) its
+      where rows_so_far - cardinality(result_ids) < {results_per_batch}
+      order by batch.id, result_id
+      """)
+
+    for line in lines { sheet.write_row(decision_cells(line)) }
+    lines.last()?.decision.id.value
+  })
+}
+
+fn decision_cells(line: DecisionLine) -> List<Text> {
+  decision = line.decision
+  [
+    "{decision.id}",
+    "{line.result_id}",
+    line.sample,
+    "{decision.outcome}",
+    decision.reason,
+    if decision.repeat_id is some(repeat_id) { "{repeat_id}" } else { "" },
+    "{decision.decided_at}",
+    line.reviewer,
+    "{decision.reviewer_id}",
+  ]
 }
 
 fn yes_or_no(is_so: Bool) -> Text {

@@ -1,3 +1,4 @@
+import json
 import server/scenarios { Reply, TestClient, anonymous, move_clock, wait }
 import ./lab { Bench, admin, bad_peak, good, moment_at, with_server }
 
@@ -186,14 +187,85 @@ test "a sample's name can't run as a formula in the auditor's spreadsheet" {
   })
 }
 
+test "the decisions' history has each result of each decision, even one that's been revised" {
+  with_server(() => {
+    (bench, other) = (Bench.new("UV-1"), Bench.new("UV-2"))
+    bench.drift()
+    (rev, reviewer) = add_listed_account("Rev", "reviewer")
+    (namesake, second) = add_listed_account("Rev", "reviewer")
+    path = "{bench.path}/decisions"
+    first = reviewer.post(path, lab.decision([3, 1, 2], "accepted", "Small"))
+    revised = second.post(path, lab.decision([2], "withdrawn", "=wrong cuvette", lab.revise))
+    elsewhere = lab.decision([other.post().int_at("id")], "accepted")
+    expect reviewer.post("{other.path}/decisions", elsewhere).status() == 201
+
+    auditor = lab.add_account("Aud", "auditor")
+    flags = lines_of(auditor.get("{bench.path}/flags.csv"))
+    for i, ending in [",accepted,2", ",withdrawn,2", ",accepted,", ",clear,"] {
+      expect flags[i + 1].ends_with(ending)
+    }
+
+    last = reviewer.post(path, lab.repeated(3, 4, lab.revise))
+    times = [first, revised, last].map(reply => moment_at(reply, "decided_at"))
+    download = auditor.get("{bench.path}/decisions.csv")
+    expect download.header("content-disposition").contains("instrument-1-decisions.csv")
+    expect lines_of(download) == [
+      "decision_id,result_id,sample,outcome,reason,repeat_id,decided_at,reviewer,reviewer_id",
+      "1,1,S-1,accepted,Small,,{times[0]},Rev,{rev}",
+      "1,2,S-1,accepted,Small,,{times[0]},Rev,{rev}",
+      "1,3,S-1,accepted,Small,,{times[0]},Rev,{rev}",
+      "2,2,S-1,withdrawn,'=wrong cuvette,,{times[1]},Rev,{namesake}",
+      "4,3,S-1,repeated,It's too small.,4,{times[2]},Rev,{rev}",
+    ]
+  })
+}
+
+test "no text in the decisions' history can run as a formula" {
+  text = each("=1+1", "@SUM(A1)", "+A1", "-A1", "\t=A1")
+  with_server(() => {
+    bench = Bench.new("UV-1")
+    _ = bench.analyst.post("{bench.path}/results", lab.sample().replace(`"S-1"`, json.quote(text)))
+    _ = lab.add_account(text, "reviewer")
+      .post("{bench.path}/decisions", lab.decision([1], "accepted", text))
+    download = lab.add_account("Aud", "auditor").get("{bench.path}/decisions.csv")
+    cells = lines_of(download)[1].split(',').list()
+    for column in [2, 4, 7] { expect cells[column].starts_with("'") }
+  })
+}
+
+const many_flagged: Sql = """
+  insert into sample_result (
+    instrument_id, sample, wavelength_pm, absorbance, taken_at, posted_at, analyst_id, flag)
+  select 1, 'S-1', 260000, 0.4312, now(), now(), 3, 'never_checked' from generate_series(2, 1000)
+  """
+
+test "a history of several batches has each row of each decision once" {
+  set_time_limit(5m)
+  with_server(inserts: [old_rows, many_flagged], () => {
+    reviewer = lab.add_account("Rev", "reviewer")
+    var expected = List<Text>()
+    for i, size in [999, 1_000, 1_000] + List.filled(decisions_per_batch + 1, 1) {
+      ids = List.filled_by(size, n => n + 1)
+      body = lab.decision(ids.reversed(), "accepted", more: lab.revise)
+      expect reviewer.post("/instruments/1/decisions", body).status() == 201
+      expected.append(ids.map(id => "{i + 1},{id},"))
+    }
+
+    lines = lines_of(lab.add_account("Aud", "auditor").get("/instruments/1/decisions.csv"))[1..]
+    expect lines.size == expected.size
+    for i, line in lines { expect line.starts_with(expected[i]) }
+  })
+}
+
 test "only an auditor downloads a history" {
   with_server(() => {
     (bench, auditor) = (Bench.new("UV-1"), lab.add_account("Aud", "auditor"))
-    for file in ["flags.csv", "checks.csv"] {
+    reviewer = lab.add_account("Rev", "reviewer")
+    for file in ["flags.csv", "checks.csv", "decisions.csv"] {
       expect lines_of(auditor.get("{bench.path}/{file}")).size == 1
       expect auditor.get("/instruments/99/{file}").status() == 404
       expect anonymous().get("{bench.path}/{file}").status() == 401
-      for other in [admin(), copy bench.technician, copy bench.analyst] {
+      for other in [admin(), copy bench.technician, copy bench.analyst, copy reviewer] {
         expect other.get("{bench.path}/{file}").status() == 403
       }
     }
