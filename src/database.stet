@@ -383,5 +383,59 @@ pub Migrations is db.Schema {
       "index_decisions_by_instrument",
       "create index decision_by_instrument on decision (instrument_id, id)",
     ),
+    db.step(
+      "limit_decisions",
+      """
+        alter table decision add constraint whole_decision check (
+          case when outcome = 'repeated' then repeat_id is not null and cardinality(result_ids) = 1
+          else outcome in ('accepted', 'withdrawn') and repeat_id is null
+            and cardinality(result_ids) > 0 end)
+        """,
+    ).ignorable(),
+    db_rules.on_update("decision_is_final", "decision", "false").ignorable(),
+    db_rules.on_delete("decision_is_kept", "decision", "false").ignorable(),
+    db_rules.on_delete("review_is_kept", "review", "false").ignorable(),
+    db_rules.on_insert(
+      "decision_names_a_reviewer",
+      "decision",
+      "exists (select 1 from account where id = new.reviewer_id and role = 'reviewer')",
+    ).ignorable(),
+
+    // These two keep each status right. A review only changes to take a newer decision about its
+    // result, and a decision is only saved if each of its results' reviews has taken it.
+    db_rules.on_update(
+      "status_follows_decision",
+      "review",
+      """
+        new.result_id = old.result_id and new.instrument_id = old.instrument_id
+        and new.doubted_by is not distinct from old.doubted_by
+        and exists (
+          select 1 from decision
+          where id = new.decision_id and outcome = new.status and new.result_id = any(result_ids)
+            and (old.decision_id is null or (revise and id > old.decision_id)))
+        """,
+    ).ignorable(),
+    db_rules.on_insert(
+      "decision_reaches_its_results",
+      "decision",
+      """
+        cardinality(new.result_ids) = (
+          select count(*) from review
+          where instrument_id = new.instrument_id and result_id = any(new.result_ids)
+            and decision_id = new.id)
+        """,
+    ).ignorable(),
+
+    // It would be the next check of results that the failure has already put in doubt.
+    db_rules.on_insert(
+      "check_is_not_before_a_failure",
+      "daily_check",
+      """
+        new.outcome = 'lapsed' or not exists (
+          select 1 from daily_check later
+          where later.instrument_id = new.instrument_id and later.outcome = 'failed'
+            and later.ended_at > new.ended_at)
+        """,
+    ).ignorable(),
   ]
 }

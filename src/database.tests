@@ -315,3 +315,133 @@ test "the database refuses to change an overdue instrument without each of its l
     expect_accepted(change_with_lapses(postpone, 2))
   })
 }
+
+// Results 1 and 2 are in doubt, 3 is flagged and 4 is clear. Result 5 is another instrument's, and
+// is flagged. Account 6 is a reviewer, whose decision 1 accepted result 1.
+fn with_a_decision(scene: fn()) {
+  with_server(() => {
+    (bench, other) = (Bench.new("UV-1"), Bench.new("UV-2"))
+    bench.drift()
+    _ = other.post()
+    reviewer = lab.add_account("Rev", "reviewer")
+    expect reviewer.post("{bench.path}/decisions", lab.decision([1], "accepted")).status() == 201
+    scene()
+  })
+}
+
+test "the database refuses to change or remove a decision, or to end a review without one" {
+  with_a_decision(() => {
+    expect_refused("update decision set reason = 'Another'", "decision_is_final")
+    expect_refused("delete from decision", "decision_is_kept")
+    expect_refused("delete from review where result_id = 2", "review_is_kept")
+
+    changes: List<Sql> = [
+      "status = 'accepted' where result_id = 2",
+      "status = 'accepted', decision_id = 1 where result_id = 2",
+      "status = 'withdrawn' where result_id = 1",
+      "status = 'open', decision_id = null where result_id = 1",
+      "result_id = 4 where result_id = 2",
+      "doubted_by = null where result_id = 2",
+    ]
+
+    for change in changes {
+      expect_refused("update review set {change}", "status_follows_decision")
+    }
+  })
+}
+
+// A decision about instrument 1, as the server would save it unless a field says otherwise.
+data DecisionRow {
+  result_ids: List<Int> = [2],
+  updated: List<Int> = [2],
+  outcome: Text = "withdrawn",
+  repeat_id: Int? = none,
+  revise: Bool = false,
+  reviewer_id: Int = 6,
+}
+
+fn DecisionRow.insert(self) -> Sql {
+  """
+    with added as (
+      insert into decision (
+        instrument_id, result_ids, outcome, reason, repeat_id, revise, reviewer_id, decided_at)
+      values (
+        1, {@result_ids}::bigint[], {@outcome}, 'Why', {@repeat_id}::bigint, {@revise},
+        {@reviewer_id}, now())
+      returning id, outcome)
+    update review set decision_id = added.id, status = added.outcome from added
+    where result_id = any({@updated})
+    """
+}
+
+test "the database takes a decision only from a reviewer, on its instrument's open results" {
+  with_a_decision(() => {
+    for reviewer_id in 1..=3 {
+      expect_refused(DecisionRow { reviewer_id }.insert(), "decision_names_a_reviewer")
+    }
+
+    for row in [
+      DecisionRow { result_ids: [2, 3] },
+      DecisionRow { result_ids: [2, 4], updated: [2, 4] },
+      DecisionRow { result_ids: [5], updated: [5] },
+    ] {
+      expect_refused(row.insert(), "decision_reaches_its_results")
+    }
+
+    for row in [
+      DecisionRow { outcome: "clear" },
+      DecisionRow { outcome: "repeated" },
+      DecisionRow { repeat_id: 4 },
+      DecisionRow { outcome: "repeated", repeat_id: 4, result_ids: [2, 3], updated: [2, 3] },
+      DecisionRow { result_ids: [], updated: [] },
+    ] {
+      expect_refused(row.insert(), "whole_decision")
+    }
+
+    expect_accepted(DecisionRow {}.insert())
+  })
+}
+
+test "the database lets a decision replace another only with revise, and not be undone" {
+  with_a_decision(() => {
+    again = DecisionRow { result_ids: [1], updated: [1], revise: true }
+    expect_refused(DecisionRow { ..again, revise: false }.insert(), "status_follows_decision")
+    for _ in 0..2 { expect_accepted(again.insert()) }
+    expect_refused(
+      "update review set decision_id = decision_id - 1 where result_id = 1",
+      "status_follows_decision",
+    )
+  })
+}
+
+test "another program's failure puts results in doubt, and no check can then come before it" {
+  with_server(() => {
+    bench = Bench.new("UV-1")
+    _ = (bench.check(good), bench.post())
+    expect_accepted(CheckRow { ..judged(bad_peak, false, true), age: -30s }.insert())
+    expect bench.standings() == ["open null 2"]
+    expect_refused(CheckRow {}.insert(), "check_is_not_before_a_failure")
+  })
+}
+
+test "other programs' result and failure don't miss each other, whichever is first" {
+  result = result_naming(1, 1)
+  failure = judged(bad_peak, false, true).insert()
+  (first, second) = each((copy result, copy failure), (copy failure, copy result))
+  with_server(() => {
+    bench = Bench.new("UV-1")
+    _ = (bench.check(good), bench.post())
+    _ = tasks.all(
+      () => lab.execute_slowly(first),
+      () => {
+        wait(500ms)
+        expect_accepted(second)
+      },
+    )
+
+    // A statement that had to wait may have used up an id.
+    failure_id = bench.analyst.get("{bench.path}/checks").int_at("items.0.id")
+    expect bench.outcomes() == ["passed", "failed"]
+    expect bench.standings() == List<Text>.filled(2, "open null {failure_id}")
+  })
+}
