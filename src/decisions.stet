@@ -39,6 +39,8 @@ data NewDecision is Json {
 }
 
 fn NewDecision.check_form(self) {
+  claim succeeds == is_well_formed(self)
+
   is_repeated = @outcome is :repeated
   if is_repeated and @result_ids.size != 1 {
     fail error.with_field(error.bad_request("repeated takes just one result."), "result_ids")
@@ -47,6 +49,13 @@ fn NewDecision.check_form(self) {
   if is_repeated != (@repeat_id is not none) {
     message = error.bad_request("repeated needs a repeat_id, and no other outcome takes one.")
     fail error.with_field(message, "repeat_id")
+  }
+}
+
+spec fn is_well_formed(new: NewDecision) -> Bool {
+  match new.outcome {
+    :repeated => new.result_ids.size == 1 and new.repeat_id is not none
+    :accepted | :withdrawn => new.repeat_id is none
   }
 }
 
@@ -71,6 +80,14 @@ fn decide(
   id: Id<Instruments>,
   new: NewDecision,
 ) -> Created<Decision> {
+  // Nothing is saved unless this very request was found to be in order, during a turn.
+  claim before save(_, _, _, saved) {
+    is_well_formed(saved)
+      and any refusal(judged, _, _) returned verdict { verdict is none and judged == saved }
+  }
+
+  claim before refusal(_, _, _) { turns.begin returned _ }
+
   new.check_form()
 
   // Nothing else can change these results' statuses until the turn ends.
@@ -97,6 +114,26 @@ type Refusal = unknown_result | not_in_review | already_decided | bad_repeat
 // `found` has those of the results that are the instrument's, and `repeat` is the result that
 // `repeat_id` names, if there is one.
 fn refusal(new: NewDecision, found: [Standing], repeat: Standing?) -> Refusal? {
+  // A request gets the first refusal that applies to it, and none if none does.
+  spec has_unknown = found.size != new.result_ids.size
+  spec has_clear = not (every standing in found { standing.status != :clear })
+  spec is_settled = not new.revise and not (every standing in found { standing.status == :open })
+  spec has_misfit = new.outcome == :repeated and not is_repeat_of(repeat, found)
+  claim (result == :unknown_result) == has_unknown
+  claim (result == :not_in_review) == (not has_unknown and has_clear)
+  claim (result == :already_decided) == (not has_unknown and not has_clear and is_settled)
+  claim (result is none) == not (has_unknown or has_clear or is_settled or has_misfit)
+
+  // No colleague's decision is replaced by accident.
+  claim if result is none and not new.revise {
+    every standing in found { standing.status is not :accepted | :withdrawn | :repeated }
+  }
+
+  // No result is replaced by itself, or by one that needs review too.
+  claim if result is none and new.outcome == :repeated {
+    repeat is some(again) and again.status == :clear and not found.has(again)
+  }
+
   if found.size != new.result_ids.size { return :unknown_result }
   if found.any(standing => standing.status is :clear) { return :not_in_review }
   if not new.revise and found.any(standing => standing.status is not :open) {
@@ -109,6 +146,15 @@ fn refusal(new: NewDecision, found: [Standing], repeat: Standing?) -> Refusal? {
   }
 
   none
+}
+
+spec fn is_repeat_of(repeat: Standing?, originals: [Standing]) -> Bool {
+  repeat is some(again) and every original in originals {
+    again.status == :clear
+      and original.result.taken_at.micros() < again.result.taken_at.micros()
+      and original.result.sample == again.result.sample
+      and original.result.wavelength_pm == again.result.wavelength_pm
+  }
 }
 
 fn can_replace(repeat: Standing, original: SampleResult) -> Bool {

@@ -34,6 +34,11 @@ claim before turns.Turn.set_pending_check(turn, _, _) {
 
 claim never uses checks.end_missed_checks except [turns.begin]
 
+// Nothing saves a decision, or changes a status, without the checks in decisions.decide.
+claim never uses access.decisions_for_reviewer except [decisions.save]
+claim never uses access.reviews_for_reviewer except [decisions.save]
+claim never uses decisions.save except [decisions.decide]
+
 // Only /healthz is open to strangers.
 claim before http.Router.adds(_, route, _) {
   route.entry is :credential | :staff or route.text == "GET /healthz"
