@@ -321,11 +321,13 @@ pub Migrations is db.Schema {
           for each row execute function review_new_result()
         """,
     ).ignorable(),
+
+    // Postgres can't tell how few results follow the last check, and would compile the query.
     db.step(
       "review_before_failures",
       """
         create function review_before_failure() returns trigger
-        language plpgsql set search_path from current as $$
+        language plpgsql set search_path from current set jit = off as $$
         begin
           perform 1 from instrument where id = new.instrument_id for no key update;
           insert into review (result_id, instrument_id, doubted_by)
