@@ -230,6 +230,15 @@ test "nor do checks and changes that are refused" {
   })
 }
 
+test "nor do decisions that are refused" {
+  with_server(() => {
+    (bench, reviewer) = (Bench.new("UV-1"), lab.add_account("Rev", "reviewer"))
+    expect_lapse_despite(bench, 24, _ => {
+      expect reviewer.post("{bench.path}/decisions", lab.decision([1], "accepted")).status() == 404
+    })
+  })
+}
+
 test "a result that was refused after a deadline is taken once its time has come" {
   with_server(() => {
     bench = Bench.new("UV-1")

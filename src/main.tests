@@ -23,10 +23,15 @@ data Spread { peak: Distance, level: Distance }
 // The moments on either side of the start and of the end of a check's interval.
 type Edge = at_start | after_start | at_end | after_end
 
+// Results are picked by counting back from an instrument's newest, and around again.
+type Pick = Int where 0 <= it <= 5
+type Verdict = accept(also: Pick) | withdraw(also: Pick) | repeat_by(Which, Pick)
+
 type Step =
   | check(Which, Spread)
   | result(Which, hours_ago: Hours)
   | result_by_last_check(Which, Edge)
+  | decide(Which, Pick, Verdict, revise: Bool)
   | wait(Hours)
   | restart(hours_down: Hours)
   | set_interval(Which, IntervalHours)
@@ -55,16 +60,21 @@ data PastCheck {
 
 data PastResult { id: Int, taken_at: Moment }
 
+// `reply` is what the server answered, which each of its results has to show from then on.
+data PastDecision { id: Int, result_ids: List<Int>, outcome: Text, reply: Text }
+
 data Model {
   name: Text,
   bench: Bench,
   analyst_id: Int,
+  reviewer: TestClient,
   pending: Pending?,
   interval: Duration = 26h,
   tolerances: Spread = Spread { peak: 1, level: 1 },
   lead: Lead = :ann,
   checks: List<PastCheck> = [],
   results: List<PastResult> = [],
+  decisions: List<PastDecision> = [],
 }
 
 fn Model.end_check(edit self, id: Int?, outcome: Str, window: Pending, at: Moment) {
@@ -115,14 +125,30 @@ fn Model.doubted_by(self, taken_at: Moment) -> Int? {
   if next.outcome == "failed" { next.id } else { none }
 }
 
-fn Model.status(self, taken_at: Moment) -> Text {
-  if @flag(taken_at).0 == "null" and @doubted_by(taken_at) is none { "clear" } else { "open" }
+fn Model.decision(self, id: Int) -> PastDecision? {
+  @decisions.last_where(decision => decision.result_ids.has(id))
+}
+
+fn Model.status(self, posted: PastResult) -> Text {
+  if @flag(posted.taken_at).0 == "null" and @doubted_by(posted.taken_at) is none { return "clear" }
+  @decision(posted.id)?.outcome else "open"
+}
+
+// `repeat` is the status and the time of the result that's named as the repeat.
+fn Model.refusal(self, picked: [PastResult], repeat: (Text, Moment)?, revise: Bool) -> Text? {
+  if picked.any(posted => @status(posted) == "clear") { return "not_in_review" }
+  if not revise and picked.any(posted => @decision(posted.id) is not none) {
+    return "already_decided"
+  }
+
+  (status, taken_at) = try repeat
+  if status == "clear" and taken_at > picked[0].taken_at { none } else { "bad_repeat" }
 }
 
 // As `lab.standing_of` gives it.
-fn Model.standing(self, taken_at: Moment) -> Text {
-  flag = @flag(taken_at).0.replace("\"", "")
-  "{@status(taken_at)} {flag} {json.encode(@doubted_by(taken_at))}"
+fn Model.standing(self, posted: PastResult) -> Text {
+  flag = @flag(posted.taken_at).0.replace("\"", "")
+  "{@status(posted)} {flag} {json.encode(@doubted_by(posted.taken_at))}"
 }
 
 // ## Taking a step in both
@@ -138,7 +164,9 @@ fn Model.new(name: Str) -> Model {
   bench = Bench.new(name)
   due_at = moment_at(admin().get(bench.path), "pending_check.due_at")
   analyst_id = lab.newest_account_id()
-  model = Model { name, bench, analyst_id, pending: Pending { due_at, closes_at: due_at + 26h } }
+  reviewer = lab.add_account("Rev", "reviewer")
+  pending = Pending { due_at, closes_at: due_at + 26h }
+  model = Model { name, bench, analyst_id, reviewer, pending }
   model.send_profile()
   model
 }
@@ -164,8 +192,9 @@ fn Model.post(edit self, taken_at: Moment?) {
   at = taken_at else moment_at(reply, "taken_at")
   if taken_at is none { expect sent_at <= at <= moment_at(reply, "posted_at") }
   expect (reply.json_at("flag"), reply.json_at("check_id")) == @flag(at)
-  expect lab.standing_of(reply) == @standing(at)
-  @results.push(PastResult { id: reply.int_at("id"), taken_at: at })
+  posted = PastResult { id: reply.int_at("id"), taken_at: at }
+  expect lab.standing_of(reply) == @standing(posted)
+  @results.push(posted)
 }
 
 fn Model.post_by_last_check(edit self, edge: Edge) {
@@ -181,6 +210,43 @@ fn Model.post_by_last_check(edit self, edge: Edge) {
     @post(taken_at)
   } else {
     expect @bench.post(taken_at).text_at("code") == "in_the_future"
+  }
+}
+
+fn Model.pick(self, pick: Pick) -> PastResult? {
+  if @results.is_empty() { none } else { @results.reversed()[pick % @results.size] }
+}
+
+fn decide(edit models: List<Model>, which: Which, pick: Pick, verdict: Verdict, revise: Bool) {
+  first = models[Int(which)].pick(pick) else return
+  var picked: List<PastResult> = [first], repeat: (Text, Moment)? = none
+  var more = ",\"revise\":{revise}"
+  outcome = match verdict {
+    :accept(also) | :withdraw(also) => {
+      picked.push_unique(models[Int(which)].pick(also) else return)
+      if verdict is :accept(_) { "accepted" } else { "withdrawn" }
+    }
+    :repeat_by(other, again) => {
+      named = models[Int(other)].pick(again) else return
+      repeat = (models[Int(other)].status(named), named.taken_at)
+      more.add(",\"repeat_id\":{named.id}")
+      "repeated"
+    }
+  }
+
+  edit model = models[Int(which)]
+  result_ids = picked.map(posted => posted.id)
+  body = lab.decision(result_ids, outcome, more: more)
+  reply = model.reviewer.post("{model.bench.path}/decisions", body)
+  if model.refusal(picked, repeat, revise) is some(code) {
+    expect reply.status() == 409 and reply.text_at("code") == code
+  } else {
+    model.decisions.push(PastDecision {
+      id: reply.int_at("id"),
+      result_ids,
+      outcome,
+      reply: reply.body,
+    })
   }
 }
 
@@ -206,6 +272,7 @@ fn take_step(edit models: List<Model>, step: Step, since: Checkpoint) {
     :result(which, 0) => models[Int(which)].post(none)
     :result(which, hours_ago) => models[Int(which)].post(lab.now() - 1h * hours_ago)
     :result_by_last_check(which, edge) => models[Int(which)].post_by_last_check(edge)
+    :decide(which, pick, verdict, revise) => decide(edit models, which, pick, verdict, revise)
     :wait(hours) => pass_time(edit models, hours)
     :restart(hours_down) => {
       wait(1s)  // The last mail's job has to be saved as done.
@@ -253,29 +320,41 @@ fn Model.expect_same_checks(self) {
 fn Model.expect_same_flags(self, auditor: TestClient) {
   listed = auditor.get("{@bench.path}/results")
   expect listed.int_at("items.size") == @results.size
-  for i, PastResult { taken_at, .. } in @results.reversed() {
+  for i, posted in @results.reversed() {
+    taken_at = posted.taken_at
     expect moment_at(listed, "items.{i}.taken_at") == taken_at
     expect (listed.json_at("items.{i}.flag"), listed.json_at("items.{i}.check_id"))
       == @flag(taken_at)
-    expect lab.standing_of(listed, "items.{i}.") == @standing(taken_at)
+    expect lab.standing_of(listed, "items.{i}.") == @standing(posted)
+    expect listed.json_at("items.{i}.decision") == (@decision(posted.id)?.reply else "null")
   }
 
   lines = auditor.get("{@bench.path}/flags.csv").body.lines()[1..]
   expect lines.size == @results.size
-  for i, PastResult { taken_at, .. } in @results {
-    (reason, check_id) = @flag(taken_at)
+  for i, posted in @results {
+    (reason, check_id) = @flag(posted.taken_at)
     cells = "{if reason == "null" { "no" } else { "yes" }},{reason},{check_id},{@analyst_id},"
-      + "{@status(taken_at)},{json.encode(@doubted_by(taken_at))}"
+      + "{@status(posted)},{json.encode(@doubted_by(posted.taken_at))}"
     expect lines[i].replace("\"", "").ends_with(cells.replace("\"", "").replace("null", ""))
   }
 }
 
+fn Model.expect_same_decisions(self, auditor: TestClient) {
+  lines = auditor.get("{@bench.path}/decisions.csv").body.lines()[1..]
+  starts = @decisions.flat_map(decision => {
+    decision.result_ids.sorted().map(id => "{decision.id},{id},S-1,{decision.outcome},")
+  })
+
+  expect lines.size == starts.size
+  for i, line in lines { expect line.replace("\"", "").starts_with(starts[i]) }
+}
+
 fn Model.ids_with(self, status: Str) -> List<Int> {
-  @results.filter(posted => @status(posted.taken_at) == status).map(posted => posted.id)
+  @results.filter(posted => @status(posted) == status).map(posted => posted.id)
 }
 
 fn expect_same_lists(models: [Model], reader: TestClient) {
-  for status in ["clear", "open"] {
+  for status in ["clear", "open", "accepted", "withdrawn", "repeated"] {
     for model in models {
       listed = reader.get("{model.bench.path}/results?status={status}")
       expect lab.ids_in(listed) == model.ids_with(status).reversed()
@@ -314,6 +393,7 @@ fn compare_with_model(steps: [Step]) {
     for model in models {
       model.expect_same_checks()
       model.expect_same_flags(auditor)
+      model.expect_same_decisions(auditor)
       model.expect_same_mail(since)
     }
 
@@ -321,13 +401,13 @@ fn compare_with_model(steps: [Step]) {
   })
 }
 
-test "checks, flags and mail agree with a plain model" (steps: Steps) {
+test "checks, flags, decisions and mail agree with a plain model" (steps: Steps) {
   set_time_limit(5m)
   compare_with_model(steps)
 }
 
 // Generated steps seldom line up like this.
-test "they agree over a week that has every kind of step" {
+test "they agree over a week of checks, changes and restarts" {
   set_time_limit(5m)
   (near, far) = (Spread { peak: 1, level: 1 }, Spread { peak: 2, level: 1 })
   compare_with_model([
@@ -358,5 +438,32 @@ test "they agree over a week that has every kind of step" {
     :check(:uv2, near),
     :result_by_last_check(:uv2, :at_end),
     :result(:uv2, 0),
+  ])
+}
+
+test "they agree as results fall into doubt, and are decided and revised" {
+  set_time_limit(5m)
+  (near, far) = (Spread { peak: 1, level: 1 }, Spread { peak: 2, level: 1 })
+  compare_with_model([
+    :check(:uv1, near),
+    :check(:uv2, near),
+    :result(:uv1, 0),
+    :result(:uv1, 0),
+    :decide(:uv1, 0, :accept(1), false),
+    :wait(30),
+    :result(:uv1, 0),
+    :check(:uv1, far),
+    :result(:uv1, 10),
+    :check(:uv2, near),
+    :result(:uv2, 0),
+    :decide(:uv1, 0, :accept(1), false),
+    :decide(:uv1, 2, :withdraw(1), false),
+    :restart(1),
+    :decide(:uv1, 2, :withdraw(1), true),
+    :decide(:uv1, 3, :repeat_by(:uv1, 0), false),
+    :decide(:uv1, 3, :repeat_by(:uv2, 0), false),
+    :check(:uv2, far),
+    :decide(:uv1, 0, :repeat_by(:uv2, 0), true),
+    :decide(:uv2, 0, :accept(0), false),
   ])
 }
