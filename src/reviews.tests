@@ -1,5 +1,5 @@
 import tasks
-import server/scenarios { anonymous, move_clock, wait }
+import server/scenarios { Checkpoint, anonymous, move_clock, wait }
 import ./lab { Bench, admin, bad_peak, good, ids_in, moment_at, standing_of, with_server }
 
 with scenarios
@@ -127,9 +127,9 @@ test "the pages of a status have each of its results once" {
   })
 }
 
-// Hourly, from four hours ago: a pass, a lapse, a failure and a pass. There's a result half an hour
-// before the first, and half an hour after each. The database would refuse checks that old.
-const old_history: Sql = """
+// Hourly, from four hours ago: a pass, a lapse, a failure and a pass. The database would refuse
+// checks that old.
+const old_checks: Sql = """
   alter table daily_check disable trigger user;
   insert into account (name, role) values ('Tess', 'technician'), ('Ana', 'analyst');
   insert into instrument (name, lead_email, allowed_seconds, standards)
@@ -146,7 +146,11 @@ const old_history: Sql = """
     (2, 'failed', 2, '\{"holmium_pm":[9],"dichromate":[9]}', false),
     (1, 'passed', 2, '\{"holmium_pm":[1],"dichromate":[1]}', true)
   ) old (hours, outcome, technician, readings, passed) order by hours desc;
-  alter table daily_check enable trigger user;
+  alter table daily_check enable trigger user
+  """
+
+// Half an hour before the first of those, and half an hour after each.
+const old_results: Sql = """
   insert into sample_result (
     instrument_id, sample, wavelength_pm, absorbance, taken_at, posted_at, analyst_id, flag,
     check_id)
@@ -159,7 +163,7 @@ const old_history: Sql = """
   """
 
 test "the results that were on record before there were reviews are judged in the same way" {
-  lab.with_upgraded_server([old_history], () => {
+  lab.with_upgraded_server([old_checks, old_results], () => {
     bench = Bench {
       path: "/instruments/1",
       technician: lab.add_account("Tom", "technician"),
@@ -176,5 +180,36 @@ test "the results that were on record before there were reviews are judged in th
     readings = `{"holmium_pm":[9],"dichromate":[9]}`
     failure = bench.technician.post("{bench.path}/checks", readings).int_at("id")
     expect bench.standings() == before + ["open null {failure}"]
+  })
+}
+
+// The oldest 150 are between the first pass and the failure, and the rest after the second pass.
+const many_old_results: Sql = """
+  alter table sample_result disable trigger user;
+  insert into sample_result (
+    instrument_id, sample, wavelength_pm, absorbance, taken_at, posted_at, analyst_id, check_id)
+  select 1, 'S-1', 260000, 0.4312, at, at, 3, check_id
+  from generate_series(1, 300000) n,
+    lateral (select case when n <= 150 then 1 else 4 end as check_id) latest,
+    lateral (
+      select ended_at + n * interval '1 ms' as at from daily_check where id = check_id) taken
+  order by n;
+  alter table sample_result enable trigger user
+  """
+
+test "an upgrade finds the 150 in doubt among 300,000 old results, and sends no mail" {
+  set_time_limit(5m)
+  lab.with_upgraded_server([old_checks, many_old_results], () => {
+    first = admin().get("/results?status=open")
+    second = admin().get("/results?status=open&after={first.text_at("next")}")
+    expect ids_in(first).size == 100 and standing_of(first, "items.0.") == "open null 3"
+    expect ids_in(first) + ids_in(second) == List.filled_by(150, i => 150 - i)
+    expect standing_of(admin().get("/results"), "items.0.") == "clear null null"
+
+    accounts = admin().get("/accounts")
+    expect List.filled_by(3, i => accounts.text_at("items.{i}.role"))
+      == ["admin", "technician", "analyst"]
+    wait(5s)
+    expect Checkpoint {}.outgoing_calls("MAIL").is_empty()
   })
 }

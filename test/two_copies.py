@@ -90,6 +90,12 @@ def racing_writes_get_the_right_flags(technician, analyst, auditor):
             expected = ("no", "", str(before[-1]["id"]))
         assert (row["flagged"], row["reason"], row["check_id"]) == expected, row
 
+        next_check = checks[len(before) :][:1]
+        is_flagged = expected[0] == "yes"
+        failures = [str(c["id"]) for c in next_check if c["outcome"] == "failed" and not is_flagged]
+        assert row["doubted_by"] == "".join(failures), row
+        assert row["status"] == ("open" if is_flagged or failures else "clear"), row
+
     wait_until(lambda: mails("Busy: the daily check failed") == 41)
 
 
@@ -167,6 +173,74 @@ def refused_requests_hold_back_no_lapse(technician, analyst):
     lapses_on_time_despite("Careless", [reading_left_out, name_taken])
 
 
+def only_one_of_two_racing_decisions_is_saved(analyst, auditor, reviewers):
+    for attempt in range(20):
+        path = register(f"Disputed {attempt}", 93600)
+        a, b, c = (call(analyst, "POST", f"{path}/results", SAMPLE)["id"] for _ in range(3))
+
+        def decide(copy):
+            ids, outcome = [([a, b], "accepted"), ([c, b], "withdrawn")][copy]
+            body = {"result_ids": ids, "outcome": outcome, "reason": "It's plain."}
+            try:
+                return call(reviewers[copy], "POST", f"{path}/decisions", body, copy)["outcome"]
+            except urllib.error.HTTPError as reply:
+                return reply.code, json.load(reply)["code"]
+
+        with ThreadPoolExecutor(2) as pool:
+            answers = list(pool.map(decide, range(2)))
+        still_open = [row["id"] for row in call(auditor, "GET", f"{path}/results?status=open")["items"]]
+        refused = (409, "already_decided")
+        assert (answers, still_open) in [(["accepted", refused], [c]), ([refused, "withdrawn"], [a])]
+        assert len(call(auditor, "GET", f"{path}/decisions.csv")) == 2
+
+
+def the_largest_decisions_fit(analyst, auditor, reviewer):
+    path = register("Unchecked", 93600)
+    sample = SAMPLE | {"sample": "\N{MICROSCOPE}" * 200}
+    ids = [call(analyst, "POST", f"{path}/results", sample)["id"] for _ in range(1000)]
+    reason = "\N{MICROSCOPE}" * 1000
+    body = {"result_ids": ids, "outcome": "accepted", "reason": reason, "revise": True}
+    for _ in range(5):
+        latest = call(reviewer, "POST", f"{path}/decisions", body)
+
+    listed = call(auditor, "GET", "/results?status=accepted")["items"]
+    assert [row["decision"] for row in listed] == [latest] * 100
+    rows = call(auditor, "GET", f"{path}/decisions.csv")
+    assert [(int(row["result_id"]), row["reason"]) for row in rows] == [(i, reason) for i in ids] * 5
+
+
+def lists_are_quick_among_300_000_results(technician, analyst):
+    path = register("Old", 93600)
+    call(technician, "POST", f"{path}/checks", readings(True))
+    doubted = [call(analyst, "POST", f"{path}/results", SAMPLE)["id"] for _ in range(150)]
+    for passing in [False, True]:
+        call(technician, "POST", f"{path}/checks", readings(passing))
+
+    # The rest are copies of a clear result, so the rules needn't check each.
+    clear = call(analyst, "POST", f"{path}/results", SAMPLE)["id"]
+    copies = f"""
+        alter table sample_result disable trigger user;
+        insert into sample_result
+        select nextval('sample_result_id_seq'), instrument_id, sample, wavelength_pm, absorbance,
+          taken_at, posted_at, analyst_id, flag, check_id
+        from sample_result, generate_series(152, 300000) where id = {clear};
+        alter table sample_result enable trigger user"""
+    subprocess.run(["psql", "-Xq", "-c", copies, os.environ["DATABASE_URL"]], check=True)
+
+    def get(target):
+        began = time.monotonic()
+        page = call(analyst, "GET", target)
+        assert time.monotonic() - began < 1, f"{target} took over a second"
+        return page
+
+    for results in ["/results", f"{path}/results"]:
+        first = get(f"{results}?status=open")
+        second = get(f"{results}?status=open&after={first['next']}")
+        assert [row["id"] for row in first["items"] + second["items"][:50]] == doubted[::-1]
+        assert len(get(f"{results}?status=clear")["items"]) == len(get(results)["items"]) == 100
+        assert get(f"{results}?status=repeated")["items"] == []
+
+
 def the_largest_checks_fit(technician, auditor):
     path = register("\N{MICROSCOPE}" * 100, 315_360_000, size=100)
     for _ in range(100):
@@ -198,6 +272,13 @@ try:
     a_busy_instrument_lapses_on_time(tokens["technician"], tokens["analyst"])
     refused_requests_hold_back_no_lapse(tokens["technician"], tokens["analyst"])
     the_largest_checks_fit(tokens["technician"], tokens["auditor"])
+
+    reviewers = [
+        call(ADMIN, "POST", "/accounts", {"name": name, "role": "reviewer"})["token"] for name in "AB"
+    ]
+    only_one_of_two_racing_decisions_is_saved(tokens["analyst"], tokens["auditor"], reviewers)
+    the_largest_decisions_fit(tokens["analyst"], tokens["auditor"], reviewers[0])
+    lists_are_quick_among_300_000_results(tokens["technician"], tokens["analyst"])
 except BaseException:
     for port in PORTS[: len(servers)]:
         print(open(f"{port}.log").read()[-2000:])
