@@ -9,7 +9,7 @@ None.
 3. A check that's recorded late never clears the flag on a result that was taken before it was recorded, including one that's sent as `"now"`, unless the database's clock is being set (see below). Nothing in the history is ever changed or removed.
 4. An instrument never has more than one pending check.
 5. The bench lead is mailed about every check that fails or lapses, and about no other.
-6. Only a technician records a check, only an analyst posts a result, and only an admin sets what an instrument is checked against.
+6. Only a technician records a check, only an analyst posts a result, only a reviewer decides on one, and only an admin sets what an instrument is checked against.
 7. Once a token's replacement has been answered, nothing more is saved with the old token.
 8. No result is saved unless its analyst said when it was taken.
 9. No stream of requests, accepted or refused, holds back a lapse, and each lapse is saved once.
@@ -39,7 +39,6 @@ None.
 - A lapse shows the standards and the interval that the instrument had at its deadline.
 - A check at the very same microsecond as a result is its next check. A lapse never is, and a next check counts however long after the result it comes.
 - A failed check's mail counts the results that it put in doubt and that were posted before it, whenever the mail is sent and whatever has been decided since.
-- A decision covers all of its results or none. Its refusals come in this order: 400, 404, `not_in_review`, `already_decided`, `bad_repeat`.
 - With `revise`, a decision may cover both results that have one and results that are `open`. Nothing makes a result `open` or `clear` again.
 - A repeat has to be `clear` when it's named, and may be named by several decisions. A failure on its instrument that's being saved at that very moment counts as coming later.
 - A reason is saved as it's sent. It can't have a NUL, and zero-width characters count as white space.

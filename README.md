@@ -1,6 +1,6 @@
 # Photometer Qualification Scheduler
 
-An HTTP service on Postgres that schedules a daily holmium and dichromate check for each spectrophotometer. It mails the bench lead when a check fails or lapses, flags the sample results that were taken while the instrument wasn't qualified, and gives auditors the history as CSV. Every time is by the database's clock, and any number of copies can share the database.
+An HTTP service on Postgres that schedules a daily holmium and dichromate check for each spectrophotometer. It mails the bench lead when a check fails or lapses, flags the sample results that were taken while the instrument wasn't qualified, has reviewers decide on those and on any that a later failure puts in doubt, and gives auditors the history as CSV. Every time is by the database's clock, and any number of copies can share the database.
 
 ## Running it
 Postgres 14 or later has to be installed. This serves http://127.0.0.1:8080 on a development database, and prints mail to the log:
@@ -21,14 +21,16 @@ For production, `stet release` builds it in out/.
 **Keep the database's clock right, and stop the service before anyone sets it.** If it's far ahead, even for a second while the service runs, the damage is permanent, since nobody can void a record:
 - Each day that the clock skipped is saved as a lapse of every instrument in service, and mailed to its bench lead.
 - Checks and results that are sent meanwhile keep the wrong times, and any flags that those gave them.
-- Once the clock is corrected, each instrument that had a lapse or any other write meanwhile refuses checks, results and changes with 503 `clock_went_back`, until the clock is within a minute of that write's time. It gets no lapses or mail about them until then either. No route can end that, so to go on working, register the instrument again under another name.
+- Once the clock is corrected, each instrument that had a lapse or any other write meanwhile refuses checks, results, decisions and changes with 503 `clock_went_back`, until the clock is within a minute of that write's time. It gets no lapses or mail about them until then either. No route can end that, so to go on working, register the instrument again under another name.
+
+The first start on a database from before there were reviews finds the old results that need one, which took about 5 seconds for 1.2 million. Stop every older copy before you add a reviewer, since it can't read that account.
 
 ## A day at the bench
 In another shell that has the same ADMIN_TOKEN:
 
     as() { curl -s -H "Authorization: Bearer $1" "127.0.0.1:8080$2" "${@:3}"; echo; }
     account() { as $ADMIN_TOKEN /accounts --json "{\"name\": \"$1\", \"role\": \"$2\"}" | cut -d'"' -f6; }
-    TESS=$(account Tess technician) ANA=$(account Ana analyst) AUD=$(account Aud auditor)
+    TESS=$(account Tess technician) ANA=$(account Ana analyst) REV=$(account Rev reviewer) AUD=$(account Aud auditor)
 
     # Each check of this instrument is good for 26 hours.
     as $ADMIN_TOKEN /instruments --json '{
@@ -45,7 +47,12 @@ In another shell that has the same ADMIN_TOKEN:
     as $TESS /instruments/1/checks --json '{"holmium_pm": [243000, 536500], "dichromate": [0.751]}'
     as $ANA /instruments/1/results --json '{"sample": "S-2", "wavelength_pm": 260000, "absorbance": 0.4407, "taken_at": "now"}'
 
+    # That failure also put S-1 in doubt, so both results are open until a reviewer decides.
+    as $REV '/results?status=open'
+    as $REV /instruments/1/decisions --json '{"result_ids": [1, 2], "outcome": "accepted", "reason": "The shift is too small to affect this assay."}'
+
     as $AUD /instruments/1/flags.csv
+    as $AUD /instruments/1/decisions.csv
 
 Wavelengths are whole picometres, and absorbances have up to six places. A check's readings go in the order of the instrument's standards. A result's `flag` is null, `check_failed`, `check_expired` or `never_checked`.
 
@@ -61,15 +68,36 @@ A result has to have a `taken_at`. That's a time in RFC 3339, or exactly `"now"`
 | `DELETE /instruments/:id/pending-check` | admin | Takes it out of service, until a check is next recorded |
 | `POST /instruments/:id/checks` | technician | Ends the pending check with these readings, and schedules the next |
 | `POST /instruments/:id/results` | analyst | Posts a sample result |
+| `POST /instruments/:id/decisions` | reviewer | Decides on results that are flagged or in doubt |
 | `GET /instruments`, `GET /instruments/:id` | any account | Shows instruments, each with its pending check |
 | `GET /instruments/:id/checks`, `GET /instruments/:id/results` | any account | Lists them, newest first |
-| `GET /instruments/:id/flags.csv` | auditor | Every result, with its flag and the check that decided it |
+| `GET /results` | any account | Lists every instrument's results, newest first |
+| `GET /instruments/:id/flags.csv` | auditor | Every result, with its flag, the check that decided it, its `status` and its `doubted_by` |
+| `GET /instruments/:id/decisions.csv` | auditor | Each result of each decision, even one that's been revised, oldest first |
 | `GET /instruments/:id/checks.csv` | auditor | Every lapse, and every reading beside its standard |
 | `GET /healthz` | anyone | Says that the server is up |
 
-Names may be shared, so each row of flags.csv ends with an `analyst_id`, and each row of checks.csv with a `technician_id`, which is empty for a lapse. Those are the ids that `GET /accounts` shows.
+Names may be shared, so each row of flags.csv has an `analyst_id`, each row of decisions.csv a `reviewer_id`, and each row of checks.csv a `technician_id`, which is empty for a lapse. Those are the ids that `GET /accounts` shows.
 
-A list has up to 100 `items`, and a `next` to pass as `?after=` for more. To retry a check or a result without saving it twice, send an `idempotency-key` header.
+A list has up to 100 `items`, and a `next` to pass as `?after=` for more. To retry a check, a result or a decision without saving it twice, send an `idempotency-key` header.
+
+## Reviewing results
+An unflagged result is *in doubt* when its instrument's first check recorded at or after its `taken_at` failed. Lapses don't count. The failure's mail says how many of the results then on record it put in doubt. Each result has:
+- `doubted_by`: that failed check's id, or null.
+- `decision`: its latest decision, or null.
+- `status`: `clear` if it's neither flagged nor in doubt. Otherwise it's its latest decision's outcome, or `open` if there's none. Both lists of results take `?status=`.
+
+| A decision's field | |
+|-|-|
+| `result_ids` | 1 to 1,000 different results of that instrument, which are decided all together or not at all |
+| `outcome` | `accepted`, `withdrawn`, or for a single result `repeated` |
+| `reason` | Up to 1,000 characters, and not blank |
+| `repeat_id` | For `repeated` alone, which needs it. It's a `clear` result from any instrument, with exactly the same sample and wavelength, and a later `taken_at`. If that falls into doubt later, it needs its own review, and the original stays `repeated` |
+| `revise` | If true, the results may already have a decision, which stays on record |
+
+The answer is 201, with the decision's `id`, `outcome`, `reason`, `repeat_id`, `reviewer_id` and `decided_at`. The refusals, in order, are 400 with the `field`, 404 for an unknown instrument or a result that isn't its own, and 409 for `not_in_review` (a result is `clear`), `already_decided` and `bad_repeat`.
+
+Two things take longer as results in doubt pile up. A failed check that put 300,000 in doubt took 4 seconds to record, and a page of `?status=clear` that had to pass over those took half a second.
 
 ## What's proved, and what's tested
 Proved, for all inputs:
@@ -78,20 +106,23 @@ Proved, for all inputs:
 - Given the latest check before a result, the result is flagged exactly when that failed, is older than its interval, or doesn't exist. Finding that check isn't proved, but the database checks it.
 - The deadline that's worked out from a check is the end of its interval. After a pass, that's exactly when results begin to be flagged, and the next check is due within a day. Saving that deadline is only tested.
 - The time at which a check is recorded or a result is posted is later than the instrument's last one, and at most a minute ahead of the clock. Reading those two under the instrument's lock is only tested, as are requiring `taken_at` and dating `"now"` by its arrival.
+- Given the results that were found for a decision, it's refused exactly when one is missing, one is `clear`, one isn't `open` and there's no `revise`, or the repeat doesn't fit, and for the first of those reasons. Finding those results and the repeat, and turning a refusal into its reply, are only tested.
 
 Proved of every route and job, including those that are added later:
 - A check is only handed over for saving with the verdict that its readings earn by the instrument's standards.
 - A window only lapses once it has closed. Before a check or a result is saved, or a pending check is replaced, one lapse is saved for each window that has closed by then. (The proofs about closing times hold until the year 10000.) That a lapse is saved on time, whatever requests are being sent or refused, is only tested.
 - One mail is queued with each check that's saved as failed or lapsed, and with no other. Its job only succeeds once the relay has taken it. The retries, the recipient, and which check it tells of and in what words, are only tested.
-- Every route but /healthz needs a token. A route for technicians, analysts or auditors admits that role and no other. That a replaced token saves nothing more is only tested.
-- By their types, saving readings needs a technician, and saving a result needs an analyst. Matching a token to its role, and keeping the admin's routes to admins, are only tested.
+- Only the route for decisions saves one, or writes a status itself. It does that only once it has an instrument's lock and has found nothing to refuse, and only with a `repeat_id` exactly if the outcome is `repeated`, for a single result.
+- Every route but /healthz needs a token. A route for technicians, analysts, reviewers or auditors admits that role and no other. That a replaced token saves nothing more is only tested.
+- By their types, saving readings needs a technician, saving a result needs an analyst, and saving a decision needs a reviewer. Matching a token to its role, and keeping the admin's routes to admins, are only tested.
 
 The proofs see which functions are called, and not what a SQL statement does. So they wouldn't notice an admin's route that moved a deadline by a statement of its own, and the database only does if that deadline has passed. They trust Stet's libraries, and that src/access.stet gives out the tables in no new way.
 
 Checked by the database on every write, even another program's:
 - A newly recorded check's outcome follows from the readings and standards that are saved with it. Those standards, and its interval, are the instrument's.
 - A new result names the latest check of its instrument before it, and its flag agrees with that check.
-- No check or result is changed or deleted, and no check is recorded with a time before a result that's already there.
+- No check, result or decision is changed or deleted, and no check is recorded with a time before a result or a failure that's already there.
+- A decision names a reviewer, and covers only its instrument's results that are flagged or in doubt. A result that's in review only changes its status to a newer decision's outcome, and only with `revise` if it already had one.
 - A recorded check isn't dated before its transaction began, nor over a minute before its commit. So a late check doesn't clear a result that has yet to be posted either, unless that was taken while the check was being saved. This goes by the database's clock, and nothing checks that clock or an analyst's `taken_at`.
 - No recorded check or result is dated over a minute ahead of the clock.
 - An instrument has at most one pending check, since that's kept in its own row.
@@ -99,6 +130,8 @@ Checked by the database on every write, even another program's:
 
 The database doesn't check that another program's numbers are in the server's ranges, or that a lapse which it adds was due. Nor did these rules look at the rows from before they were added.
 
+The database's own triggers open a review for each result that's flagged or in doubt, whichever program saves the result or the check. That they pick the right results is only tested, as is the mail's count. The database doesn't check that another program's repeat fits, or a row that it adds to the `review` table itself.
+
 Another program can still hold back a lapse, by keeping its instrument's row locked. If it does that to four overdue instruments at once, the lapse of any other that's busy with refused requests waits too.
 
-The rest is only tested, including the locking and the downloads. The tests run the server on a simulated clock with crashes, outages and races, and race two real copies. They compare its checks, flags and mail with a plain model, as two instruments are used, changed, taken out of service and left through restarts. They time a lapse under streams of each kind of refused request. They also find the routes by themselves, try each as each role, and search for a request that gets a 500. Their mail goes to a simulated relay, with no login.
+The rest is only tested, including the locking and the downloads. The tests run the server on a simulated clock with crashes, outages and races, and race two real copies. They compare its checks, flags, statuses, decisions and mail with a plain model, as two instruments are used, changed, taken out of service and left through restarts. They time a lapse under streams of each kind of refused request, and the lists among 300,000 results. They also find the routes by themselves, try each as each role, and search for a request that gets a 500. Their mail goes to a simulated relay, with no login.
