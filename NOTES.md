@@ -1,11 +1,11 @@
 # Notes
 
 ## Open questions
-None.
+- Should doubt go by when checks were measured? It still goes by when they were recorded (rule 10), since the ticket on `measured_at` gives a failure the same effects as before. So if a pass is measured at 07:00 and typed at 15:00, a failure at 16:00 doesn't put a result from 10:00 in doubt. And a failure that's typed after a later pass doesn't reach the results from before that pass was recorded, even those taken after the failure was measured.
 
 ## Rules that must always hold
 1. A wavelength check passes exactly when every measured peak is within its tolerance of the reference, in whole picometres. The same goes for the absorbances, and no reading can be left out.
-2. A result is flagged exactly when the latest check before it failed, or is older than the allowed interval, or there is none.
+2. A result is flagged exactly when the latest check recorded before it failed, or was measured more than its interval before the result was taken, or there is none.
 3. A check that's recorded late never clears the flag on a result that was taken before it was recorded, including one that's sent as `"now"`, unless the database's clock is being set (see below). Nothing in the history is ever changed or removed.
 4. An instrument never has more than one pending check.
 5. The bench lead is mailed about every check that fails or lapses, and about no other.
@@ -16,13 +16,18 @@ None.
 10. A result is `clear` exactly when it's unflagged and its next recorded check, if any, passed, in whatever order results and checks arrive.
 11. Only a reviewer's decision takes a result out of `open`, and no decision replaces another without `revise`.
 12. No decision changes a flag or a reading, and no decision is ever changed or removed.
+13. No result is left unflagged by a pass that was measured more than its interval before the result was taken.
+14. A pass never takes the place of a check that was measured after it.
+15. A laboratory that never sends `measured_at` gets the flags, statuses, deadlines and mail that it did before there was one.
 
 ## Other rules
 - A result from an instrument that was never checked is flagged.
-- A check's only time is when it's recorded, by the database's clock. So one that's typed in hours later qualifies the instrument from then, for the whole interval, and if it failed, it doesn't flag the results from those hours, though it puts the unflagged ones in doubt.
+- A check takes effect when it's recorded, by the database's clock. So a pass that's typed in hours later qualifies the instrument from then until one interval after its `measured_at`, and undoes no lapse. A failure doesn't flag the results from those hours, though it puts the unflagged ones in doubt.
+- A pass that's recorded at the very end of its interval is `too_old`, since it could qualify no result.
+- `measured_at` is kept to the microsecond, and finer digits are dropped. It's shown in UTC.
 - A check has both the holmium and the dichromate readings, and passes only if both halves do. One half can't be repeated alone.
 - Each instrument has its own interval. A check's window closes when the last check gets too old, and not at a fixed time of day.
-- After a pass, the next check is due in 24 hours, or when the interval ends if that's sooner. After a failure, and for a new instrument, it's due at once. Either way it lapses when the interval ends.
+- After a pass, the next check lapses one interval after `measured_at`, even if that brings the deadline forward. It's due 24 hours after `measured_at`, or as it lapses if that's sooner. After a failure is recorded, and for a new instrument, it's due at once, and lapses one interval later.
 - A check may be recorded before it's due, and any number of times a day. Each ends the pending one.
 - After a lapse, the next check is due at once, and lapses 24 hours later. So each missed day has its own lapse and its own mail, even a day when the service was down.
 - A lapse is saved, and its mail queued, within about a second of its deadline.
@@ -32,7 +37,7 @@ None.
 - A result whose `taken_at` is ahead of the database's clock is refused, since a check could still come before it.
 - New standards or a new interval, shorter or longer, apply from the next check. They don't move the pending check's deadline.
 - An instrument that's out of service gets no lapses, and so no mail as its last pass runs out. Its results are still taken, and flagged by the usual rule. Its time out of service has no row in the history.
-- If the database's clock goes back, an instrument's times still go forward, and until it has caught up, a result that's sent as `"now"` is dated when it's saved. While the clock is a minute or more behind its last write, it takes no checks, results, decisions or changes, which get 503.
+- If the database's clock goes back, an instrument's times still go forward, and until it has caught up, a result that's sent as `"now"` is dated when it's saved, and it's the instrument's time that `in_the_future` goes by. While the clock is a minute or more behind its last write, it takes no checks, results, decisions or changes, which get 503.
 - `"now"` isn't refused while the database's clock is being set, so such a result may then be dated after a check that it was sent before. The owner has accepted that limit.
 - Nobody can void a record, even one that was saved while the database's clock was far ahead by mistake.
 - A check gets 500, and isn't saved, if the database's clock moves on by over a minute while it's being saved, as when that clock jumps. It can be sent again.
