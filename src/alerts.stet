@@ -8,7 +8,6 @@ import server/jobs
 import server/jobs_sql
 import server/mail
 import server/row
-import ./access
 import ./checks { Check }
 import ./instruments
 import ./reviews
@@ -55,7 +54,7 @@ pub fn Mailer.run(self) {
 fn Mailer.send(self, job: jobs.Job<Alert>) {
   claim if succeeds { mail.try_send_smtp returned :done(_) }
 
-  check = row.required(db.find<Check>(access.checks(), job.value.check_id))
+  check = row.required(db.find<Check>(checks.on_record(), job.value.check_id))
   profile = instruments.find(check.instrument_id).profile
   lead = smtp.Address.parse(profile.lead_email) else panic("an Email is an address")
   email = smtp.Mail {

@@ -27,7 +27,7 @@ pub Outcome is Json
 pub Outcome is Row
 
 // A check keeps the standards and the interval that applied when it ended. One that lapsed ended
-// as its window closed, and has no technician or readings.
+// as its window closed, and has no technician, readings or `measured_at`.
 pub data Check {
   id: Id<Checks>,
   instrument_id: Id<Instruments>,
@@ -35,6 +35,7 @@ pub data Check {
   due_at: Moment,
   closes_at: Moment,
   ended_at: Moment,
+  measured_at: Moment?,
   technician_id: Int?,
   allowed_seconds: IntervalSeconds,
   standards: json.AsText<Standards>,
@@ -45,6 +46,16 @@ pub data Check {
 
 pub Check is Json { writes_null = true }
 pub Check is Row
+
+// Every check. One that was saved with no `measured_at` was measured as it was recorded.
+pub fn on_record() -> sql.Rows<Check> {
+  """
+    select id, instrument_id, outcome, due_at, closes_at, ended_at, technician_id, allowed_seconds,
+      standards, readings, wavelength_passed, photometric_passed,
+      case when outcome <> 'lapsed' then coalesce(measured_at, ended_at) end as measured_at
+    from {access.checks()}
+    """
+}
 
 // A check that lapsed has none.
 pub fn Check.comparisons(self) -> List<Comparison> {
@@ -66,7 +77,7 @@ fn record(
   )
 
   window = turn.instrument.pending_check else schedule.starting(turn.now, profile.allowed_seconds)
-  check = save(edit tx, turn, window, Measurement { technician, readings, verdict })
+  check = save(edit tx, turn, window, Measurement { technician, readings, verdict, at: turn.now })
   turn.set_pending_check(edit tx, schedule.after_check(RecordedCheck {
     passed: verdict.passed(),
     recorded_at: turn.now,
@@ -121,7 +132,7 @@ spec fn windows_missed(first: Window, now: Moment) -> Int {
   if overdue < 0 { 0 } else { 1 + overdue / day_micros }
 }
 
-check Measurement { technician: Technician, readings: Readings, verdict: Verdict }
+check Measurement { technician: Technician, readings: Readings, verdict: Verdict, at: Moment }
 
 // Saves the check that ends `window`, which has lapsed if there's no measurement. main.stet lets no
 // other function add a check, or a mail.
@@ -150,12 +161,12 @@ fn save(edit tx: Tx, turn: Turn, window: Window, measurement: Measurement?) -> C
   readings = measurement.map(measured => json.AsText(copy measured.readings))
   check = row.required(tx.execute_one<Check>("""
     insert into {access.checks_for_turn(turn)} (
-      instrument_id, outcome, due_at, closes_at, ended_at, technician_id, allowed_seconds,
-      standards, readings, wavelength_passed, photometric_passed)
+      instrument_id, outcome, due_at, closes_at, ended_at, measured_at, technician_id,
+      allowed_seconds, standards, readings, wavelength_passed, photometric_passed)
     values (
       {turn.instrument.id}, {outcome}, {window.due_at}, {window.closes_at}, {ended_at},
-      {measurement?.technician.account_id}, {profile.allowed_seconds}, {profile.standards},
-      {readings}, {measurement?.verdict.wavelength_passed},
+      {measurement?.at}, {measurement?.technician.account_id}, {profile.allowed_seconds},
+      {profile.standards}, {readings}, {measurement?.verdict.wavelength_passed},
       {measurement?.verdict.photometric_passed})
     returning *
     """))
@@ -166,5 +177,5 @@ fn save(edit tx: Tx, turn: Turn, window: Window, measurement: Measurement?) -> C
 
 fn list(_: SignedIn<Bearer>, id: Id<Instruments>, paging: owned.Wanted<100>) -> Page<Check> {
   _ = instruments.find(id)
-  db.page<Check>(access.checks().where("instrument_id = {id}"), "id desc", paging.page())
+  db.page<Check>(on_record().where("instrument_id = {id}"), "id desc", paging.page())
 }

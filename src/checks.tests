@@ -24,7 +24,7 @@ test "a pass schedules tomorrow's check, and a failure asks for another at once"
       expect moment_at(check, "closes_at") == closed_at
 
       (ended_at, shown) = (moment_at(check, "ended_at"), tess.get(path))
-      expect (lab.now() - ended_at).abs() < 1s
+      expect (lab.now() - ended_at).abs() < 1s and moment_at(check, "measured_at") == ended_at
       expect moment_at(shown, "pending_check.due_at") == ended_at + due_in
       expect moment_at(shown, "pending_check.closes_at") == ended_at + 26h
     }
@@ -106,6 +106,7 @@ test "a check lapses as its window closes, and not before" {
     lapse = admin().get("{bench.path}/checks")
     expect moment_at(lapse, "items.0.ended_at") == deadline
     expect lapse.json_at("items.0.readings") == "null"
+    expect lapse.json_at("items.0.measured_at") == "null"
     expect moment_at(admin().get(bench.path), "pending_check.closes_at") == deadline + 24h
     expect bench.flag() == "check_expired"
   })

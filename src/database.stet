@@ -439,5 +439,19 @@ pub Migrations is db.Schema {
             and later.ended_at > new.ended_at)
         """,
     ).ignorable(),
+
+    // History is never changed, so this is null in a check that an older build recorded, and then
+    // `ended_at` stands for it. It isn't ignorable, since that build counts a pass's age from
+    // there.
+    db.step(
+      "add_measured_at",
+      """
+        alter table daily_check
+          add measured_at timestamptz,
+          add constraint measured_before_recorded
+            check (measured_at is null or (outcome <> 'lapsed' and measured_at <= ended_at))
+            not valid
+        """,
+    ),
   ]
 }

@@ -133,16 +133,17 @@ data CheckRow {
   standards: Text = "\{\"holmium\":{lab.holmium},\"dichromate\":{lab.dichromate}}",
   allowed_seconds: Int = 93_600,
   age: Duration = 0s,
+  measured_ago: Duration? = none,  // An older build saves no `measured_at`.
 }
 
 fn CheckRow.insert(self) -> Sql {
   """
     insert into daily_check (
       instrument_id, outcome, due_at, closes_at, ended_at, technician_id, allowed_seconds,
-      standards, readings, wavelength_passed, photometric_passed)
+      standards, readings, wavelength_passed, photometric_passed, measured_at)
     select id, {@outcome}, due_at, closes_at, now() - {@age}, 2, {@allowed_seconds},
       {@standards}::text::jsonb, {@readings}::text::jsonb, {@wavelength_passed},
-      {@photometric_passed}
+      {@photometric_passed}, now() - {@measured_ago}::interval
     from instrument where id = 1
     """
 }
@@ -443,5 +444,24 @@ test "other programs' result and failure don't miss each other, whichever is fir
     failure_id = bench.analyst.get("{bench.path}/checks").int_at("items.0.id")
     expect bench.outcomes() == ["passed", "failed"]
     expect bench.standings() == List<Text>.filled(2, "open null {failure_id}")
+  })
+}
+
+test "the database refuses a check that's measured after it's recorded, and a measured lapse" {
+  with_history(() => {
+    expect_refused(CheckRow { measured_ago: -1us }.insert(), "measured_before_recorded")
+    expect_refused(
+      """
+        insert into daily_check (
+          instrument_id, outcome, due_at, closes_at, ended_at, measured_at, allowed_seconds,
+          standards)
+        select instrument_id, outcome, due_at, closes_at, ended_at, ended_at, allowed_seconds,
+          standards
+        from daily_check where id = 2
+        """,
+      "measured_before_recorded",
+    )
+
+    expect_accepted(CheckRow { measured_ago: 0s }.insert())
   })
 }

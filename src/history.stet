@@ -73,15 +73,15 @@ fn send_checks(_: Auditor, edit out: http.Stream, id: Id<Instruments>) {
   _ = instruments.find(id)
   header: List<Text> = [
     "check_id", "outcome", "ended_at", "technician", "allowed_seconds", "standard", "wavelength_pm",
-    "expected", "tolerance", "measured", "within_tolerance", "technician_id",
+    "expected", "tolerance", "measured", "within_tolerance", "technician_id", "measured_at",
   ]
 
   send_sheet(edit out, "instrument-{id}-checks.csv", header, [], (sheet, after) => {
     lines = db.all<CheckLine>("""
-      select daily_check.*, account.name as technician
-      from {access.checks()} left join {access.accounts()} on account.id = technician_id
-      where instrument_id = {id} and daily_check.id > {after}
-      order by daily_check.id limit {checks_per_batch}
+      select ended.*, account.name as technician
+      from {checks.on_record()} ended left join {access.accounts()} on account.id = technician_id
+      where instrument_id = {id} and ended.id > {after}
+      order by ended.id limit {checks_per_batch}
       """)
 
     for line in lines { write_check(edit sheet, line) }
@@ -100,7 +100,8 @@ fn write_check(edit sheet: csv.Writer, line: CheckLine) {
   ]
 
   technician_id: Text = if check.technician_id is some(id) { "{id}" } else { "" }
-  if check.outcome is :lapsed { sheet.write_row(start + List<Text>.filled(7, "")) }
+  measured_at: Text = if check.measured_at is some(at) { "{at}" } else { "" }
+  if check.outcome is :lapsed { sheet.write_row(start + List<Text>.filled(8, "")) }
   for compared in check.comparisons() {
     sheet.write_row(
       copy start + [
@@ -111,6 +112,7 @@ fn write_check(edit sheet: csv.Writer, line: CheckLine) {
         compared.measured,
         yes_or_no(compared.is_within),
         technician_id,
+        measured_at,
       ]
     )
   }

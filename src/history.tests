@@ -46,10 +46,10 @@ test "the check history has each lapse, and each reading beside its standard" {
     failed_at = bench.check(bad_peak)
 
     expect lines_of(lab.add_account("Aud", "auditor").get("{bench.path}/checks.csv"))[1..] == [
-      "2,lapsed,{lapsed_at},,93600,,,,,,,",
-      "3,failed,{failed_at},Tess,93600,holmium,241130,241130,1000,242130,yes,2",
-      "3,failed,{failed_at},Tess,93600,holmium,536640,536640,3000,533639,no,2",
-      "3,failed,{failed_at},Tess,93600,dichromate,235000,0.748000,0.010000,0.758000,yes,2",
+      "2,lapsed,{lapsed_at},,93600,,,,,,,,",
+      "3,failed,{failed_at},Tess,93600,holmium,241130,241130,1000,242130,yes,2,{failed_at}",
+      "3,failed,{failed_at},Tess,93600,holmium,536640,536640,3000,533639,no,2,{failed_at}",
+      "3,failed,{failed_at},Tess,93600,dichromate,235000,0.748000,0.010000,0.758000,yes,2,{failed_at}",
     ]
   })
 }
@@ -75,10 +75,12 @@ test "the downloads tell namesakes apart" {
 
     auditor = lab.add_account("Aud", "auditor")
     checks = lines_of(auditor.get("{path}/checks.csv"))
-    expect checks.size == 8 and checks[0].ends_with(",within_tolerance,technician_id")
-    expect checks[1].starts_with("1,lapsed,") and checks[1].ends_with(",,2,,,,,,,")
+    expect checks.size == 8 and checks[0].ends_with(",within_tolerance,technician_id,measured_at")
+    expect checks[1].starts_with("1,lapsed,") and checks[1].ends_with(",,2,,,,,,,,")
     for i, line in checks[2..] {
-      expect line.contains(",J. Smith,") and line.ends_with(",yes,{technicians[i / 3].0}")
+      ended_at = line.split(',').list()[2]
+      expect line.contains(",J. Smith,")
+        and line.ends_with(",yes,{technicians[i / 3].0},{ended_at}")
     }
 
     flags = lines_of(auditor.get("{path}/flags.csv"))
@@ -136,7 +138,7 @@ test "each row names the account that did its work, whoever shares its name" (
     }
 
     auditor = lab.add_account("Aud", "auditor")
-    expect column(auditor.get("{path}/checks.csv"), from_last: 0) == technician_ids
+    expect column(auditor.get("{path}/checks.csv"), from_last: 1) == technician_ids
     expect column(auditor.get("{path}/flags.csv"), from_last: 2) == analyst_ids
   })
 }

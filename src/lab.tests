@@ -159,6 +159,13 @@ pub fn with_upgraded_server(inserts: [Sql], scene: fn()) {
 
 const steps_before_reviews = 27
 
+// The same, for a database from before a check had a `measured_at`.
+pub fn with_undated_checks(inserts: [Sql], scene: fn()) {
+  run_server(database.Migrations.steps[..steps_before_measured_at], inserts, scene)
+}
+
+const steps_before_measured_at = 45
+
 // A decision's body. `more` has any other fields, each after a comma.
 pub fn decision(ids: [Int], outcome: Str, reason: Str = "It's too small.", more: Str = "") -> Text {
   """

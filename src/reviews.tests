@@ -213,3 +213,44 @@ test "an upgrade finds the 150 in doubt among 300,000 old results, and sends no 
     expect Checkpoint {}.outgoing_calls("MAIL").is_empty()
   })
 }
+
+const old_pending_check: Sql =
+  "update instrument set due_at = '2027-03-02T07:00:00Z', closes_at = '2027-03-02T09:00:00Z'"
+
+test "a check from before measured_at was measured as it was recorded, and nothing else changes" {
+  lab.with_undated_checks([old_checks, old_pending_check, old_results], () => {
+    (auditor, path) = (lab.add_account("Aud", "auditor"), "/instruments/1")
+    listed = auditor.get("{path}/checks")
+    expect listed.int_at("items.size") == 4
+    for i, outcome in ["passed", "failed", "lapsed", "passed"] {
+      expect listed.text_at("items.{i}.outcome") == outcome
+      expect listed.json_at("items.{i}.measured_at")
+        == if outcome == "lapsed" { "null" } else { listed.json_at("items.{i}.ended_at") }
+    }
+
+    lines = auditor.get("{path}/checks.csv").body.lines()[1..]
+    expect lines.size == 7
+    for line in lines {
+      cells = line.replace("\"", "").split(',').map(cell => copy cell)
+      expect cells.size == 13 and cells[12] == if cells[1] == "lapsed" { "" } else { cells[2] }
+    }
+
+    expect auditor.get(path).json_at("pending_check")
+      == `{"due_at":"2027-03-02T07:00:00.000Z","closes_at":"2027-03-02T09:00:00.000Z"}`
+    bench = Bench { path, technician: auditor, analyst: lab.add_account("Al", "analyst") }
+    expect bench.standings() == [
+      "open never_checked null",
+      "open null 3",
+      "open null 3",
+      "open check_failed null",
+      "clear null null",
+    ]
+
+    wait(5s)
+    expect Checkpoint {}.outgoing_calls("MAIL").is_empty()
+
+    runs_out = moment_at(listed, "items.0.ended_at") + 26h
+    move_clock(26h)
+    expect bench.flag(runs_out) == "none" and bench.flag(runs_out + 1us) == "check_expired"
+  })
+}
