@@ -80,6 +80,7 @@ fn record(
   check = save(edit tx, turn, window, Measurement { technician, readings, verdict, at: turn.now })
   turn.set_pending_check(edit tx, schedule.after_check(RecordedCheck {
     passed: verdict.passed(),
+    measured_at: turn.now,
     recorded_at: turn.now,
     allowed_seconds: profile.allowed_seconds,
   }))

@@ -85,7 +85,8 @@ pub Migrations is db.Schema {
     db_rules.on_delete("result_is_kept", "sample_result", "false"),
 
     // These two keep every stored flag right. The first checks what flags.stet decided, and the
-    // second that no later check could have changed it.
+    // second that no later check could have changed it. flag_follows_measured_check has since
+    // replaced the first.
     db_rules.on_insert(
       "flag_follows_latest_check",
       "sample_result",
@@ -453,5 +454,26 @@ pub Migrations is db.Schema {
             not valid
         """,
     ),
+
+    // Which check decides a flag still goes by when it was recorded, and only its age doesn't.
+    db_rules.on_insert(
+      "flag_follows_measured_check",
+      "sample_result",
+      """
+        coalesce(new.flag, 'none') = coalesce(
+          (select case
+              when outcome = 'failed' then 'check_failed'
+              when new.taken_at
+                  > coalesce(measured_at, ended_at) + allowed_seconds * interval '1 second'
+                then 'check_expired'
+              else 'none' end
+            from daily_check
+            where instrument_id = new.instrument_id and outcome in ('passed', 'failed')
+              and ended_at < new.taken_at
+            order by ended_at desc limit 1),
+          'never_checked')
+        """,
+    ),
+    db_rules.drop("flag_follows_latest_check"),
   ]
 }

@@ -52,7 +52,7 @@ test "the database refuses a result with the wrong flag" {
             analyst_id, {flag}::text, check_id
           from sample_result where id = {id}
           """,
-        "flag_follows_latest_check",
+        "flag_follows_measured_check",
       )
     }
   })
@@ -463,5 +463,31 @@ test "the database refuses a check that's measured after it's recorded, and a me
     )
 
     expect_accepted(CheckRow { measured_ago: 0s }.insert())
+  })
+}
+
+// A result that names check 1, and was taken just as that had grown `age` old.
+fn result_at_age(age: Duration, flag: Str?) -> Sql {
+  """
+    insert into sample_result (
+      instrument_id, sample, wavelength_pm, absorbance, taken_at, posted_at, analyst_id, flag,
+      check_id)
+    select 1, 'S-1', 260000, 0.4312, measured_at + {age}, now(), 3, {flag}::text, id
+    from daily_check where id = 1
+    """
+}
+
+test "the database counts a pass's age from when it was measured, and so does the server" {
+  with_server(() => {
+    bench = Bench.new("UV-1")
+    expect_accepted(CheckRow { measured_ago: 8h }.insert())
+    measured_at = lab.moment_at(bench.analyst.get("{bench.path}/checks"), "items.0.measured_at")
+    move_clock(19h)
+    expect_refused(result_at_age(26h + 1us, none), "flag_follows_measured_check")
+    expect_refused(result_at_age(26h, "check_expired"), "flag_follows_measured_check")
+    expect_accepted(result_at_age(26h, none))
+    expect_accepted(result_at_age(26h + 1us, "check_expired"))
+    expect bench.flag(measured_at + 26h) == "none"
+    expect bench.flag(measured_at + 26h + 1us) == "check_expired"
   })
 }

@@ -5,9 +5,15 @@ import sql { Row }
 // How long a check qualifies its instrument for. It's at most ten years.
 pub type IntervalSeconds = Int where 1 <= it <= 315_360_000
 
-// As much of a recorded check as a flag depends on. It has no time but that of its recording, so it
-// can't be backdated.
-pub data RecordedCheck { passed: Bool, recorded_at: Moment, allowed_seconds: IntervalSeconds }
+// As much of a recorded check as a flag depends on. It only counts from `recorded_at`, so it can't
+// be backdated, but a pass's age counts from `measured_at`.
+pub data RecordedCheck {
+  passed: Bool,
+  measured_at: Moment,
+  recorded_at: Moment,
+  allowed_seconds: IntervalSeconds,
+}
+
 pub RecordedCheck is Row
 
 pub type Flag = never_checked | check_failed | check_expired
@@ -32,7 +38,7 @@ pub fn flag_for(latest: RecordedCheck?, taken_at: Moment) -> Flag? {
 
   check = latest else return :never_checked
   if not check.passed { return :check_failed }
-  if taken_at - check.recorded_at > Duration.from_seconds(check.allowed_seconds) {
+  if taken_at - check.measured_at > Duration.from_seconds(check.allowed_seconds) {
     return :check_expired
   }
 
@@ -40,5 +46,5 @@ pub fn flag_for(latest: RecordedCheck?, taken_at: Moment) -> Flag? {
 }
 
 spec fn good_until(check: RecordedCheck) -> Int {
-  check.recorded_at.micros() + check.allowed_seconds * 1_000_000
+  check.measured_at.micros() + check.allowed_seconds * 1_000_000
 }

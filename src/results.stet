@@ -11,6 +11,7 @@ import server/row
 import server/row_ids { Id }
 import server/verbs { Verbs }
 import ./access { Analyst, Bearer, Checks, Instruments, Results }
+import ./checks
 import ./decisions { Decision }
 import ./flags { Flag, RecordedCheck }
 import ./instruments
@@ -118,8 +119,8 @@ data LatestCheck is Row { id: Id<Checks>, recorded: RecordedCheck }
 
 fn latest_check_before(edit tx: Tx, turn: Turn, taken_at: Moment) -> LatestCheck? {
   tx.one<LatestCheck>("""
-    select id, outcome = 'passed' as passed, ended_at as recorded_at, allowed_seconds
-    from {access.checks()}
+    select id, outcome = 'passed' as passed, measured_at, ended_at as recorded_at, allowed_seconds
+    from {checks.on_record()} ended
     where instrument_id = {turn.instrument.id} and outcome in ('passed', 'failed')
       and ended_at < {taken_at}
     order by ended_at desc limit 1

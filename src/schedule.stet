@@ -14,20 +14,21 @@ pub fn starting(now: Moment, allowed_seconds: IntervalSeconds) -> Window {
 
 pub fn after_check(check: RecordedCheck) -> Window {
   // Checks are daily, however long the interval is, and a failed one is to be repeated at once.
-  claim check.recorded_at <= result.due_at <= result.closes_at
-  claim result.due_at <= check.recorded_at + 24h
+  spec start = if check.passed { check.measured_at } else { check.recorded_at }
+  claim start <= result.due_at <= result.closes_at
+  claim result.due_at <= start + 24h
   claim if check.passed {
-    result.due_at == check.recorded_at + 24h or result.due_at == result.closes_at
+    result.due_at == check.measured_at + 24h or result.due_at == result.closes_at
   } else {
     result.due_at == check.recorded_at
   }
 
-  // A failure doesn't put off the next alarm by any more than a pass does.
-  claim result.closes_at == check.recorded_at + Duration.from_seconds(check.allowed_seconds)
+  // A pass gains no time by being typed late, and a failure leaves a whole interval for the repeat.
+  claim result.closes_at == start + Duration.from_seconds(check.allowed_seconds)
 
-  window = starting(check.recorded_at, check.allowed_seconds)
-  if not check.passed { return window }
-  Window { ..window, due_at: min(check.recorded_at + 24h, window.closes_at) }
+  if not check.passed { return starting(check.recorded_at, check.allowed_seconds) }
+  closes_at = check.measured_at + Duration.from_seconds(check.allowed_seconds)
+  Window { due_at: min(check.measured_at + 24h, closes_at), closes_at }
 }
 
 // A pass never runs out unnoticed, and there's no false alarm while it's good.
