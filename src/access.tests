@@ -37,7 +37,10 @@ fn set_up_bench(name: Str) -> Customer {
   two_levels = lab.profile("{name} 2")
     .replace(`0.01}`, `0.01},{"wavelength_pm":313000,"certified":0.292,"tolerance":0.01}`)
   second = "/instruments/{manager.post("/instruments", two_levels).int_at("id")}"
-  expect technician.post("{second}/checks", lab.good.replace("0.758", "0.758,0.7")).status() == 201
+  failure = lab.good.replace("0.758", "0.758,0.7")
+  for body in [copy failure, lab.measured(failure, lab.now() - 1h)] {
+    expect technician.post("{second}/checks", body).status() == 201
+  }
 
   reads = "/instruments /instruments/:id /instruments/:id/checks /instruments/:id/results /results"
   downloads =

@@ -1,7 +1,9 @@
 // The daily checks that have ended. Ending one schedules the next.
 import error
+import format
 import json { Json }
 import sql { Row }
+import time
 import server/db { Page, Tx }
 import server/http { Created, SignedIn }
 import server/owned
@@ -63,29 +65,74 @@ pub fn Check.comparisons(self) -> List<Comparison> {
   @standards.value.compare(readings.value)
 }
 
+// A Timestamp has a year from 0 to 9999, where a Moment could be too early for Postgres.
+data NewCheck is Json { readings: format.Flat<Readings>, measured_at: time.Timestamp? }
+
 fn record(
   technician: Technician,
   edit tx: Tx,
   id: Id<Instruments>,
-  readings: Readings,
+  new: NewCheck,
 ) -> Created<Check> {
   turn = turns.begin(edit tx, id)
-  profile = turn.instrument.profile
+  (profile, readings) = (turn.instrument.profile, new.readings.value)
   verdict = profile.standards.value.judge(readings) else fail error.bad_request(
     "Send one reading for each of the instrument's standards, in their order.",
     code: "wrong_readings",
   )
 
-  window = turn.instrument.pending_check else schedule.starting(turn.now, profile.allowed_seconds)
-  check = save(edit tx, turn, window, Measurement { technician, readings, verdict, at: turn.now })
-  turn.set_pending_check(edit tx, schedule.after_check(RecordedCheck {
+  measured_at = if new.measured_at is some(stated) { stated.moment() } else { turn.now }
+  recorded = RecordedCheck {
     passed: verdict.passed(),
-    measured_at: turn.now,
+    measured_at,
     recorded_at: turn.now,
     allowed_seconds: profile.allowed_seconds,
-  }))
+  }
 
+  is_overtaken = has_check_since(edit tx, turn, measured_at)
+  if refusal(recorded, is_overtaken) is some(reason) { fail reason.error() }
+
+  window = turn.instrument.pending_check else schedule.starting(turn.now, profile.allowed_seconds)
+  check = save(edit tx, turn, window, Measurement { technician, readings, verdict, measured_at })
+  turn.set_pending_check(edit tx, schedule.after_check(recorded))
   Created(check)
+}
+
+// Whether any check on record was measured at that time or later. None is recorded before it's
+// measured, so the index on `ended_at` rules out the older ones.
+fn has_check_since(edit tx: Tx, turn: Turn, measured_at: Moment) -> Bool {
+  tx.one<Int>("""
+    select id from {on_record()} ended
+    where instrument_id = {turn.instrument.id} and outcome in ('passed', 'failed')
+      and ended_at >= {measured_at} and measured_at >= {measured_at}
+    order by ended_at limit 1
+    """)
+    is not none
+}
+
+type Refusal = in_the_future | too_old | out_of_order
+
+// `is_overtaken` says that a check on record was measured at the same time as this one, or later.
+fn refusal(check: RecordedCheck, is_overtaken: Bool) -> Refusal? {
+  if check.measured_at > check.recorded_at { return :in_the_future }
+  if not check.passed { return none }
+  if check.recorded_at - check.measured_at >= Duration.from_seconds(check.allowed_seconds) {
+    return :too_old
+  }
+
+  if is_overtaken { :out_of_order } else { none }
+}
+
+fn Refusal.error(self) -> error.Error {
+  match self {
+    :in_the_future =>
+      error.bad_request("measured_at is later than the database's clock.", code: "in_the_future")
+    :too_old => error.bad_request("That pass has already run out.", code: "too_old")
+    :out_of_order => error.conflict(
+      "A check on record was measured at the same time as that pass, or later.",
+      code: "out_of_order",
+    )
+  }
 }
 
 // Stops the schedule until a check is next recorded. Results are flagged as usual meanwhile.
@@ -133,7 +180,12 @@ spec fn windows_missed(first: Window, now: Moment) -> Int {
   if overdue < 0 { 0 } else { 1 + overdue / day_micros }
 }
 
-check Measurement { technician: Technician, readings: Readings, verdict: Verdict, at: Moment }
+check Measurement {
+  technician: Technician,
+  readings: Readings,
+  verdict: Verdict,
+  measured_at: Moment,
+}
 
 // Saves the check that ends `window`, which has lapsed if there's no measurement. main.stet lets no
 // other function add a check, or a mail.
@@ -166,7 +218,7 @@ fn save(edit tx: Tx, turn: Turn, window: Window, measurement: Measurement?) -> C
       allowed_seconds, standards, readings, wavelength_passed, photometric_passed)
     values (
       {turn.instrument.id}, {outcome}, {window.due_at}, {window.closes_at}, {ended_at},
-      {measurement?.at}, {measurement?.technician.account_id}, {profile.allowed_seconds},
+      {measurement?.measured_at}, {measurement?.technician.account_id}, {profile.allowed_seconds},
       {profile.standards}, {readings}, {measurement?.verdict.wavelength_passed},
       {measurement?.verdict.photometric_passed})
     returning *

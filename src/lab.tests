@@ -87,6 +87,13 @@ pub const good: Str = `{"holmium_pm":[242130,533640],"dichromate":[0.758]}`
 pub const bad_peak: Str = `{"holmium_pm":[242130,533639],"dichromate":[0.758]}`
 pub const bad_absorbance: Str = `{"holmium_pm":[242130,533640],"dichromate":[0.758001]}`
 
+// Those readings, with this JSON as their `measured_at`.
+pub fn dated(readings: Str, measured_at: Str) -> Text {
+  readings.replace("\{", "\{\"measured_at\":{measured_at},")
+}
+
+pub fn measured(readings: Str, at: Moment) -> Text { dated(readings, json.encode(at)) }
+
 // A result whose `taken_at` is this JSON, or is left out.
 pub fn sample_with(taken_at: Str?) -> Text {
   fields = `"sample":"S-1","wavelength_pm":260000,"absorbance":0.4312`
@@ -113,10 +120,10 @@ pub fn Bench.new(name: Str) -> Bench {
   }
 }
 
+pub fn Bench.record(self, readings: Str) -> Reply { @technician.post("{@path}/checks", readings) }
+
 // Returns when the check was recorded.
-pub fn Bench.check(self, readings: Str) -> Moment {
-  moment_at(@technician.post("{@path}/checks", readings), "ended_at")
-}
+pub fn Bench.check(self, readings: Str) -> Moment { moment_at(@record(readings), "ended_at") }
 
 pub fn Bench.post(self, taken_at: Moment? = none) -> Reply {
   @analyst.post("{@path}/results", sample(taken_at))
