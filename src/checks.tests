@@ -349,6 +349,26 @@ test "a pass is judged by the profile that the instrument has when it's recorded
   })
 }
 
+test "of checks that are typed at once, no pass ends up after one that was measured later" {
+  with_server(() => {
+    (bench, now) = (Bench.new("UV-1"), lab.now())
+    sent = [(good, 3h), (good, 2h), (good, 2h), (bad_peak, 1h)]
+    statuses = simulate(only: [], () => {
+      tasks.map_index(4, i => bench.record(measured(sent[i].0, now - sent[i].1)).status())
+    })
+
+    expect statuses[3] == 201 and statuses.all(status => status is 201 | 409)
+    listed = admin().get("{bench.path}/checks")
+    times = List.filled_by(listed.int_at("items.size"), i => {
+      moment_at(listed, "items.{i}.measured_at")
+    })
+
+    expect times.size == statuses.count(status => status == 201)
+    for i in 1..times.size { expect times[i - 1] > times[i] }
+    expect bench.flag() == "check_failed"
+  })
+}
+
 test "a pass is refused from the microsecond that it runs out" {
   noon = Moment.from_seconds(1_800_014_400)
   pass = RecordedCheck { passed: true, measured_at: noon, recorded_at: noon, allowed_seconds: 60 }

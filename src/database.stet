@@ -475,5 +475,26 @@ pub Migrations is db.Schema {
         """,
     ),
     db_rules.drop("flag_follows_latest_check"),
+
+    // A pass was measured after every check that was recorded before it. Another program may commit
+    // the two in either order, so the second half looks from the earlier check. A pass with no
+    // `measured_at` can't be out of order.
+    db_rules.on_insert(
+      "passes_are_in_order",
+      "daily_check",
+      """
+        (new.outcome <> 'passed' or not exists (
+          select 1 from daily_check earlier
+          where earlier.instrument_id = new.instrument_id
+            and earlier.outcome in ('passed', 'failed')
+            and earlier.ended_at >= new.measured_at and earlier.ended_at < new.ended_at
+            and coalesce(earlier.measured_at, earlier.ended_at) >= new.measured_at))
+        and (new.outcome = 'lapsed' or not exists (
+          select 1 from daily_check later
+          where later.instrument_id = new.instrument_id and later.outcome = 'passed'
+            and later.ended_at > new.ended_at
+            and later.measured_at <= coalesce(new.measured_at, new.ended_at)))
+        """,
+    ).ignorable(),
   ]
 }

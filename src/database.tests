@@ -491,3 +491,39 @@ test "the database counts a pass's age from when it was measured, and so does th
     expect bench.flag(measured_at + 26h + 1us) == "check_expired"
   })
 }
+
+test "the database refuses a pass that would take the place of a check that was measured after it" {
+  failure = judged(bad_peak, false, true)
+  earlier =
+    each(CheckRow {}, CheckRow { measured_ago: 1h }, CheckRow { ..failure, measured_ago: 1h })
+  with_server(() => {
+    _ = Bench.new("UV-1")
+    expect_accepted(earlier.insert())
+    move_clock(1h)
+    expect_accepted(CheckRow { ..failure, measured_ago: 72h }.insert())
+    expect_refused(CheckRow { measured_ago: 3h }.insert(), "passes_are_in_order")
+    expect_refused(pass_measured_after_check_1(0s), "passes_are_in_order")
+    expect_accepted(pass_measured_after_check_1(1us))
+  })
+}
+
+fn pass_measured_after_check_1(by: Duration) -> Sql {
+  """
+    insert into daily_check (
+      instrument_id, outcome, due_at, closes_at, ended_at, measured_at, technician_id,
+      allowed_seconds, standards, readings, wavelength_passed, photometric_passed)
+    select 1, 'passed', due_at, closes_at, now(), coalesce(measured_at, ended_at) + {by}, 2,
+      allowed_seconds, standards, {good}::text::jsonb, true, true
+    from daily_check where id = 1
+    """
+}
+
+test "nor can that check be slipped in before the pass" {
+  with_server(() => {
+    _ = Bench.new("UV-1")
+    expect_accepted(CheckRow { age: -30s, measured_ago: 1h }.insert())
+    failure = judged(bad_peak, false, true)
+    expect_refused(failure.insert(), "passes_are_in_order")
+    expect_accepted(CheckRow { ..failure, measured_ago: 2h }.insert())
+  })
+}
