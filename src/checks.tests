@@ -478,6 +478,7 @@ type Stream =
   | under_one_key
   | from_the_future
   | reading_left_out
+  | pass_too_old
   | bad_address
   | swapping_names
   | accepted
@@ -490,6 +491,7 @@ fn Stream.send(self, bench: Bench, path: Str, client: Int) {
     :under_one_key => (bench.analyst.with_header("idempotency-key", "k").post(results, ahead), 400)
     :from_the_future => (bench.analyst.post(results, ahead), 400)
     :reading_left_out => (bench.technician.post("{path}/checks", one_peak), 400)
+    :pass_too_old => (bench.technician.post("{path}/checks", measured(good, lab.now() - 27h)), 400)
     :bad_address => (admin().patch(path, `{"lead_email":"nobody"}`), 400)
     :swapping_names => {
       (id, other) = if client % 2 == 0 { (1, 2) } else { (2, 1) }

@@ -20,7 +20,10 @@ type Lead = ann | bo
 type Distance = Int where 0 <= it <= 2
 data Spread { peak: Distance, level: Distance }
 
-// The moments on either side of the start and of the end of a check's interval.
+// When a technician says that a check was measured. The last two go by the latest one on record.
+type Measured = hours_ago(Hours) | in_an_hour | with_latest | just_after_latest
+
+// The moments on either side of a check's recording, and of the end of its interval.
 type Edge = at_start | after_start | at_end | after_end
 
 // Results are picked by counting back from an instrument's newest, and around again.
@@ -29,6 +32,7 @@ type Verdict = accept(also: Pick) | withdraw(also: Pick) | repeat_by(Which, Pick
 
 type Step =
   | check(Which, Spread)
+  | check_measured(Which, Spread, Measured)
   | result(Which, hours_ago: Hours)
   | result_by_last_check(Which, Edge)
   | decide(Which, Pick, Verdict, revise: Bool)
@@ -52,6 +56,7 @@ data PastCheck {
   outcome: Text,
   window: Pending,
   at: Moment,
+  measured_at: Moment?,
   interval: Duration,
   tolerances: Spread,
   lead: Lead,
@@ -77,12 +82,20 @@ data Model {
   decisions: List<PastDecision> = [],
 }
 
-fn Model.end_check(edit self, id: Int?, outcome: Str, window: Pending, at: Moment) {
+fn Model.end_check(
+  edit self,
+  id: Int?,
+  outcome: Str,
+  window: Pending,
+  at: Moment,
+  measured_at: Moment?,
+) {
   @checks.push(PastCheck {
     id,
     outcome,
     window,
     at,
+    measured_at,
     interval: @interval,
     tolerances: @tolerances,
     lead: @lead,
@@ -92,19 +105,38 @@ fn Model.end_check(edit self, id: Int?, outcome: Str, window: Pending, at: Momen
 
 fn Model.pass_time(edit self, now: Moment) {
   while @pending is some(window) and window.closes_at <= now {
-    @end_check(none, "lapsed", window, window.closes_at)
+    @end_check(none, "lapsed", window, window.closes_at, none)
     @pending = Pending { due_at: window.closes_at, closes_at: window.closes_at + 24h }
   }
 }
 
-fn Model.record(edit self, id: Int, at: Moment, errors: Spread) {
-  passed = errors.peak <= @tolerances.peak and errors.level <= @tolerances.level
+fn Model.passes(self, errors: Spread) -> Bool {
+  errors.peak <= @tolerances.peak and errors.level <= @tolerances.level
+}
+
+fn Model.record(edit self, id: Int, at: Moment, measured_at: Moment, errors: Spread) {
+  passed = @passes(errors)
   window = @pending else Pending { due_at: at, closes_at: at + @interval }
-  @end_check(id, if passed { "passed" } else { "failed" }, window, at)
-  @pending = Pending {
-    due_at: if passed { at + min(24h, @interval) } else { at },
-    closes_at: at + @interval,
+  @end_check(id, if passed { "passed" } else { "failed" }, window, at, measured_at)
+  @pending = if passed {
+    Pending { due_at: measured_at + min(24h, @interval), closes_at: measured_at + @interval }
+  } else {
+    Pending { due_at: at, closes_at: at + @interval }
   }
+}
+
+fn Model.latest_measured(self) -> Moment? { @checks.filter_map(check => check.measured_at).max() }
+
+// The status and the code that a check gets for its `measured_at`. `now` is only roughly right.
+fn Model.check_refusal(self, errors: Spread, measured_at: Moment, now: Moment) -> (Int, Text)? {
+  if measured_at > now + 1s { return (400, "in_the_future") }
+  if not @passes(errors) { return none }
+  if measured_at + @interval <= now { return (400, "too_old") }
+  if measured_at <= (try @latest_measured()) { (409, "out_of_order") } else { none }
+}
+
+fn PastCheck.runs_out(self) -> Moment {
+  (@measured_at else panic("a lapse doesn't run out")) + @interval
 }
 
 // The reason for the flag, and the check that decided it, as JSON. This looks at every check,
@@ -114,7 +146,7 @@ fn Model.flag(self, taken_at: Moment) -> (Text, Text) {
   latest = before.max_by(check => check.at) else return (`"never_checked"`, "null")
   id = json.encode(latest.id)
   if latest.outcome == "failed" { return (`"check_failed"`, id) }
-  if taken_at - latest.at > latest.interval { (`"check_expired"`, id) } else { ("null", id) }
+  if taken_at > latest.runs_out() { (`"check_expired"`, id) } else { ("null", id) }
 }
 
 // The check that puts a result in doubt.
@@ -179,12 +211,29 @@ fn Model.send_profile(self) {
   expect admin().patch(@bench.path, profile).status() == 200
 }
 
-fn Model.check(edit self, errors: Spread) {
+fn Model.check(edit self, errors: Spread, measured_at: Moment?) {
   readings = """
     \{"holmium_pm":[{241_130 + errors.peak * 1_000}],"dichromate":[0.7{48 - errors.level * 10}]}
     """
-  reply = @bench.technician.post("{@bench.path}/checks", readings)
-  @record(reply.int_at("id"), moment_at(reply, "ended_at"), errors)
+  reply = @bench.record(if measured_at is some(at) { lab.measured(readings, at) } else { readings })
+  if measured_at is some(at) and @check_refusal(errors, at, lab.now()) is some(refusal) {
+    expect (reply.status(), reply.text_at("code")) == refusal
+    return
+  }
+
+  ended_at = moment_at(reply, "ended_at")
+  @record(reply.int_at("id"), ended_at, measured_at else ended_at, errors)
+}
+
+fn Model.check_measured(edit self, errors: Spread, measured: Measured) {
+  measured_at = match measured {
+    :hours_ago(hours) => lab.now() - 1h * hours
+    :in_an_hour => lab.now() + 1h
+    :with_latest => @latest_measured() else return
+    :just_after_latest => (@latest_measured() else return) + 1us
+  }
+
+  @check(errors, measured_at)
 }
 
 fn Model.post(edit self, taken_at: Moment?) {
@@ -202,8 +251,8 @@ fn Model.post_by_last_check(edit self, edge: Edge) {
   taken_at = match edge {
     :at_start => last.at
     :after_start => last.at + 1us
-    :at_end => last.at + last.interval
-    :after_end => last.at + last.interval + 1us
+    :at_end => last.runs_out()
+    :after_end => last.runs_out() + 1us
   }
 
   if taken_at < lab.now() + 1s {
@@ -250,8 +299,8 @@ fn decide(edit models: List<Model>, which: Which, pick: Pick, verdict: Verdict, 
   }
 }
 
-// Every wait and interval is whole hours, and a run's other steps take a minute or so in all. So a
-// window either closes in here, or isn't about to.
+// Every wait, interval and age is whole hours, and a run's other steps take a minute or so in all.
+// So a window either closes in here, or isn't about to.
 fn pass_time(edit models: List<Model>, hours: Hours) {
   move_clock(1h * hours + 1s)
   for edit model in models { model.pass_time(lab.now()) }
@@ -268,7 +317,8 @@ fn take_step(edit models: List<Model>, step: Step, since: Checkpoint) {
   if step is :restart(_) | :set_lead(_, _) { wait_for_jobs(models, since) }
 
   match step {
-    :check(which, errors) => models[Int(which)].check(errors)
+    :check(which, errors) => models[Int(which)].check(errors, none)
+    :check_measured(which, errors, measured) => models[Int(which)].check_measured(errors, measured)
     :result(which, 0) => models[Int(which)].post(none)
     :result(which, hours_ago) => models[Int(which)].post(lab.now() - 1h * hours_ago)
     :result_by_last_check(which, edge) => models[Int(which)].post_by_last_check(edge)
@@ -311,6 +361,7 @@ fn Model.expect_same_checks(self) {
     expect moment_at(listed, "items.{i}.due_at") == check.window.due_at
     expect moment_at(listed, "items.{i}.closes_at") == check.window.closes_at
     expect moment_at(listed, "items.{i}.ended_at") == check.at
+    expect listed.json_at("items.{i}.measured_at") == json.encode(check.measured_at)
     expect listed.int_at("items.{i}.allowed_seconds") == check.interval.seconds()
     expect listed.int_at("items.{i}.standards.holmium.0.tolerance_pm")
       == check.tolerances.peak * 1_000
@@ -465,5 +516,35 @@ test "they agree as results fall into doubt, and are decided and revised" {
     :check(:uv2, far),
     :decide(:uv1, 0, :repeat_by(:uv2, 0), true),
     :decide(:uv2, 0, :accept(0), false),
+  ])
+}
+
+test "they agree when checks are typed hours after they were measured" {
+  set_time_limit(5m)
+  (near, far) = (Spread { peak: 1, level: 1 }, Spread { peak: 2, level: 1 })
+  compare_with_model([
+    :check_measured(:uv1, near, :hours_ago(26)),
+    :check_measured(:uv1, near, :hours_ago(25)),
+    :check_measured(:uv2, far, :in_an_hour),
+    :check_measured(:uv2, far, :hours_ago(60)),
+    :restart(2),
+    :result_by_last_check(:uv1, :at_start),
+    :result_by_last_check(:uv1, :at_end),
+    :result_by_last_check(:uv1, :after_end),
+    :check_measured(:uv1, near, :hours_ago(8)),
+    :result(:uv1, 1),
+    :result(:uv1, 0),
+    :check_measured(:uv1, far, :hours_ago(20)),
+    :check_measured(:uv1, near, :hours_ago(10)),
+    :check_measured(:uv1, near, :with_latest),
+    :check_measured(:uv1, near, :just_after_latest),
+    :take_out_of_service(:uv2),
+    :set_interval(:uv2, 8),
+    :check_measured(:uv2, near, :just_after_latest),
+    :check_measured(:uv2, near, :hours_ago(7)),
+    :wait(18),
+    :result(:uv1, 0),
+    :result_by_last_check(:uv1, :at_end),
+    :result_by_last_check(:uv2, :after_end),
   ])
 }
