@@ -74,6 +74,17 @@ fn record(
   id: Id<Instruments>,
   new: NewCheck,
 ) -> Created<Check> {
+  // The next check is scheduled by the very times, verdict and interval that were saved.
+  claim before schedule.after_check(scheduled) {
+    any save(_, saved_in, _, measurement) returned _ {
+      measurement is some(measured)
+        and scheduled.measured_at == measured.measured_at
+        and scheduled.recorded_at == saved_in.now
+        and scheduled.passed == measured.verdict.passed()
+        and scheduled.allowed_seconds == saved_in.instrument.profile.allowed_seconds
+    }
+  }
+
   turn = turns.begin(edit tx, id)
   (profile, readings) = (turn.instrument.profile, new.readings.value)
   verdict = profile.standards.value.judge(readings) else fail error.bad_request(
@@ -114,6 +125,22 @@ type Refusal = in_the_future | too_old | out_of_order
 
 // `is_overtaken` says that a check on record was measured at the same time as this one, or later.
 fn refusal(check: RecordedCheck, is_overtaken: Bool) -> Refusal? {
+  // A check gets the first refusal that applies to it, and none if none does.
+  spec age = check.recorded_at.micros() - check.measured_at.micros()
+  spec has_run_out = check.passed and age >= check.allowed_seconds * 1_000_000
+  claim (result == :in_the_future) == (age < 0)
+  claim (result == :too_old) == has_run_out
+  claim (result == :out_of_order)
+    == (age >= 0 and not has_run_out and check.passed and is_overtaken)
+
+  // No failure that has happened is kept off the record.
+  claim if not check.passed and check.measured_at <= check.recorded_at { result is none }
+
+  // No check lapses in the act of being recorded.
+  claim if result is none and check.recorded_at < year_10000 {
+    check.recorded_at < schedule.after_check(check).closes_at
+  }
+
   if check.measured_at > check.recorded_at { return :in_the_future }
   if not check.passed { return none }
   if check.recorded_at - check.measured_at >= Duration.from_seconds(check.allowed_seconds) {
@@ -183,8 +210,8 @@ spec fn windows_missed(first: Window, now: Moment) -> Int {
 check Measurement {
   technician: Technician,
   readings: Readings,
-  verdict: Verdict,
-  measured_at: Moment,
+  pub readonly verdict: Verdict,
+  pub readonly measured_at: Moment,
 }
 
 // Saves the check that ends `window`, which has lapsed if there's no measurement. main.stet lets no
@@ -198,6 +225,14 @@ fn save(edit tx: Tx, turn: Turn, window: Window, measurement: Measurement?) -> C
   // A verdict is the one that its readings earn by this instrument's standards.
   proved require if measurement is some(measured) {
     turn.instrument.profile.standards.value.judge(measured.readings) == measured.verdict
+  }
+
+  // No check is from the future, and no pass has already run out.
+  proved require if measurement is some(measured) {
+    measured.measured_at <= turn.now
+      and (not measured.verdict.passed()
+        or turn.now.micros() - measured.measured_at.micros()
+          < turn.instrument.profile.allowed_seconds * 1_000_000)
   }
 
   // The lead is mailed about every check that fails or lapses, and about no other.

@@ -25,6 +25,17 @@ import ./turns
 claim never uses access.checks_for_turn except [checks.save]
 claim never uses alerts.queue except [checks.save]
 
+// A pass is only saved once its turn has found no check that was measured as late.
+claim before checks.save(_, turn, _, measurement) {
+  if measurement is some(measured) and measured.verdict.passed() {
+    any checks.has_check_since(_, asked, since) returned false {
+      asked.instrument.id == turn.instrument.id
+        and asked.now == turn.now
+        and since == measured.measured_at
+    }
+  }
+}
+
 // A deadline that has passed is never moved or cleared without its lapse, and so without its mail.
 claim before turns.Turn.set_pending_check(turn, _, _) {
   any checks.end_missed_checks(_, locked) returned _ {
