@@ -173,6 +173,45 @@ def refused_requests_hold_back_no_lapse(technician, analyst):
     lapses_on_time_despite("Careless", [reading_left_out, name_taken])
 
 
+def measured(passing, at, size=1):
+    return readings(passing, size) | {"measured_at": at.isoformat()}
+
+
+def a_late_pass_brings_its_lapse_forward(technician, analyst):
+    path = register("Typed late", 3600)
+    closes_at = now() + timedelta(seconds=2)
+    call(technician, "POST", f"{path}/checks", measured(True, closes_at - timedelta(hours=1)))
+    wait_until(lambda: len(call(analyst, "GET", f"{path}/checks")["items"]) == 2)
+    delay = (now() - closes_at).total_seconds()
+    assert 0 <= delay < 1.5, f"the lapse was saved {delay} s after its deadline"
+
+    for late_by, flag in [(0, None), (1, "check_expired")]:
+        taken_at = (closes_at + timedelta(microseconds=late_by)).isoformat()
+        assert call(analyst, "POST", f"{path}/results", SAMPLE | {"taken_at": taken_at})["flag"] == flag
+    wait_until(lambda: mails("Typed late: the daily check lapsed") == 1)
+
+
+def racing_passes_are_saved_in_order(technician):
+    path = register("Backlog", 93600)
+    times = [now() - timedelta(minutes=100 - i) for i in range(60)]
+
+    # Each is sent to both copies at once.
+    def record(i):
+        try:
+            return call(technician, "POST", f"{path}/checks", measured(True, times[i // 2]), i)["id"]
+        except urllib.error.HTTPError as reply:
+            assert (reply.code, json.load(reply)["code"]) == (409, "out_of_order")
+
+    with ThreadPoolExecutor(16) as pool:
+        ids = [saved for saved in pool.map(record, range(120)) if saved]
+    listed = call(technician, "GET", f"{path}/checks")["items"]
+    assert [check["id"] for check in listed] == sorted(ids, reverse=True)
+    saved = [moment(check["measured_at"]) for check in listed]
+    assert saved == sorted(set(saved), reverse=True) and saved[0] == times[-1]
+    closes_at = moment(call(technician, "GET", path)["pending_check"]["closes_at"])
+    assert closes_at == times[-1] + timedelta(hours=26)
+
+
 def only_one_of_two_racing_decisions_is_saved(analyst, auditor, reviewers):
     for attempt in range(20):
         path = register(f"Disputed {attempt}", 93600)
@@ -248,6 +287,10 @@ def the_largest_checks_fit(technician, auditor):
     assert len(call(auditor, "GET", f"{path}/checks")["items"]) == 100
     assert len(call(auditor, "GET", f"{path}/checks.csv")) == 100 * 200
 
+    earliest = datetime(1, 1, 1, tzinfo=timezone.utc)
+    call(technician, "POST", f"{path}/checks", measured(False, earliest, size=100))
+    assert moment(call(auditor, "GET", f"{path}/checks.csv")[-1]["measured_at"]) == earliest
+
     for i in range(100):
         register(f"Large {i}", 93600, size=100)
     assert len(call(auditor, "GET", "/instruments")["items"]) == 100
@@ -271,6 +314,8 @@ try:
     a_window_lapses_once(tokens["auditor"])
     a_busy_instrument_lapses_on_time(tokens["technician"], tokens["analyst"])
     refused_requests_hold_back_no_lapse(tokens["technician"], tokens["analyst"])
+    a_late_pass_brings_its_lapse_forward(tokens["technician"], tokens["analyst"])
+    racing_passes_are_saved_in_order(tokens["technician"])
     the_largest_checks_fit(tokens["technician"], tokens["auditor"])
 
     reviewers = [
