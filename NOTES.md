@@ -24,7 +24,7 @@
 - A result from an instrument that was never checked is flagged.
 - A check takes effect when it's recorded, by the database's clock. So a pass that's typed in hours later qualifies the instrument from then until one interval after its `measured_at`, and undoes no lapse. A failure doesn't flag the results from those hours, though it puts the unflagged ones in doubt.
 - A pass that's recorded at the very end of its interval is `too_old`, since it could qualify no result.
-- `measured_at` is kept to the microsecond, and finer digits are dropped. It's shown in UTC.
+- `measured_at` is kept to the microsecond, and finer digits are dropped. It's shown in UTC, and counts as badly formed unless its year there is from 0 to 9999.
 - A check has both the holmium and the dichromate readings, and passes only if both halves do. One half can't be repeated alone.
 - Each instrument has its own interval. A check's window closes when the last check gets too old, and not at a fixed time of day.
 - After a pass, the next check lapses one interval after `measured_at`, even if that brings the deadline forward. It's due 24 hours after `measured_at`, or as it lapses if that's sooner. After a failure is recorded, and for a new instrument, it's due at once, and lapses one interval later.

@@ -23,7 +23,7 @@ For production, `stet release` builds it in out/.
 - Checks and results that are sent meanwhile keep the wrong times, and any flags that those gave them.
 - Once the clock is corrected, each instrument that had a lapse or any other write meanwhile refuses checks, results, decisions and changes with 503 `clock_went_back`, until the clock is within a minute of that write's time. It gets no lapses or mail about them until then either. No route can end that, so to go on working, register the instrument again under another name.
 
-The first start on a database from before there were reviews finds the old results that need one, which took about 5 seconds for 1.2 million. Stop every older copy before you add a reviewer, since it can't read that account.
+The first start on a database from before there were reviews finds the old results that need one, which took about 5 seconds for 1.2 million. Stop every older copy before you add a reviewer, since it can't read that account. Also stop them before anyone sends a `measured_at`: an older copy doesn't know it, and gets 500 for a result that it would wrongly leave unflagged.
 
 ## A day at the bench
 In another shell that has the same ADMIN_TOKEN:
@@ -66,7 +66,7 @@ A result has to have a `taken_at`. That's a time in RFC 3339, or exactly `"now"`
 | `POST /accounts/:id/token` | admin | Replaces the account's token |
 | `POST /instruments`, `PATCH /instruments/:id` | admin | Registers an instrument, or changes any of its fields |
 | `DELETE /instruments/:id/pending-check` | admin | Takes it out of service, until a check is next recorded |
-| `POST /instruments/:id/checks` | technician | Ends the pending check with these readings, and schedules the next |
+| `POST /instruments/:id/checks` | technician | Ends the pending check with these readings, and schedules the next. It may have a `measured_at` |
 | `POST /instruments/:id/results` | analyst | Posts a sample result |
 | `POST /instruments/:id/decisions` | reviewer | Decides on results that are flagged or in doubt |
 | `GET /instruments`, `GET /instruments/:id` | any account | Shows instruments, each with its pending check |
@@ -74,12 +74,31 @@ A result has to have a `taken_at`. That's a time in RFC 3339, or exactly `"now"`
 | `GET /results` | any account | Lists every instrument's results, newest first |
 | `GET /instruments/:id/flags.csv` | auditor | Every result, with its flag, the check that decided it, its `status` and its `doubted_by` |
 | `GET /instruments/:id/decisions.csv` | auditor | Each result of each decision, even one that's been revised, oldest first |
-| `GET /instruments/:id/checks.csv` | auditor | Every lapse, and every reading beside its standard |
+| `GET /instruments/:id/checks.csv` | auditor | Every lapse, and every reading beside its standard, with `measured_at` last |
 | `GET /healthz` | anyone | Says that the server is up |
 
 Names may be shared, so each row of flags.csv has an `analyst_id`, each row of decisions.csv a `reviewer_id`, and each row of checks.csv a `technician_id`, which is empty for a lapse. Those are the ids that `GET /accounts` shows.
 
 A list has up to 100 `items`, and a `next` to pass as `?after=` for more. To retry a check, a result or a decision without saving it twice, send an `idempotency-key` header.
+
+## Checks that are typed in later
+A check may say when it was measured, in RFC 3339:
+
+    as $TESS /instruments/1/checks --json '{"holmium_pm": [243000, 536500], "dichromate": [0.751], "measured_at": "2027-01-04T07:00:00+05:30"}'
+
+If `measured_at` is left out or null, it's the time at which the check is recorded, which is its `ended_at`. The same goes for the checks from before there was such a field. A lapse has none.
+
+- A pass runs out one interval after `measured_at`, and the next check lapses then. That's due 24 hours after `measured_at`, or when the pass runs out if that's sooner, so it may be due already. The pass still only counts for results that are taken after it's recorded.
+- A failure is taken however long ago it was measured. Its flags, doubts, deadline and mail go by when it's recorded.
+- Either is judged by the standards and the interval that the instrument has when it's recorded.
+
+A badly formed time gets 400 with the `field`. These come after the other refusals, in this order:
+
+| Refusal | For |
+|-|-|
+| 400 `in_the_future` | A time that's later than the database's clock |
+| 400 `too_old` | A pass that has already run out |
+| 409 `out_of_order` | A pass, if any of the instrument's checks on record was measured at the same time or later |
 
 ## Reviewing results
 An unflagged result is *in doubt* when its instrument's first check recorded at or after its `taken_at` failed. Lapses don't count. The failure's mail says how many of the results then on record it put in doubt. Each result has:
@@ -103,13 +122,15 @@ Two things take longer as results in doubt pile up. A failed check that put 300,
 Proved, for all inputs:
 - Readings pass exactly when every peak and every absorbance is within its tolerance. They get no verdict unless there's one for each standard.
 - The comparisons that the mail and checks.csv are written from have each reading beside its own standard, marked as within tolerance exactly when it is. They're all within it exactly when the readings pass. Writing them out is only tested.
-- Given the latest check before a result, the result is flagged exactly when that failed, is older than its interval, or doesn't exist. Finding that check isn't proved, but the database checks it.
-- The deadline that's worked out from a check is the end of its interval. After a pass, that's exactly when results begin to be flagged, and the next check is due within a day. Saving that deadline is only tested.
+- Given the latest check before a result, the result is flagged exactly when that failed, was measured more than its interval before the result was taken, or doesn't exist. Finding that check isn't proved, but the database checks it.
+- The deadline that's worked out from a check is one interval after a pass was measured, or after a failure was recorded. After a pass, that's exactly when results begin to be flagged, and the next check is due within a day of its measuring. Saving that deadline is only tested.
+- Given whether a check on record was measured as late, a check is refused for its time exactly when that's in the future, or it's a pass that has run out or is out of order, and for the first of those reasons. Reading `measured_at`, its default, and turning a refusal into its reply are only tested.
 - The time at which a check is recorded or a result is posted is later than the instrument's last one, and at most a minute ahead of the clock. Reading those two under the instrument's lock is only tested, as are requiring `taken_at` and dating `"now"` by its arrival.
 - Given the results that were found for a decision, it's refused exactly when one is missing, one is `clear`, one isn't `open` and there's no `revise`, or the repeat doesn't fit, and for the first of those reasons. Finding those results and the repeat, and turning a refusal into its reply, are only tested.
 
 Proved of every route and job, including those that are added later:
 - A check is only handed over for saving with the verdict that its readings earn by the instrument's standards.
+- No check is handed over for saving that was measured after its recording. Nor is a pass that has run out, or before a search in the same turn has found no check that was measured as late. That search isn't proved, but the database checks it.
 - A window only lapses once it has closed. Before a check or a result is saved, or a pending check is replaced, one lapse is saved for each window that has closed by then. (The proofs about closing times hold until the year 10000.) That a lapse is saved on time, whatever requests are being sent or refused, is only tested.
 - One mail is queued with each check that's saved as failed or lapsed, and with no other. Its job only succeeds once the relay has taken it. The retries, the recipient, and which check it tells of and in what words, are only tested.
 - Only the route for decisions saves one, or writes a status itself. It does that only once it has an instrument's lock and has found nothing to refuse, and only with a `repeat_id` exactly if the outcome is `repeated`, for a single result.
@@ -120,18 +141,19 @@ The proofs see which functions are called, and not what a SQL statement does. So
 
 Checked by the database on every write, even another program's:
 - A newly recorded check's outcome follows from the readings and standards that are saved with it. Those standards, and its interval, are the instrument's.
-- A new result names the latest check of its instrument before it, and its flag agrees with that check.
+- A new result names the latest check of its instrument before it, and its flag agrees with that check, whose age counts from when it was measured.
+- No check was measured after it was recorded, and a pass was measured later than every check that was recorded before it.
 - No check, result or decision is changed or deleted, and no check is recorded with a time before a result or a failure that's already there.
 - A decision names a reviewer, and covers only its instrument's results that are flagged or in doubt. A result that's in review only changes its status to a newer decision's outcome, and only with `revise` if it already had one.
-- A recorded check isn't dated before its transaction began, nor over a minute before its commit. So a late check doesn't clear a result that has yet to be posted either, unless that was taken while the check was being saved. This goes by the database's clock, and nothing checks that clock or an analyst's `taken_at`.
+- A recorded check isn't dated before its transaction began, nor over a minute before its commit. So a late check doesn't clear a result that has yet to be posted either, unless that was taken while the check was being saved. This goes by the database's clock, and nothing checks that clock, or that an analyst's `taken_at` or a technician's `measured_at` is true.
 - No recorded check or result is dated over a minute ahead of the clock.
 - An instrument has at most one pending check, since that's kept in its own row.
 - Once its deadline has passed, that deadline, its standards and its interval only change along with a lapse for each missed day, which shows them as they were.
 
-The database doesn't check that another program's numbers are in the server's ranges, or that a lapse which it adds was due. Nor did these rules look at the rows from before they were added.
+The database doesn't check that another program's numbers are in the server's ranges, that its pass hadn't already run out, or that a lapse which it adds was due. Nor did these rules look at the rows from before they were added.
 
 The database's own triggers open a review for each result that's flagged or in doubt, whichever program saves the result or the check. That they pick the right results is only tested, as is the mail's count. The database doesn't check that another program's repeat fits, or a row that it adds to the `review` table itself.
 
 Another program can still hold back a lapse, by keeping its instrument's row locked. If it does that to four overdue instruments at once, the lapse of any other that's busy with refused requests waits too.
 
-The rest is only tested, including the locking and the downloads. The tests run the server on a simulated clock with crashes, outages and races, and race two real copies. They compare its checks, flags, statuses, decisions and mail with a plain model, as two instruments are used, changed, taken out of service and left through restarts. They time a lapse under streams of each kind of refused request, and the lists among 300,000 results. They also find the routes by themselves, try each as each role, and search for a request that gets a 500. Their mail goes to a simulated relay, with no login.
+The rest is only tested, including the locking and the downloads. The tests run the server on a simulated clock with crashes, outages and races, and race two real copies. They compare its checks, flags, statuses, decisions and mail with a plain model, as two instruments are used, changed, taken out of service and left through restarts. They time a lapse under streams of requests that are refused at each stage, and the lists among 300,000 results. They also find the routes by themselves, try each as each role, and search for a request that gets a 500. Their mail goes to a simulated relay, with no login.
