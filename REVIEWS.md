@@ -1,0 +1,39 @@
+# Reviews
+
+## 2027-01-07, at 39452e7
+One bug, in a narrow race. The first question below is likelier to hurt a laboratory.
+
+### What was tried
+The built server ran on Postgres, with a mail relay over TLS.
+- Odd times, numbers, names and addresses, the edges of tolerances, and each route as each role, a stranger and a replaced token.
+- Retries under one key, 300 lapses at once, ten years of lapses, 800 results behind a lock, a slow link to the database, and a download during which the database's connections were cut.
+- Good mail behind 84 that the relay refused or deferred. It went at once.
+- 6,600 racing checks and results on two copies, one of which was killed five times. Each was saved once, and every flag, status and mail was right.
+- A failure that put 1.5 million results in doubt, which took 28 seconds.
+
+The database's clock wasn't set. Moving an instrument's last time ahead stood in for that.
+
+### Bug: a pass clears a `"now"` result that reached the server before it was recorded
+**Input.** Run two copies, and have one reach the database through a proxy that delays each direction by 250 ms. Nobody sets the database's clock.
+1. Record a failure.
+2. Send the slow copy a result with `"taken_at": "now"`.
+3. 100 ms later, send the other copy a pass.
+
+**The right answer** is `check_failed` and `open`. The result had arrived before the pass was even sent. SPEC.md says that a late check never clears the flags on results taken before it was recorded, and rule 3 in NOTES.md includes `"now"`, except while the clock is being set.
+
+**What it did.** In 6 tries of 6, the pass was recorded about 100 ms after the result was sent, and the result was dated about 250 or 750 ms after it was sent. It got `"flag": null` and `clear`, and named that pass. So no reviewer can decide on it, and its flag can't be corrected.
+
+The error grows with the delay. With 40 ms each way, and the pass sent 10 ms after the result, it also happened in 6 tries of 6. One copy is enough: with 100 ms each way, a result that was sent 66 ms before the pass's `ended_at` was left unflagged. With no proxy, the largest such gap in 1,800 results was under 2 ms.
+
+### For the owner to decide
+Each of these was seen. All but the last are as README.md or NOTES.md describes.
+1. **Should doubt go by when checks were measured?** (It's NOTES.md's open question.) In both of these cases the result stays `clear`, and withdrawing it gets 409 `not_in_review`:
+   - A pass, a result, a second pass, and then a failure that was measured before the result. The instrument's last measurement before the result failed, yet the mail says "Results put in doubt: 0".
+   - A pass, a result, a pass that was measured before the result, and then a failure. The first measurement after the result failed.
+2. **Should a record that's wrong be correctable?** A sample that was measured during a failure, and sent as `"now"` after the next pass, is `clear` for good. An old pass that's typed after a failure, with no `measured_at`, qualifies the instrument. Nobody can void either.
+3. **Should a shorter interval apply at once?** After it was cut from 26 hours to a second, a result that was over 2 seconds past the last pass was `clear`. So an interval that's mistyped as too long stays in force until the next check, and no lapse asks for that check until it ends.
+4. **Should a result reopen when its repeat is withdrawn?** It stays `repeated`, so the sample has no good result, and `?status=open` shows nothing.
+5. **Should auditors see time out of service?** An admin who takes an instrument out just before its deadline prevents the lapse and its mail, and checks.csv has no trace of that. Results are still flagged.
+6. **Should there be a way back from a clock that was far ahead?** The instrument answers 503, even to being taken out of service, and gets no lapses meanwhile.
+7. **Should anyone be told when another program's lock holds back a lapse?** That lapse was only saved once the lock was released. Another instrument's was saved meanwhile.
+8. **Should an `idempotency-key` last longer than a day?** With its record aged by 25 hours, a retry saved the result twice. That's the server library's limit, and README.md doesn't give it.
