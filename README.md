@@ -119,25 +119,30 @@ The answer is 201, with the decision's `id`, `outcome`, `reason`, `repeat_id`, `
 Two things take longer as results in doubt pile up. A failed check that put 300,000 in doubt took 4 seconds to record, and a page of `?status=clear` that had to pass over those took half a second.
 
 ## What's proved, and what's tested
-Proved, for all inputs:
+Proved of the functions that make each decision, for all inputs:
 - Readings pass exactly when every peak and every absorbance is within its tolerance. They get no verdict unless there's one for each standard.
-- The comparisons that the mail and checks.csv are written from have each reading beside its own standard, marked as within tolerance exactly when it is. They're all within it exactly when the readings pass. Writing them out is only tested.
-- Given the latest check before a result, the result is flagged exactly when that failed, was measured more than its interval before the result was taken, or doesn't exist. Finding that check isn't proved, but the database checks it.
-- The deadline that's worked out from a check is one interval after a pass was measured, or after a failure was recorded. After a pass, that's exactly when results begin to be flagged, and the next check is due within a day of its measuring. Saving that deadline is only tested.
-- Given whether a check on record was measured as late, a check is refused for its time exactly when that's in the future, or it's a pass that has run out or is out of order, and for the first of those reasons. Reading `measured_at`, its default, and turning a refusal into its reply are only tested.
-- The time at which a check is recorded or a result is posted is later than the instrument's last one, and at most a minute ahead of the clock. Reading those two under the instrument's lock is only tested, as are requiring `taken_at` and dating `"now"` by its arrival.
-- Given the results that were found for a decision, it's refused exactly when one is missing, one is `clear`, one isn't `open` and there's no `revise`, or the repeat doesn't fit, and for the first of those reasons. Finding those results and the repeat, and turning a refusal into its reply, are only tested.
+- For the mail and checks.csv, each reading is put beside its own standard, and marked as within tolerance exactly when it is. They're all within it exactly when the readings pass.
+- A result is flagged exactly when the latest check before it failed, was measured more than its interval before the result was taken, or doesn't exist.
+- The next deadline is one interval after a pass was measured, or after a failure was recorded. After a pass, that's exactly when results begin to be flagged, and the next check is due within a day of when the pass was measured.
+- A check is refused for its `measured_at` exactly when that's in the future, or the check is a pass that has run out or is out of order. It gets the first of those reasons.
+- The time that's chosen for recording a check or posting a result is later than the instrument's last one, and at most a minute ahead of the clock.
+- A decision is refused exactly when one of its results is missing, one is `clear`, one isn't `open` and there's no `revise`, or the repeat doesn't fit. It gets the first of those reasons.
+
+The work around those functions isn't proved: reading the request, finding the checks and results that they judge, saving their answers, and writing the reply, the mail or the download. That's tested, and the database checks some of it, as listed below.
+
+So it isn't proved that a late check never clears an earlier result's flag. That also depends on the times that are saved, and on how `"now"` is dated. If the database is slow to answer, `"now"` is dated too late, and a pass can then leave the result unflagged (REVIEWS.md).
 
 Proved of every route and job, including those that are added later:
-- A check is only handed over for saving with the verdict that its readings earn by the instrument's standards.
-- No check is handed over for saving that was measured after its recording. Nor is a pass that has run out, or before a search in the same turn has found no check that was measured as late. That search isn't proved, but the database checks it.
-- A window only lapses once it has closed. Before a check or a result is saved, or a pending check is replaced, one lapse is saved for each window that has closed by then. (The proofs about closing times hold until the year 10000.) That a lapse is saved on time, whatever requests are being sent or refused, is only tested.
-- One mail is queued with each check that's saved as failed or lapsed, and with no other. Its job only succeeds once the relay has taken it. The retries, the recipient, and which check it tells of and in what words, are only tested.
-- Only the route for decisions saves one, or writes a status itself. It does that only once it has an instrument's lock and has found nothing to refuse, and only with a `repeat_id` exactly if the outcome is `repeated`, for a single result.
-- Every route but /healthz needs a token. A route for technicians, analysts, reviewers or auditors admits that role and no other. That a replaced token saves nothing more is only tested.
-- By their types, saving readings needs a technician, saving a result needs an analyst, and saving a decision needs a reviewer. Matching a token to its role, and keeping the admin's routes to admins, are only tested.
+- A check is only saved with the verdict that its readings earn by the instrument's standards.
+- No check is saved that was measured after it's recorded, and no pass that has already run out. A pass is only saved once a search has found no check that was measured at the same time or later.
+- A check only lapses once its deadline has come. Before a check or a result is saved, or a pending check is replaced, one lapse is saved for each deadline that has come by then. (The proofs about deadlines hold until the year 10000.) That a lapse is saved on time, whatever requests are being sent or refused, is only tested.
+- One mail is queued with each check that's saved as failed or lapsed, and with no other. A mail only counts as sent once the relay has taken it. That it's ever sent or retried, who gets it, and what it says, are only tested.
+- Only the route for decisions saves one, or sets a status. It first locks the instrument and finds nothing to refuse. A `repeated` decision has one result and a `repeat_id`, and no other decision has a `repeat_id`.
+- Every route but /healthz needs a token. Saving readings needs a technician, saving a result needs an analyst, and saving a decision needs a reviewer. No other role can act as one of those, or as an auditor.
 
-The proofs see which functions are called, and not what a SQL statement does. So they wouldn't notice an admin's route that moved a deadline by a statement of its own, and the database only does if that deadline has passed. They trust Stet's libraries, and that src/access.stet gives out the tables in no new way.
+The rest of who may do what is only tested: that a token signs in as the right account and role, that a replaced token saves nothing more, that the admin's routes are kept to admins, and that the downloads are kept to auditors.
+
+The proofs see which functions are called, and with what, but not what a SQL statement does. So "saved" above means passed to the code that saves it. They wouldn't notice an admin's route that moved a deadline by a statement of its own, and the database only does if that deadline has passed. They trust Stet's libraries, and that nobody adds a new way to reach the tables in src/access.stet, or to lock an instrument in src/turns.stet.
 
 Checked by the database on every write, even another program's:
 - A newly recorded check's outcome follows from the readings and standards that are saved with it. Those standards, and its interval, are the instrument's.
@@ -150,7 +155,7 @@ Checked by the database on every write, even another program's:
 - An instrument has at most one pending check, since that's kept in its own row.
 - Once its deadline has passed, that deadline, its standards and its interval only change along with a lapse for each missed day, which shows them as they were.
 
-The database doesn't check that another program's numbers are in the server's ranges, that its pass hadn't already run out, or that a lapse which it adds was due. Nor did these rules look at the rows from before they were added.
+The database doesn't check that another program's numbers are in the server's ranges, that its pass hadn't already run out, or that a lapse which it adds was due. Nor did these rules look at the rows from before they were added. Anyone who has the service's own database login can turn them off.
 
 The database's own triggers open a review for each result that's flagged or in doubt, whichever program saves the result or the check. That they pick the right results is only tested, as is the mail's count. The database doesn't check that another program's repeat fits, or a row that it adds to the `review` table itself.
 
