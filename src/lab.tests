@@ -139,8 +139,8 @@ pub fn Bench.outcomes(self) -> List<Text> {
 }
 
 // Returns the check's id.
-pub fn Bench.record_failure(self) -> Int {
-  @technician.post("{@path}/checks", bad_peak).int_at("id")
+pub fn Bench.record_failure(self, measured_at: Moment? = none) -> Int {
+  @record(if measured_at is some(at) { measured(bad_peak, at) } else { bad_peak }).int_at("id")
 }
 
 // Each of its results as it's listed now, oldest first.
@@ -172,6 +172,13 @@ pub fn with_undated_checks(inserts: [Sql], scene: fn()) {
 }
 
 const steps_before_measured_at = 45
+
+// The same, for a database in which only a result's next recorded check could put it in doubt.
+pub fn with_doubt_by_recording(inserts: [Sql], scene: fn()) {
+  run_server(database.Migrations.steps[..steps_before_doubt_by_measuring], inserts, scene)
+}
+
+const steps_before_doubt_by_measuring = 49
 
 // A decision's body. `more` has any other fields, each after a comma.
 pub fn decision(ids: [Int], outcome: Str, reason: Str = "It's too small.", more: Str = "") -> Text {

@@ -1,6 +1,6 @@
 import tasks
-import server/scenarios { Checkpoint, anonymous, move_clock, wait }
-import ./lab { Bench, admin, bad_peak, good, ids_in, moment_at, standing_of, with_server }
+import server/scenarios { Checkpoint, anonymous, becomes_true, move_clock, wait }
+import ./lab { Bench, admin, bad_peak, good, ids_in, measured, moment_at, standing_of, with_server }
 
 with scenarios
 
@@ -75,6 +75,82 @@ test "no result that races a failure is left clear" {
     standings = bench.standings()
     expect standings.size == 2 and standings.has("open null 2")
     expect standings.all(standing => standing is "open null 2" | "open check_failed null")
+  })
+}
+
+// A time that's after all that has been saved, and before all that's sent next.
+fn note_the_time() -> Moment {
+  wait(1s)
+  noted = lab.now()
+  wait(1s)
+  noted
+}
+
+fn expect_mail_count(failure: Int, count: Int) {
+  expect becomes_true(5s, () => Checkpoint {}.outgoing_calls("MAIL").any(mail => {
+    mail.contains("Check {failure} of") and mail.contains("Results put in doubt: {count}")
+  }))
+}
+
+const clear: Str = "clear null null"
+
+test "a failure that's typed late reaches the results between the passes on either side of it" {
+  with_server(() => {
+    bench = Bench.new("UV-1")
+    (_, _, second, _) = (bench.check(good), bench.post(), bench.check(good), bench.post())
+    at = note_the_time()
+    (c, third, _, _) = (bench.post(), bench.check(good), bench.post(), bench.check(good))
+    failure = bench.record_failure(at)
+    doubted = "open null {failure}"
+    expect bench.standings() == [clear, doubted, doubted, clear]
+    expect_mail_count(failure, 2)
+
+    withdrawal = lab.decision([c.int_at("id")], "withdrawn")
+    reviewer = lab.add_account("Rev", "reviewer")
+    expect reviewer.post("{bench.path}/decisions", withdrawal).status() == 201
+    expect standing_of(bench.post(second)) == clear
+    expect standing_of(bench.post(third)) == doubted
+    expect standing_of(bench.post(third + 1us)) == clear
+  })
+}
+
+test "a pass that's typed late doesn't shield a result that was taken after it was measured" {
+  with_server(() => {
+    bench = Bench.new("UV-1")
+    _ = (bench.check(good), bench.post())
+    at = note_the_time()
+    _ = (bench.post(), bench.check(measured(good, at)))
+    expect bench.standings() == [clear, clear]
+
+    failure = bench.record_failure()
+    expect bench.standings() == [clear, "open null {failure}"]
+    expect_mail_count(failure, 1)
+    expect_mail_count(bench.record_failure(at + 1us), 0)
+    expect bench.standings() == [clear, "open null {failure}"]
+  })
+}
+
+test "a failure that was measured before the last pass still reaches the results since that" {
+  with_server(() => {
+    bench = Bench.new("UV-1")
+    _ = bench.check(good)
+    at = note_the_time()
+    _ = (bench.check(good), bench.post())
+    failure = bench.record_failure(at)
+    _ = (bench.check(good), bench.post())
+    expect bench.standings() == ["open null {failure}", clear]
+    expect_mail_count(failure, 1)
+  })
+}
+
+test "a pass that was measured at the very same time as a failure doesn't end its reach" {
+  with_server(() => {
+    bench = Bench.new("UV-1")
+    _ = (bench.check(good), bench.post())
+    at = bench.check(good)
+    _ = (bench.post(), bench.check(good), bench.post(), bench.check(good))
+    doubted = "open null {bench.record_failure(at)}"
+    expect bench.standings() == [doubted, doubted, clear]
   })
 }
 
@@ -252,5 +328,66 @@ test "a check from before measured_at was measured as it was recorded, and nothi
     runs_out = moment_at(listed, "items.0.ended_at") + 26h
     move_clock(26h)
     expect bench.flag(runs_out) == "none" and bench.flag(runs_out + 1us) == "check_expired"
+  })
+}
+
+// Instrument 1 has four passes, hourly from six hours ago, and then a failure that was measured
+// between the second and the third. Instrument 2 has a pass, and then two failures.
+const late_failures: Sql = """
+  alter table daily_check disable trigger user;
+  insert into account (name, role)
+  values ('Tess', 'technician'), ('Ana', 'analyst'), ('Rev', 'reviewer');
+  insert into instrument (name, lead_email, allowed_seconds, standards)
+  select name, 'lead@lab.example', 93600, '\{"holmium":[\{"reference_pm":1,"tolerance_pm":1}],
+    "dichromate":[\{"wavelength_pm":1,"certified":1,"tolerance":1}]}'
+  from unnest(array['UV-1', 'UV-2']) name;
+  insert into daily_check (
+    instrument_id, outcome, due_at, closes_at, ended_at, measured_at, technician_id,
+    allowed_seconds, standards, readings, wavelength_passed, photometric_passed)
+  select id, outcome, now(), now(), now() - hours * interval '1 hour',
+    now() - measured * interval '1 hour', 2, 93600, standards,
+    '\{"holmium_pm":[1],"dichromate":[1]}', outcome = 'passed', outcome = 'passed'
+  from instrument join (values
+    (1, 6, 'passed', null), (1, 5, 'passed', null), (1, 4, 'passed', 4), (1, 3, 'passed', 3),
+    (1, 2, 'failed', 4.5), (2, 6, 'passed', 6), (2, 4, 'failed', 4), (2, 3, 'failed', 5.5)
+  ) old (id, hours, outcome, measured) using (id) order by id, hours desc;
+  alter table daily_check enable trigger user
+  """
+
+// Results 2 and 3 are on either side of when instrument 1's failure was measured. Result 5 is
+// instrument 2's, and has been accepted.
+const results_before_late_failures: Sql = """
+  insert into sample_result (
+    instrument_id, sample, wavelength_pm, absorbance, taken_at, posted_at, analyst_id, check_id)
+  select instrument_id, 'S-1', 260000, 0.4312, at, at, 3, check_id
+  from (values (1, 5.5, 1), (1, 4.75, 2), (1, 4.25, 2), (1, 3.5, 3), (2, 5, 6))
+      old (instrument_id, hours, check_id),
+    lateral (select now() - hours * interval '1 hour' as at) taken
+  order by instrument_id, hours desc;
+  with added as (
+    insert into decision (
+      instrument_id, result_ids, outcome, reason, revise, reviewer_id, decided_at)
+    values (2, array[5], 'accepted', 'Why', false, 4, now()) returning id)
+  update review set decision_id = added.id, status = 'accepted' from added
+  """
+
+test "an upgrade opens the old results that a late failure reaches, and changes nothing else" {
+  lab.with_doubt_by_recording([late_failures, results_before_late_failures], () => {
+    auditor = lab.add_account("Aud", "auditor")
+    expected: List<Text> = [clear, "open null 5", "open null 5", clear, "accepted null 7"]
+    (own, all) = (auditor.get("/instruments/1/results"), auditor.get("/results"))
+    expect List.filled_by(4, i => standing_of(own, "items.{3 - i}.")) == expected[..4]
+    expect List.filled_by(5, i => standing_of(all, "items.{4 - i}.")) == expected
+    for list in ["/results", "/instruments/1/results"] {
+      expect ids_in(auditor.get("{list}?status=open")) == [3, 2]
+    }
+
+    lines = auditor.get("/instruments/1/flags.csv").body.replace("\"", "").lines()[1..]
+    for i, ending in ["1,3,clear,", "2,3,open,5", "2,3,open,5", "3,3,clear,"] {
+      expect lines[i].ends_with(",no,,{ending}")
+    }
+
+    wait(5s)
+    expect Checkpoint {}.outgoing_calls("MAIL").is_empty()
   })
 }
