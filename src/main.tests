@@ -20,13 +20,18 @@ type Lead = ann | bo
 type Distance = Int where 0 <= it <= 2
 data Spread { peak: Distance, level: Distance }
 
-// When a technician says that a check was measured. The last two go by the latest one on record.
-type Measured = hours_ago(Hours) | in_an_hour | with_latest | just_after_latest
+// When a technician says that a check was measured. "Latest" is the latest one on record.
+type Measured = hours_ago(Hours) | in_an_hour | with_latest | just_after_latest | near(Landmark)
+
+// Within a microsecond of when a result was taken, or a check was measured or recorded.
+data Landmark { of: Mark, pick: Pick, micros: Nudge }
+type Mark = taken | measured | recorded
+type Nudge = Int where -1 <= it <= 1
 
 // The moments on either side of a check's recording, and of the end of its interval.
 type Edge = at_start | after_start | at_end | after_end
 
-// Results are picked by counting back from an instrument's newest, and around again.
+// Results and checks are picked by counting back from an instrument's newest, and around again.
 type Pick = Int where 0 <= it <= 5
 type Verdict = accept(also: Pick) | withdraw(also: Pick) | repeat_by(Which, Pick)
 
@@ -35,6 +40,7 @@ type Step =
   | check_measured(Which, Spread, Measured)
   | result(Which, hours_ago: Hours)
   | result_by_last_check(Which, Edge)
+  | result_near(Which, Landmark)
   | decide(Which, Pick, Verdict, revise: Bool)
   | wait(Hours)
   | restart(hours_down: Hours)
@@ -149,12 +155,25 @@ fn Model.flag(self, taken_at: Moment) -> (Text, Text) {
   if taken_at > latest.runs_out() { (`"check_expired"`, id) } else { ("null", id) }
 }
 
+fn Model.reaches(self, failure: PastCheck, taken_at: Moment) -> Bool {
+  later = @checks.filter(check => check.outcome != "lapsed" and check.at >= taken_at)
+  if later.min_by(check => check.at)?.id == failure.id { return true }
+
+  measured_at = failure.measured_at else panic("a failure was measured")
+  passes = @checks
+    .filter(check => check.outcome == "passed" and check.at < failure.at)
+    .filter_map(check => check.measured_at)
+  if passes.filter(at => at < measured_at).max() is some(start) and taken_at <= start {
+    return false
+  }
+
+  taken_at <= (passes.filter(at => at > measured_at).min() else failure.at)
+}
+
 // The check that puts a result in doubt.
 fn Model.doubted_by(self, taken_at: Moment) -> Int? {
   if @flag(taken_at).0 != "null" { return none }
-  later = @checks.filter(check => check.outcome != "lapsed" and check.at >= taken_at)
-  next = try later.min_by(check => check.at)
-  if next.outcome == "failed" { next.id } else { none }
+  @checks.first_where(check => check.outcome == "failed" and @reaches(check, taken_at))?.id
 }
 
 fn Model.decision(self, id: Int) -> PastDecision? {
@@ -225,12 +244,24 @@ fn Model.check(edit self, errors: Spread, measured_at: Moment?) {
   @record(reply.int_at("id"), ended_at, measured_at else ended_at, errors)
 }
 
+fn Model.time_near(self, landmark: Landmark) -> Moment? {
+  times = match landmark.of {
+    :taken => @results.map(posted => posted.taken_at)
+    :measured => @checks.filter_map(check => check.measured_at)
+    :recorded => @checks.map(check => check.at)
+  }
+
+  if times.is_empty() { return none }
+  times.reversed()[landmark.pick % times.size] + 1us * landmark.micros
+}
+
 fn Model.check_measured(edit self, errors: Spread, measured: Measured) {
   measured_at = match measured {
     :hours_ago(hours) => lab.now() - 1h * hours
     :in_an_hour => lab.now() + 1h
     :with_latest => @latest_measured() else return
     :just_after_latest => (@latest_measured() else return) + 1us
+    :near(landmark) => @time_near(landmark) else return
   }
 
   @check(errors, measured_at)
@@ -322,6 +353,10 @@ fn take_step(edit models: List<Model>, step: Step, since: Checkpoint) {
     :result(which, 0) => models[Int(which)].post(none)
     :result(which, hours_ago) => models[Int(which)].post(lab.now() - 1h * hours_ago)
     :result_by_last_check(which, edge) => models[Int(which)].post_by_last_check(edge)
+    :result_near(which, landmark) => {
+      taken_at = models[Int(which)].time_near(landmark) else return
+      models[Int(which)].post(taken_at)
+    }
     :decide(which, pick, verdict, revise) => decide(edit models, which, pick, verdict, revise)
     :wait(hours) => pass_time(edit models, hours)
     :restart(hours_down) => {
@@ -390,6 +425,17 @@ fn Model.expect_same_flags(self, auditor: TestClient) {
   }
 }
 
+// This is the harm that doubt is there to prevent, so it doesn't use the model's rule for that.
+fn Model.expect_none_clear_beside_a_failure(self) {
+  times = @checks.filter_map(check => check.measured_at)
+  failed = @checks.filter(check => check.outcome == "failed").filter_map(check => check.measured_at)
+  for i, status in @bench.statuses() {
+    taken_at = @results[i].taken_at
+    beside = [times.filter(at => at < taken_at).max(), times.filter(at => at >= taken_at).min()]
+    if failed.any(at => beside.has(at)) { expect status != "clear" }
+  }
+}
+
 fn Model.expect_same_decisions(self, auditor: TestClient) {
   lines = auditor.get("{@bench.path}/decisions.csv").body.lines()[1..]
   starts = @decisions.flat_map(decision => {
@@ -442,6 +488,7 @@ fn compare_with_model(steps: [Step]) {
     wait(3s)  // This gives a lapse or a mail that shouldn't come the time to.
     wait_for_jobs(models, since)
     for model in models {
+      model.expect_none_clear_beside_a_failure()
       model.expect_same_checks()
       model.expect_same_flags(auditor)
       model.expect_same_decisions(auditor)
@@ -455,6 +502,30 @@ fn compare_with_model(steps: [Step]) {
 test "checks, flags, decisions and mail agree with a plain model" (steps: Steps) {
   set_time_limit(5m)
   compare_with_model(steps)
+}
+
+// One instrument's checks and results, in any order of measuring and typing.
+type Entry = pass(Landmark?) | failure(Landmark?) | result(Landmark?)
+type Entries = List<Entry> where 8 <= it.size <= 20
+
+fn Entry.step(self) -> Step {
+  (near, far) = (Spread { peak: 1, level: 1 }, Spread { peak: 2, level: 1 })
+  match self {
+    :pass(none) => :check(:uv1, near)
+    :pass(some(landmark)) => :check_measured(:uv1, near, :near(landmark))
+    :failure(none) => :check(:uv1, far)
+    :failure(some(landmark)) => :check_measured(:uv1, far, :near(landmark))
+    :result(none) => :result(:uv1, 0)
+    :result(some(landmark)) => :result_near(:uv1, landmark)
+  }
+}
+
+// The first steps leave clear results between passes, for a late failure to land among.
+test "no result is left clear beside a failure, whenever each was typed" (entries: Entries) {
+  set_time_limit(5m)
+  (pass, posted) = (Entry.pass(none), Entry.result(none))
+  first: List<Entry> = [pass, posted, pass, posted, posted, pass, posted]
+  compare_with_model((first + entries).map(entry => entry.step()))
 }
 
 // Generated steps seldom line up like this.
