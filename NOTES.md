@@ -1,7 +1,7 @@
 # Notes
 
 ## Open questions
-- Should doubt go by when checks were measured? It still goes by when they were recorded (rule 10), since the ticket on `measured_at` gives a failure the same effects as before. So if a pass is measured at 07:00 and typed at 15:00, a failure at 16:00 doesn't put a result from 10:00 in doubt. And a failure that's typed after a later pass doesn't reach the results from before that pass was recorded, even those taken after the failure was measured.
+None.
 
 ## Rules that must always hold
 1. A wavelength check passes exactly when every measured peak is within its tolerance of the reference, in whole picometres. The same goes for the absorbances, and no reading can be left out.
@@ -13,16 +13,18 @@
 7. Once a token's replacement has been answered, nothing more is saved with the old token.
 8. No result is saved unless its analyst said when it was taken.
 9. No stream of requests, accepted or refused, holds back a lapse, and each lapse is saved once.
-10. A result is `clear` exactly when it's unflagged and its next recorded check, if any, passed, in whatever order results and checks arrive.
+10. A result is `clear` exactly when it's unflagged and no failure reaches it (README.md, under Reviewing results), in whatever order results and checks arrive.
 11. Only a reviewer's decision takes a result out of `open`, and no decision replaces another without `revise`.
 12. No decision changes a flag or a reading, and no decision is ever changed or removed.
 13. No result is left unflagged by a pass that was measured more than its interval before the result was taken.
 14. A pass never takes the place of a check that was measured after it.
 15. A laboratory that never sends `measured_at` gets the flags, statuses, deadlines and mail that it did before there was one.
+16. No result is `clear` if the last check measured before it failed, or the first one measured at or after it did.
+17. No saved flag ever changes, and no result that has left `clear` returns to it.
 
 ## Other rules
 - A result from an instrument that was never checked is flagged.
-- A check takes effect when it's recorded, by the database's clock. So a pass that's typed in hours later qualifies the instrument from then until one interval after its `measured_at`, and undoes no lapse. A failure doesn't flag the results from those hours, though it puts the unflagged ones in doubt.
+- For flags and deadlines, a check takes effect when it's recorded, by the database's clock. So a pass that's typed in hours later qualifies the instrument from then until one interval after its `measured_at`, and undoes no lapse. A failure doesn't flag the results from those hours, though it puts the unflagged ones in doubt.
 - A pass that's recorded at the very end of its interval is `too_old`, since it could qualify no result.
 - `measured_at` is kept to the microsecond, and finer digits are dropped. It's shown in UTC, and counts as badly formed unless its year there is from 0 to 9999.
 - A check has both the holmium and the dichromate readings, and passes only if both halves do. One half can't be repeated alone.
@@ -43,7 +45,7 @@
 - A check gets 500, and isn't saved, if the database's clock moves on by over a minute while it's being saved, as when that clock jumps. It can be sent again.
 - A lapse shows the standards and the interval that the instrument had at its deadline.
 - A check at the very same microsecond as a result is its next check. A lapse never is, and a next check counts however long after the result it comes.
-- A failed check's mail counts the results that it put in doubt and that were posted before it, whenever the mail is sent and whatever has been decided since.
+- A failed check's mail counts the results that it put in doubt and that were posted before it, whenever the mail is sent and whatever has been decided since. So one that's still unsent at an upgrade also counts those that the upgrade finds.
 - With `revise`, a decision may cover both results that have one and results that are `open`. Nothing makes a result `open` or `clear` again.
 - A repeat has to be `clear` when it's named, and may be named by several decisions. A failure on its instrument that's being saved at that very moment counts as coming later.
 - A reason is saved as it's sent. It can't have a NUL, and zero-width characters count as white space.

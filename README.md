@@ -25,6 +25,8 @@ For production, `stet release` builds it in out/.
 
 The first start on a database from before there were reviews finds the old results that need one, which took about 5 seconds for 1.2 million. Stop every older copy before you add a reviewer, since it can't read that account. Also stop them before anyone sends a `measured_at`: an older copy doesn't know it, and gets 500 for a result that it would wrongly leave unflagged.
 
+The first start on a database from before doubt went by `measured_at` opens the old results that a failure now reaches, and sends no mail about them. That took about 2 seconds for 1.5 million. Older copies' checks and results wait meanwhile, and if that's over 5 seconds the new copy gives up, so stop them and start it again.
+
 ## A day at the bench
 In another shell that has the same ADMIN_TOKEN:
 
@@ -89,7 +91,7 @@ A check may say when it was measured, in RFC 3339:
 If `measured_at` is left out or null, it's the time at which the check is recorded, which is its `ended_at`. The same goes for the checks from before there was such a field. A lapse has none.
 
 - A pass runs out one interval after `measured_at`, and the next check lapses then. That's due 24 hours after `measured_at`, or when the pass runs out if that's sooner, so it may be due already. The pass still only counts for results that are taken after it's recorded.
-- A failure is taken however long ago it was measured. Its flags, doubts, deadline and mail go by when it's recorded.
+- A failure is taken however long ago it was measured. Its flags, deadline and mail go by when it's recorded, and its doubts also by when it was measured.
 - Either is judged by the standards and the interval that the instrument has when it's recorded.
 
 A badly formed time gets 400 with the `field`. These come after the other refusals, in this order:
@@ -101,8 +103,12 @@ A badly formed time gets 400 with the `field`. These come after the other refusa
 | 409 `out_of_order` | A pass, if any of the instrument's checks on record was measured at the same time or later |
 
 ## Reviewing results
-An unflagged result is *in doubt* when its instrument's first check recorded at or after its `taken_at` failed. Lapses don't count. The failure's mail says how many of the results then on record it put in doubt. Each result has:
-- `doubted_by`: that failed check's id, or null.
+An unflagged result is *in doubt* once a failed check of its instrument reaches it, whether it's posted before that check or after. A failure reaches a result in either of two ways, and lapses count for neither:
+- It's the first check that was recorded at or after the result's `taken_at`.
+- The result was taken after the last pass that was measured before the failure, up to and including the moment when the first pass after it was measured. Only passes that were recorded before the failure count, and not one that was measured at the very same time. With no earlier pass that span has no start, and with no later one it ends when the failure is recorded.
+
+The failure's mail says how many of the results then on record it was the first to reach. Each result has:
+- `doubted_by`: the id of the first recorded failure that reaches it, or null.
 - `decision`: its latest decision, or null.
 - `status`: `clear` if it's neither flagged nor in doubt. Otherwise it's its latest decision's outcome, or `open` if there's none. Both lists of results take `?status=`.
 
@@ -116,7 +122,7 @@ An unflagged result is *in doubt* when its instrument's first check recorded at 
 
 The answer is 201, with the decision's `id`, `outcome`, `reason`, `repeat_id`, `reviewer_id` and `decided_at`. The refusals, in order, are 400 with the `field`, 404 for an unknown instrument or a result that isn't its own, and 409 for `not_in_review` (a result is `clear`), `already_decided` and `bad_repeat`.
 
-Two things take longer as results in doubt pile up. A failed check that put 300,000 in doubt took 4 seconds to record, and a page of `?status=clear` that had to pass over those took half a second.
+Some things take longer as results in doubt pile up. A failed check that put 300,000 in doubt took 4 seconds to record. Each further failure before the next pass took half a second, as did a page of `?status=clear` that had to pass over them.
 
 ## What's proved, and what's tested
 Proved of the functions that make each decision, for all inputs:

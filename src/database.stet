@@ -496,5 +496,85 @@ pub Migrations is db.Schema {
             and later.measured_at <= coalesce(new.measured_at, new.ended_at)))
         """,
     ).ignorable(),
+    db.step(
+      "index_passes_by_measuring",
+      """
+        create index pass_by_measuring on daily_check (instrument_id, coalesce(measured_at, ended_at))
+          where outcome = 'passed'
+        """,
+    ),
+
+    // `doubt` pairs each failure with the unflagged results that it reaches: those between the
+    // passes that were measured on either side of it, and those whose next recorded check it is.
+    // Passes are recorded in the order that they were measured, so if the next one was recorded
+    // after the failure, then so were all of the later ones. The `offset` has Postgres work out
+    // each failure's span once, and then look up just the results in it.
+    db.step(
+      "create_doubt",
+      """
+        create view doubt as
+          select sample_result.id as result_id, failure.instrument_id, failure.id as check_id,
+            failure.ended_at
+          from daily_check failure
+          cross join lateral (
+            select failure.instrument_id, failure.ended_at,
+              (select coalesce(max(coalesce(measured_at, ended_at)), '-infinity') from daily_check
+                where instrument_id = failure.instrument_id and outcome = 'passed'
+                  and coalesce(measured_at, ended_at) < failed.at) as last_pass_measured,
+              coalesce(
+                (select case when ended_at < failure.ended_at then coalesce(measured_at, ended_at) end
+                  from daily_check
+                  where instrument_id = failure.instrument_id and outcome = 'passed'
+                    and coalesce(measured_at, ended_at) > failed.at
+                  order by coalesce(measured_at, ended_at) limit 1),
+                failure.ended_at) as next_pass_measured,
+              (select max(ended_at) from daily_check
+                where instrument_id = failure.instrument_id and outcome in ('passed', 'failed')
+                  and ended_at < failure.ended_at) as last_check_recorded
+            from (select coalesce(failure.measured_at, failure.ended_at) as at) failed
+            offset 0) span
+          join sample_result on sample_result.instrument_id = span.instrument_id
+            and taken_at > last_pass_measured and taken_at <= span.ended_at
+            and (taken_at <= next_pass_measured or taken_at > last_check_recorded)
+          where failure.outcome = 'failed' and flag is null
+        """,
+    ).ignorable(),
+
+    // A review names the first failure that reached its result. The lock keeps an older build from
+    // recording a later one between the change of rule and the search of the old results. In one
+    // statement, that search would compare each of an instrument's results with each failure.
+    db.step(
+      "review_by_doubt",
+      """
+        lock table daily_check, sample_result in share mode;
+        create or replace view needs_review as
+          select id as result_id, instrument_id, taken_at, flag, doubted_by
+          from sample_result left join lateral (
+            select doubt.check_id as doubted_by from doubt
+            where result_id = sample_result.id and instrument_id = sample_result.instrument_id
+              and ended_at >= sample_result.taken_at
+            order by ended_at limit 1) first_doubt on true
+          where flag is not null or doubted_by is not null;
+        create or replace function review_before_failure() returns trigger
+        language plpgsql set search_path from current set jit = off as $$
+        begin
+          perform 1 from instrument where id = new.instrument_id for no key update;
+          insert into review (result_id, instrument_id, doubted_by)
+            select result_id, instrument_id, check_id from doubt where check_id = new.id
+            on conflict do nothing;
+          return null;
+        end $$;
+        set local jit = off;
+        do $$
+        declare failure_id bigint;
+        begin
+          for failure_id in select id from daily_check where outcome = 'failed' order by ended_at loop
+            insert into review (result_id, instrument_id, doubted_by)
+              select result_id, instrument_id, check_id from doubt where check_id = failure_id
+              on conflict do nothing;
+          end loop;
+        end $$
+        """,
+    ).ignorable(),
   ]
 }

@@ -1,5 +1,5 @@
 // Where each result stands. The database opens a review for each result that's flagged or in doubt,
-// as that result or its next check is saved (database.stet). A result with no review is clear.
+// as that result or a failure is saved (database.stet). A result with no review is clear.
 import json { Json }
 import sql { Row }
 import server/db
@@ -13,7 +13,7 @@ pub type Status = clear | open | accepted | withdrawn | repeated
 pub Status is Json
 pub Status is Row
 
-// `doubted_by` is the result's next check, if that failed and the result isn't flagged.
+// `doubted_by` is the first failure on record that reaches the result, if that isn't flagged.
 // `decision_id` is its latest decision.
 pub data Standing {
   result: SampleResult,
