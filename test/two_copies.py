@@ -1,66 +1,10 @@
 #!/usr/bin/env python3
 """Runs two copies of the built server on one database, by the real clock."""
-import csv, io, json, os, subprocess, time, urllib.error, urllib.request
+import json, subprocess, time, urllib.error
 from concurrent.futures import ThreadPoolExecutor
 from datetime import datetime, timedelta, timezone
 
-ADMIN = "an-admin-token-for-this-script"
-PORTS = [int(os.environ["PORT"]), int(os.environ["PORT"]) + 1]
-
-
-def call(token, method, path, body=None, copy=0):
-    request = urllib.request.Request(
-        f"http://127.0.0.1:{PORTS[copy % 2]}{path}",
-        data=None if body is None else json.dumps(body).encode(),
-        method=method,
-        headers={"authorization": f"Bearer {token}", "content-type": "application/json"},
-    )
-    with urllib.request.urlopen(request, timeout=60) as reply:
-        text = reply.read().decode("utf-8-sig")
-    return list(csv.DictReader(io.StringIO(text))) if path.endswith(".csv") else json.loads(text)
-
-
-def wait_until(test):
-    deadline = time.monotonic() + 60
-    while not test():
-        assert time.monotonic() < deadline, "it didn't happen within a minute"
-        time.sleep(0.1)
-
-
-def is_up(copy):
-    try:
-        return "items" in call(ADMIN, "GET", "/instruments", copy=copy)
-    except OSError:
-        return False
-
-
-def mails(subject):
-    return sum(open(f"{port}.log").read().count(subject) for port in PORTS)
-
-
-def register(name, allowed_seconds, size=1):
-    standards = {
-        "holmium": [{"reference_pm": 241130, "tolerance_pm": 1000}] * size,
-        "dichromate": [{"wavelength_pm": 235000, "certified": 0.748, "tolerance": 0.01}] * size,
-    }
-    profile = {
-        "name": name,
-        "lead_email": "lead@lab.example",
-        "allowed_seconds": allowed_seconds,
-        "standards": standards,
-    }
-    return f"/instruments/{call(ADMIN, 'POST', '/instruments', profile)['id']}"
-
-
-def readings(passing, size=1):
-    return {"holmium_pm": [241130 if passing else 250000] * size, "dichromate": [0.748] * size}
-
-
-def moment(text):
-    return datetime.fromisoformat(text.replace("Z", "+00:00"))
-
-
-SAMPLE = {"sample": "S-1", "wavelength_pm": 260000, "absorbance": 0.4312, "taken_at": "now"}
+from lab import *
 
 
 def racing_writes_get_the_right_flags(technician, analyst, auditor):
@@ -122,19 +66,6 @@ def a_busy_instrument_lapses_on_time(technician, analyst):
     wait_until(lambda: mails("Crowded: the daily check lapsed") == 1)
 
 
-def refusal(*request, copy):
-    """Returns the status and the code of a request that has to be refused."""
-    try:
-        saved = call(*request, copy=copy)
-    except urllib.error.HTTPError as reply:
-        return reply.code, json.load(reply).get("code")
-    raise AssertionError(f"it was accepted: {saved}")
-
-
-def now():
-    return datetime.now(timezone.utc)
-
-
 def lapses_on_time_despite(name, refusals):
     """For 10 seconds, twelve clients each repeat one of `refusals`, as (request, answer)."""
     path = register(name, 2)
@@ -171,10 +102,6 @@ def refused_requests_hold_back_no_lapse(technician, analyst):
     reading_left_out = (technician, "POST", "/checks", short), (400, "wrong_readings")
     name_taken = (ADMIN, "PATCH", "", {"name": "Fast clock"}), (409, None)
     lapses_on_time_despite("Careless", [reading_left_out, name_taken])
-
-
-def measured(passing, at, size=1):
-    return readings(passing, size) | {"measured_at": at.isoformat()}
 
 
 def a_late_pass_brings_its_lapse_forward(technician, analyst):
@@ -264,7 +191,7 @@ def lists_are_quick_among_300_000_results(technician, analyst):
           taken_at, posted_at, analyst_id, flag, check_id
         from sample_result, generate_series(152, 300000) where id = {clear};
         alter table sample_result enable trigger user"""
-    subprocess.run(["psql", "-Xq", "-c", copies, os.environ["DATABASE_URL"]], check=True)
+    subprocess.run(["psql", "-Xq", "-c", copies, DATABASE_URL], check=True)
 
     def get(target):
         began = time.monotonic()
@@ -296,20 +223,8 @@ def the_largest_checks_fit(technician, auditor):
     assert len(call(auditor, "GET", "/instruments")["items"]) == 100
 
 
-servers = []
-try:
-    for port in PORTS:
-        settings = {"PORT": str(port), "ADMIN_TOKEN": ADMIN, "SMTP": "log", "MAIL_FROM": "qc@lab.example"}
-        with open(f"{port}.log", "w") as log:
-            servers.append(
-                subprocess.Popen([os.environ["PROGRAM"]], env=os.environ | settings, stdout=log, stderr=log)
-            )
-    wait_until(lambda: is_up(0) and is_up(1))
-
-    tokens = {
-        role: call(ADMIN, "POST", "/accounts", {"name": role, "role": role})["token"]
-        for role in ["technician", "analyst", "auditor"]
-    }
+with serving(DATABASE_URL, DATABASE_URL):
+    tokens = {role: add_account(role) for role in ["technician", "analyst", "auditor"]}
     racing_writes_get_the_right_flags(**tokens)
     a_window_lapses_once(tokens["auditor"])
     a_busy_instrument_lapses_on_time(tokens["technician"], tokens["analyst"])
@@ -324,12 +239,3 @@ try:
     only_one_of_two_racing_decisions_is_saved(tokens["analyst"], tokens["auditor"], reviewers)
     the_largest_decisions_fit(tokens["analyst"], tokens["auditor"], reviewers[0])
     lists_are_quick_among_300_000_results(tokens["technician"], tokens["analyst"])
-except BaseException:
-    for port in PORTS[: len(servers)]:
-        print(open(f"{port}.log").read()[-2000:])
-    raise
-finally:
-    for server in servers:
-        server.terminate()
-    for server in servers:
-        server.wait()
