@@ -1,6 +1,6 @@
 import json
 import tasks
-import server/scenarios { move_clock, wait }
+import server/scenarios { Reply, move_clock, set_peer, wait }
 import ./lab { Bench, admin, bad_absorbance, bad_peak, good, moment_at, with_server }
 
 with scenarios
@@ -213,6 +213,92 @@ fn post_behind(crowd: Size, was_qualified: Bool) {
 test "a result that's sent as now is judged as of its arrival, whatever it waits for" {
   set_time_limit(5m)
   post_behind(each(0, 1, 4, 24), each(false, true))
+}
+
+// A result that was sent as "now" at around the time of a check, and which of them really came
+// first. Within a few milliseconds, the test can't tell either.
+data Race { bench: Bench, posted: Reply, order: Order }
+type Order = result_first | too_close | check_recorded_first | check_answered_first
+
+// Sends a result at each stage of a check's progress. The check finds the database quick, as
+// another copy might, and it's only once the result's body is in that each trip takes `delay`. Each
+// race has a new instrument, which has had `first` and then gets `second`.
+fn race_at_each_stage(delay: Duration, first: Str, second: Str) -> List<Race> {
+  people = Bench.new("UV")
+  analyst = people.analyst.with_slow_body(1s)
+  var races = List<Race>()
+  while races.last()?.order != :check_answered_first {
+    bench = Bench { ..people, path: lab.register("UV-{races.size}") }
+    _ = bench.check(first)
+    wait(2s)
+    ((recorded_at, answered_at), (sent_at, posted), _) = tasks.all(
+      () => {
+        wait(20ms)
+        (bench.check(second), lab.now())
+      },
+      () => {
+        wait(7ms * races.size)
+        (lab.now(), analyst.post("{bench.path}/results", lab.sample()))
+      },
+      () => {
+        wait(500ms)
+        set_peer("sql", :slow(delay))
+      },
+    )
+
+    set_peer("sql", :ok)
+    order: Order = if answered_at < sent_at {
+      :check_answered_first
+    } else if recorded_at < sent_at {
+      :check_recorded_first
+    } else if recorded_at < sent_at + 5ms {
+      :too_close
+    } else {
+      :result_first
+    }
+
+    races.push(Race { bench, posted, order })
+  }
+
+  expect races[0].order is :result_first
+  races
+}
+
+test "however slow the database is, a result that arrives during a failure is flagged" {
+  set_time_limit(5m)
+  (delay, is_ending) = (each(20ms, 250ms), each(true, false))
+  with_server(() => {
+    (first, second) = if is_ending { (bad_peak, good) } else { (good, bad_peak) }
+    for race in race_at_each_stage(delay, first, second) {
+      flag = lab.flag_of(race.posted)
+      match (is_ending, race.order) {
+        (true, :result_first) | (false, :check_recorded_first | :check_answered_first) =>
+          expect flag == "check_failed"
+        (true, :check_answered_first) => expect flag == "none"
+        else => expect race.posted.status() == 201
+      }
+    }
+  })
+}
+
+// The failure is either measured between the two passes, or after both.
+test "nor is it left clear if a failure turns up on the side of a pass that it arrived on" {
+  set_time_limit(5m)
+  (delay, is_between) = (each(20ms, 250ms), each(true, false))
+  with_server(() => {
+    for race in race_at_each_stage(delay, good, good) {
+      checks = race.bench.analyst.get("{race.bench.path}/checks")
+      between = moment_at(checks, "items.1.measured_at") + 1s
+      if is_between { _ = race.bench.check(good) }  // So the failure isn't the result's next check.
+      failure = race.bench.record_failure(if is_between { between } else { none })
+      match (is_between, race.order) {
+        (true, :result_first) | (false, :check_recorded_first | :check_answered_first) =>
+          expect race.bench.standings() == ["open null {failure}"]
+        (true, :check_answered_first) => expect race.bench.standings() == ["clear null null"]
+        else => expect lab.flag_of(race.posted) == "none"
+      }
+    }
+  })
 }
 
 test "a failure counts for the next result even if the clock steps back between them" {
