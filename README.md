@@ -60,6 +60,8 @@ Wavelengths are whole picometres, and absorbances have up to six places. A check
 
 A result has to have a `taken_at`. That's a time in RFC 3339, or exactly `"now"` for a result that's sent as it's measured, which is dated by when it reached the server. **The service trusts the analyst's `taken_at`, so `"now"` is wrong for a sample that was measured earlier.** Such a result would be judged by any check that has been recorded since, and its flag can never be corrected.
 
+The server only knows when a result arrived, by the database's clock, to within a round trip to the database. If a check was recorded in that span, the result is flagged if it would be on either side of that check. Its `taken_at` is the latest moment in the span that gives it a flag, or else the span's end.
+
 `"now"` also has a limit while the database's clock is being set. If that clock is stepped while the result waits behind a check, or has gone back by under a minute and not yet caught up, the result can be dated after that check. It's then judged by that check, so a pass can leave it unflagged.
 
 | Route | Who | |
@@ -129,6 +131,7 @@ Proved of the functions that make each decision, for all inputs:
 - Readings pass exactly when every peak and every absorbance is within its tolerance. They get no verdict unless there's one for each standard.
 - For the mail and checks.csv, each reading is put beside its own standard, and marked as within tolerance exactly when it is. They're all within it exactly when the readings pass.
 - A result is flagged exactly when the latest check before it failed, was measured more than its interval before the result was taken, or doesn't exist.
+- Given the span in which a result arrived, it gets a time in that span, and is flagged at that time exactly when it would be at some moment of the span.
 - The next deadline is one interval after a pass was measured, or after a failure was recorded. After a pass, that's exactly when results begin to be flagged, and the next check is due within a day of when the pass was measured.
 - A check is refused for its `measured_at` exactly when that's in the future, or the check is a pass that has run out or is out of order. It gets the first of those reasons.
 - The time that's chosen for recording a check or posting a result is later than the instrument's last one, and at most a minute ahead of the clock.
@@ -136,7 +139,7 @@ Proved of the functions that make each decision, for all inputs:
 
 The work around those functions isn't proved: reading the request, finding the checks and results that they judge, saving their answers, and writing the reply, the mail or the download. That's tested, and the database checks some of it, as listed below.
 
-So it isn't proved that a late check never clears an earlier result's flag. That also depends on the times that are saved, and on how `"now"` is dated. If the database is slow to answer, `"now"` is dated too late, and a pass can then leave the result unflagged (REVIEWS.md).
+So it isn't proved that a late check never clears an earlier result's flag. That also depends on the times that are saved, and on how `"now"` is dated. Working out the span in which a result arrived is only tested.
 
 Proved of every route and job, including those that are added later:
 - A check is only saved with the verdict that its readings earn by the instrument's standards.

@@ -13,7 +13,7 @@ import server/verbs { Verbs }
 import ./access { Analyst, Bearer, Checks, Instruments, Results }
 import ./checks
 import ./decisions { Decision }
-import ./flags { Flag, RecordedCheck }
+import ./flags { Flag, RecordedCheck, Span }
 import ./instruments
 import ./reviews { Standing, Status }
 import ./standards { Absorbance, Wavelength }
@@ -90,17 +90,19 @@ fn view(standing: Standing, take decision: Decision?) -> ResultView {
 
 fn post(analyst: Analyst, edit tx: Tx, id: Id<Instruments>, new: NewResult) -> Created<ResultView> {
   turn = turns.begin(edit tx, id)
-  taken_at = match new.taken_at {
-    :at(moment) => moment
+  span = match new.taken_at {
+    :at(moment) => Span { earliest: moment, latest: moment }
     // It was taken before it was sent, so a check that it has waited behind mustn't count.
     :now => turn.time_of(analyst.arrived)
   }
 
-  if taken_at > turn.now {
+  if span.latest > turn.now {
     fail error.bad_request("taken_at is later than the database's clock.", code: "in_the_future")
   }
 
-  latest = latest_check_before(edit tx, turn, taken_at)
+  deciding = checks_deciding(edit tx, turn, span)
+  taken_at = flags.strictest_moment(span, deciding.map(check => check.recorded))
+  latest = deciding.first_where(check => check.recorded.recorded_at < taken_at)
   flag = flags.flag_for(latest?.recorded, taken_at)
   result_id = row.required(tx.execute_one<Id<Results>>("""
     insert into {access.results_for_analyst(analyst, turn)} (
@@ -117,13 +119,17 @@ fn post(analyst: Analyst, edit tx: Tx, id: Id<Instruments>, new: NewResult) -> C
 
 data LatestCheck is Row { id: Id<Checks>, recorded: RecordedCheck }
 
-fn latest_check_before(edit tx: Tx, turn: Turn, taken_at: Moment) -> LatestCheck? {
-  tx.one<LatestCheck>("""
+// Each check that's the latest one before some moment of the span, newest first.
+fn checks_deciding(edit tx: Tx, turn: Turn, span: Span) -> List<LatestCheck> {
+  recorded = checks.on_record()
+    .where("instrument_id = {turn.instrument.id} and outcome in ('passed', 'failed')")
+  tx.all<LatestCheck>("""
     select id, outcome = 'passed' as passed, measured_at, ended_at as recorded_at, allowed_seconds
-    from {checks.on_record()} ended
-    where instrument_id = {turn.instrument.id} and outcome in ('passed', 'failed')
-      and ended_at < {taken_at}
-    order by ended_at desc limit 1
+    from {recorded} ended
+    where ended_at < {span.latest} and ended_at >= coalesce(
+      (select max(earlier.ended_at) from {recorded} earlier where earlier.ended_at < {span.earliest}),
+      '-infinity')
+    order by ended_at desc
     """)
 }
 

@@ -7,6 +7,7 @@ import server/row
 import server/row_ids { Id }
 import ./access { Instruments }
 import ./checks
+import ./flags { Span }
 import ./instruments { Instrument }
 import ./schedule { Window }
 
@@ -17,8 +18,14 @@ pub check Turn {
   clock: ClockReading,
 }
 
-// What the database's clock said, and when this server asked it.
-data ClockReading { time: Moment, asked: MonotonicTime }
+// What the database's clock said, at some point between this server's asking and its answer.
+data ClockReading { time: Moment, asked: MonotonicTime, answered: MonotonicTime }
+
+fn read_clock(edit tx: Tx) -> ClockReading {
+  asked = Clock.monotonic()
+  time = instruments.database_time(edit tx)
+  ClockReading { time, asked, answered: Clock.monotonic() }
+}
 
 // Every turn first saves any lapses, so that no write gets ahead of one. Fails with 404 if there's
 // no such instrument.
@@ -53,21 +60,24 @@ fn lock(edit tx: Tx, id: Id<Instruments>) -> Turn {
   rows = access.instruments_for_turn()
   instrument = error.found(tx.find_for_update<instruments.Stored>(rows, id)).instrument()
   last = row.required(tx.one<Moment>("select last_turn_at from {rows} where id = {id}"))
-  asked = Clock.monotonic()
-  clock = ClockReading { time: instruments.database_time(edit tx), asked }
+  clock = read_clock(edit tx)
   now = next_time(last, clock.time)
     else fail error.unavailable("the database's clock has gone back", code: "clock_went_back")
   tx.must_change("update {rows} set last_turn_at = {now} where id = {id}")
   Turn { instrument, now, clock }
 }
 
-// The instrument's time when something happened on this server, before the wait for this turn. If
-// the clock has gone back, that's just the turn's own time, which is after all that's on record.
-pub fn Turn.time_of(self, event: MonotonicTime) -> Moment {
-  claim result <= @now
+// The instrument's time when something happened on this server, before the wait for this turn. It's
+// only known to within a round trip to the database. If the clock has gone back, it's just the
+// turn's own time, which is after all that's on record.
+pub fn Turn.time_of(self, event: MonotonicTime) -> Span {
+  claim result.latest <= @now
 
-  if @now != @clock.time { return @now }
-  @now - max(@clock.asked - event, 0s)
+  if @now != @clock.time { return Span { earliest: @now, latest: @now } }
+  Span {
+    earliest: @now - max(@clock.answered - event, 0s),
+    latest: @now - max(@clock.asked - event, 0s),
+  }
 }
 
 pub fn Turn.set_pending_check(self, edit tx: Tx, window: Window?) {
