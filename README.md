@@ -60,7 +60,7 @@ Wavelengths are whole picometres, and absorbances have up to six places. A check
 
 A result has to have a `taken_at`. That's a time in RFC 3339, or exactly `"now"` for a result that's sent as it's measured, which is dated by when it reached the server. **The service trusts the analyst's `taken_at`, so `"now"` is wrong for a sample that was measured earlier.** Such a result would be judged by any check that has been recorded since, and its flag can never be corrected.
 
-The server only knows when a result arrived, by the database's clock, to within a round trip to the database. If a check was recorded in that span, the result is flagged if it would be on either side of that check. Its `taken_at` is the latest moment in the span that gives it a flag, or else the span's end.
+The server only knows when a result arrived, by the database's clock, to within a round trip to the database. If a check was recorded in that span, the result is flagged if it would be on either side of that check. Its `taken_at` is the latest moment in the span that gives it a flag, or else the span's end. If it's unflagged either way, a failure puts it in doubt by reaching any moment of the span.
 
 `"now"` also has a limit while the database's clock is being set. If that clock is stepped while the result waits behind a check, or has gone back by under a minute and not yet caught up, the result can be dated after that check. It's then judged by that check, so a pass can leave it unflagged.
 

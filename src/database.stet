@@ -504,6 +504,11 @@ pub Migrations is db.Schema {
         """,
     ),
 
+    // This is null unless a result was sent as "now", and may have arrived on either side of a
+    // check.
+    db.step("add_earliest_taken_at", "alter table sample_result add earliest_taken_at timestamptz")
+      .ignorable(),
+
     // `doubt` pairs each failure with the unflagged results that it reaches: those between the
     // passes that were measured on either side of it, and those whose next recorded check it is.
     // Passes are recorded in the order that they were measured, so if the next one was recorded
@@ -535,7 +540,8 @@ pub Migrations is db.Schema {
             offset 0) span
           join sample_result on sample_result.instrument_id = span.instrument_id
             and taken_at > last_pass_measured and taken_at <= span.ended_at
-            and (taken_at <= next_pass_measured or taken_at > last_check_recorded)
+            and (coalesce(earliest_taken_at, taken_at) <= next_pass_measured
+              or taken_at > last_check_recorded)
           where failure.outcome = 'failed' and flag is null
         """,
     ).ignorable(),

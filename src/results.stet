@@ -104,13 +104,17 @@ fn post(analyst: Analyst, edit tx: Tx, id: Id<Instruments>, new: NewResult) -> C
   taken_at = flags.strictest_moment(span, deciding.map(check => check.recorded))
   latest = deciding.first_where(check => check.recorded.recorded_at < taken_at)
   flag = flags.flag_for(latest?.recorded, taken_at)
+
+  // If it may have come before a check or after it, a failure on either side puts it in doubt.
+  has_raced = deciding.any(check => check.recorded.recorded_at >= span.earliest)
+  earliest_taken_at: Moment? = if has_raced { span.earliest } else { none }
   result_id = row.required(tx.execute_one<Id<Results>>("""
     insert into {access.results_for_analyst(analyst, turn)} (
       instrument_id, sample, wavelength_pm, absorbance, taken_at, posted_at, analyst_id,
-      flag, check_id)
+      flag, check_id, earliest_taken_at)
     values (
       {id}, {new.sample}, {new.wavelength_pm}, {new.absorbance}, {taken_at}, {turn.now},
-      {analyst.account_id}, {flag}, {latest?.id})
+      {analyst.account_id}, {flag}, {latest?.id}, {earliest_taken_at})
     returning id
     """))
 

@@ -45,6 +45,30 @@ def a_pass_that_the_same_copy_has_answered_clears_it(path):
     assert (posted["flag"], posted["status"]) == (None, "clear"), posted
 
 
+def status_of_only_result(path):
+    [listed] = call(analyst, "GET", f"{path}/results")["items"]
+    return listed["status"]
+
+
+def a_later_pass_does_not_hide_it_from_a_failure(path):
+    check(path, True)
+    time.sleep(1)
+    failed_at = now()
+    assert post_just_ahead_of_a_pass(path)["status"] == "clear"
+    check(path, True)
+    call(technician, "POST", f"{path}/checks", measured(False, failed_at))
+    assert status_of_only_result(path) == "open"
+
+
+def nor_does_an_earlier_pass(path):
+    check(path, True)
+    time.sleep(1)
+    check(path, True)
+    assert post(path)["status"] == "clear"
+    check(path, False)
+    assert status_of_only_result(path) == "open"
+
+
 def at_once(cases):
     paths = [register(f"{case.__name__} {link.delays}", 93600) for case in cases]
     with ThreadPoolExecutor(len(cases)) as pool:
@@ -60,5 +84,7 @@ with serving(DATABASE_URL, link.url):
             a_later_pass_does_not_clear_it,
             an_earlier_failure_flags_it,
             a_pass_that_the_same_copy_has_answered_clears_it,
+            a_later_pass_does_not_hide_it_from_a_failure,
+            nor_does_an_earlier_pass,
         ]
     )
