@@ -21,7 +21,7 @@ None.
 15. A laboratory that never sends `measured_at` gets the flags, statuses, deadlines and mail that it did before there was one.
 16. No result is `clear` if the last check measured before it failed, or the first one measured at or after it did.
 17. No saved flag ever changes, and no result that has left `clear` returns to it.
-18. A slow database never lets a pass clear a `"now"` result that arrived before that pass was sent.
+18. A slow database never lets a pass clear a `"now"` result that arrived before that pass was sent. A pipelined request arrives once the one ahead of it on its connection is answered, here and in rule 3.
 
 ## Other rules
 - A result from an instrument that was never checked is flagged.
