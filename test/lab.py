@@ -1,5 +1,5 @@
 """Helpers for the scripts that run two copies of the built server on one database."""
-import contextlib, csv, io, json, os, subprocess, time, urllib.error, urllib.request
+import contextlib, csv, http.client, io, json, os, subprocess, time, urllib.error, urllib.request
 from datetime import datetime, timezone
 
 ADMIN = "an-admin-token-for-this-script"
@@ -17,6 +17,20 @@ def call(token, method, path, body=None, copy=0):
     with urllib.request.urlopen(request, timeout=60) as reply:
         text = reply.read().decode("utf-8-sig")
     return list(csv.DictReader(io.StringIO(text))) if path.endswith(".csv") else json.loads(text)
+
+
+def send(token, path, body, copy=0):
+    """Posts on a connection of its own, and leaves the reply for `answer`."""
+    connection = http.client.HTTPConnection("127.0.0.1", PORTS[copy], timeout=60)
+    headers = {"authorization": f"Bearer {token}", "content-type": "application/json"}
+    connection.request("POST", path, json.dumps(body).encode(), headers)
+    return connection
+
+
+def answer(connection):
+    with contextlib.closing(connection):
+        reply = connection.getresponse()
+        return reply.status, json.load(reply)
 
 
 def wait_until(test):

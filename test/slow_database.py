@@ -1,6 +1,7 @@
 #!/usr/bin/env python3
 """Dates results that are sent as "now" to a copy that's far from the database."""
 import time
+from collections import Counter
 from concurrent.futures import ThreadPoolExecutor
 
 from lab import *
@@ -69,6 +70,19 @@ def nor_does_an_earlier_pass(path):
     assert status_of_only_result(path) == "open"
 
 
+def a_pass_clears_none_of_a_crowd():
+    """700 are more than the server library runs at once by default, and each waits to sign in."""
+    path = register("Crowded", 93600)
+    check(path, False)
+    link.delays = (2, 2)
+    sent = [send(analyst, f"{path}/results", SAMPLE, SLOW) for _ in range(700)]
+    time.sleep(0.5)
+    check(path, True)
+    link.delays = (0, 0)
+    flags = Counter((status, posted.get("flag")) for status, posted in map(answer, sent))
+    assert flags == {(201, "check_failed"): 700}, flags
+
+
 def at_once(cases):
     paths = [register(f"{case.__name__} {link.delays}", 93600) for case in cases]
     with ThreadPoolExecutor(len(cases)) as pool:
@@ -88,3 +102,4 @@ with serving(DATABASE_URL, link.url):
             nor_does_an_earlier_pass,
         ]
     )
+    a_pass_clears_none_of_a_crowd()
