@@ -42,6 +42,7 @@ None.
 - An instrument that's out of service gets no lapses, and so no mail as its last pass runs out. Its results are still taken, and flagged by the usual rule. Its time out of service has no row in the history.
 - If the database's clock goes back, an instrument's times still go forward, and until it has caught up, a result that's sent as `"now"` is dated when it's saved, and it's the instrument's time that `in_the_future` goes by. While the clock is a minute or more behind its last write, it takes no checks, results, decisions or changes, which get 503.
 - `"now"` isn't refused while the database's clock is being set, so such a result may then be dated after a check that it was sent before. The owner has accepted that limit.
+- A copy that's full answers 503 at once, since a result that it queued would be dated late. It runs up to 10,000 requests at a time, or fewer if it's short of memory, CPU time or file descriptors.
 - Nobody can void a record, even one that was saved while the database's clock was far ahead by mistake.
 - A check gets 500, and isn't saved, if the database's clock moves on by over a minute while it's being saved, as when that clock jumps. It can be sent again.
 - A lapse shows the standards and the interval that the instrument had at its deadline.

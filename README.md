@@ -62,7 +62,7 @@ A result has to have a `taken_at`. That's a time in RFC 3339, or exactly `"now"`
 
 The server only knows when a result arrived, by the database's clock, to within a round trip to the database. If a check was recorded in that span, the result is flagged if it would be on either side of that check. Its `taken_at` is the latest moment in the span that gives it a flag, or else the span's end. If it's unflagged either way, a failure puts it in doubt by reaching any moment of the span.
 
-**A client that pipelines its requests has to send a time, and not `"now"`.** The server can't see how long a request has waited on its connection. So one that's sent before the answer to the one ahead of it only counts as arriving once that has been answered, and a pass that's recorded meanwhile can leave it unflagged.
+**A client that pipelines its requests has to send a time, and not `"now"`.** The server can't see how long a request has waited on its connection. So one that's sent before the answer to the one ahead of it only counts as arriving once that has been answered, and a pass that's recorded meanwhile can leave it unflagged. The same goes for a request that a flooded server is slow to read, as 4 of 12,000 were that it was sent at once.
 
 `"now"` also has a limit while the database's clock is being set. If that clock is stepped while the result waits behind a check, or has gone back by under a minute and not yet caught up, the result can be dated after that check. It's then judged by that check, so a pass can leave it unflagged.
 

@@ -80,7 +80,14 @@ pub fn main() {
   }
 
   mailer = Mailer.from_settings()
-  http_config = http.Config { max_body: 65_536, staff_role: Int(Role.admin) }
+
+  // A result is dated as it signs in, so a request runs at once or gets 503, and is never queued.
+  http_config = http.Config {
+    max_body: 65_536,
+    staff_role: Int(Role.admin),
+    max_running: 10_000,
+    max_queued: 0,
+  }
 
   // Check the settings first, since a migration can't be undone.
   http_config.validate(host)
