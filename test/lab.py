@@ -33,6 +33,20 @@ def answer(connection):
         return reply.status, json.load(reply)
 
 
+def health(copy=0):
+    with contextlib.closing(http.client.HTTPConnection("127.0.0.1", PORTS[copy], timeout=60)) as connection:
+        connection.request("GET", "/healthz")
+        return connection.getresponse().status
+
+
+@contextlib.contextmanager
+def within(seconds):
+    began = time.monotonic()
+    yield
+    took = time.monotonic() - began
+    assert took < seconds, f"it took {took:.1f} s, and not under {seconds}"
+
+
 def wait_until(test):
     deadline = time.monotonic() + 60
     while not test():

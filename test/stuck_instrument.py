@@ -1,0 +1,36 @@
+#!/usr/bin/env python3
+"""Has another program keep an instrument's row locked, and times the writes to another."""
+import contextlib, subprocess, time
+
+from lab import *
+
+
+@contextlib.contextmanager
+def locked(path, seconds):
+    lock = f"select 'locked' from instrument where id = {path.split('/')[-1]} for update"
+    steps = ["begin", lock, f"select pg_sleep({seconds})", "commit"]
+    command = ["psql", "-XqAt", *(f"--command={step}" for step in steps), DATABASE_URL]
+    with subprocess.Popen(command, stdout=subprocess.PIPE, text=True) as other_program:
+        assert other_program.stdout.readline() == "locked\n"
+        yield
+
+
+def a_hundred_results_wait_and_hold_up_nobody():
+    stuck, other = register("Stuck", 93600), register("Other", 93600)
+    with locked(stuck, 8):
+        sent = [send(analyst, f"{stuck}/results", SAMPLE | {"sample": f"S-{i}"}) for i in range(100)]
+        time.sleep(1)
+        with within(2):
+            assert call(technician, "POST", f"{other}/checks", readings(False))["outcome"] == "failed"
+        with within(2):
+            assert call(analyst, "POST", f"{other}/results", SAMPLE)["flag"] == "check_failed"
+        assert health() == 200
+
+    assert [answer(connection)[0] for connection in sent] == [201] * 100
+    saved = [row["sample"] for row in call(auditor, "GET", f"{stuck}/flags.csv")]
+    assert sorted(saved) == sorted(f"S-{i}" for i in range(100))
+
+
+with serving(DATABASE_URL, DATABASE_URL):
+    technician, analyst, auditor = map(add_account, ["technician", "analyst", "auditor"])
+    a_hundred_results_wait_and_hold_up_nobody()
