@@ -22,6 +22,7 @@ None.
 16. No result is `clear` if the last check measured before it failed, or the first one measured at or after it did.
 17. No saved flag ever changes, and no result that has left `clear` returns to it.
 18. A slow database never lets a pass clear a `"now"` result that arrived before that pass was sent. A pipelined request arrives once the one ahead of it on its connection is answered, here and in rule 3.
+19. One instrument that's locked holds up no other's writes. Its own are still saved if the lock ends within 10 seconds.
 
 ## Other rules
 - A result from an instrument that was never checked is flagged.
@@ -43,6 +44,7 @@ None.
 - If the database's clock goes back, an instrument's times still go forward, and until it has caught up, a result that's sent as `"now"` is dated when it's saved, and it's the instrument's time that `in_the_future` goes by. While the clock is a minute or more behind its last write, it takes no checks, results, decisions or changes, which get 503.
 - `"now"` isn't refused while the database's clock is being set, so such a result may then be dated after a check that it was sent before. The owner has accepted that limit.
 - A copy that's full answers 503 at once, since a result that it queued would be dated late. It runs up to 10,000 requests at a time, or fewer if it's short of memory, CPU time or file descriptors.
+- A signed-in request that writes to a locked instrument waits in its line even if it's a retry, or will be refused.
 - Nobody can void a record, even one that was saved while the database's clock was far ahead by mistake.
 - A check gets 500, and isn't saved, if the database's clock moves on by over a minute while it's being saved, as when that clock jumps. It can be sent again.
 - A lapse shows the standards and the interval that the instrument had at its deadline.

@@ -23,6 +23,8 @@ For production, `stet release` builds it in out/.
 - Checks and results that are sent meanwhile keep the wrong times, and any flags that those gave them.
 - Once the clock is corrected, each instrument that had a lapse or any other write meanwhile refuses checks, results, decisions and changes with 503 `clock_went_back`, until the clock is within a minute of that write's time. It gets no lapses or mail about them until then either. No route can end that, so to go on working, register the instrument again under another name.
 
+If another program keeps an instrument's row locked, that instrument's writes wait. After 25 to 30 seconds they get 503, and save nothing. They keep two of a copy's connections between them, so other instruments' writes go on unless seven or more are stuck at once.
+
 The first start on a database from before there were reviews finds the old results that need one, which took about 5 seconds for 1.2 million. Stop every older copy before you add a reviewer, since it can't read that account. Also stop them before anyone sends a `measured_at`: an older copy doesn't know it, and gets 500 for a result that it would wrongly leave unflagged.
 
 The first start on a database from before doubt went by `measured_at` opens the old results that a failure now reaches, and sends no mail about them. That took about 2 seconds for 1.5 million. Older copies' checks and results wait meanwhile, and if that's over 5 seconds the new copy gives up, so stop them and start it again.

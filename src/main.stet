@@ -9,6 +9,7 @@ import system
 import server/config
 import server/db { Db }
 import server/http
+import server/slots
 import ./access { Bearer, Role }
 import ./accounts
 import ./alerts { Mailer }
@@ -18,6 +19,7 @@ import ./deadlines
 import ./decisions
 import ./history
 import ./instruments
+import ./lines
 import ./results
 import ./turns
 
@@ -83,7 +85,7 @@ pub fn main() {
 
   // A result is dated as it signs in, so a request runs at once or gets 503, and is never queued.
   http_config = http.Config {
-    max_body: 65_536,
+    max_body: lines.max_body,
     staff_role: Int(Role.admin),
     max_running: 10_000,
     max_queued: 0,
@@ -98,16 +100,19 @@ pub fn main() {
   var for_lapses = db.open_from_settings(db.all_read_committed())
   for_lapses.set_max_connections(deadlines.connections)
 
-  cores.each(config.core_count(port), _ => {
-    with Db = opened {
-      http.serve(
-        host,
-        port,
-        http_config,
-        request => access.sign_in(request, admin_token),
-        http.json_errors,
-        router => add_routes(edit router, mailer, for_lapses),
-      )
-    }
-  })
+  with slots.Slots = slots.SlotTable.new() {
+    cores.each(config.core_count(port), _ => {
+      with Db = opened {
+        http.serve(
+          host,
+          port,
+          http_config,
+          request => access.sign_in(request, admin_token),
+          http.json_errors,
+          router => add_routes(edit router, mailer, for_lapses),
+          order: lines.InLine {},
+        )
+      }
+    })
+  }
 }

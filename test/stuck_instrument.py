@@ -31,6 +31,16 @@ def a_hundred_results_wait_and_hold_up_nobody():
     assert sorted(saved) == sorted(f"S-{i}" for i in range(100))
 
 
+def results_that_wait_too_long_save_nothing():
+    path = register("Stuck for long", 93600)
+    with locked(path, 34):
+        sent = [send(analyst, f"{path}/results", SAMPLE) for _ in range(20)]
+        assert [answer(connection)[0] for connection in sent] == [503] * 20
+    posted = call(analyst, "POST", f"{path}/results", SAMPLE)
+    assert call(analyst, "GET", f"{path}/results")["items"] == [posted]
+
+
 with serving(DATABASE_URL, DATABASE_URL):
     technician, analyst, auditor = map(add_account, ["technician", "analyst", "auditor"])
     a_hundred_results_wait_and_hold_up_nobody()
+    results_that_wait_too_long_save_nothing()
