@@ -31,6 +31,23 @@ def a_hundred_results_wait_and_hold_up_nobody():
     assert sorted(saved) == sorted(f"S-{i}" for i in range(100))
 
 
+def nor_does_replacing_the_token_of_one_that_waits():
+    stuck, other = register("Stuck again", 93600), register("Another", 93600)
+    eve = call(ADMIN, "POST", "/accounts", {"name": "Eve", "role": "analyst"})
+    with locked(stuck, 5):
+        waiting = send(eve["token"], f"{stuck}/results", SAMPLE)
+        time.sleep(0.5)
+        replacing = send(ADMIN, f"/accounts/{eve['id']}/token", {})
+        time.sleep(0.5)
+        too_late = [send(eve["token"], f"{other}/results", SAMPLE) for _ in range(20)]
+        time.sleep(0.5)
+        with within(2):
+            call(technician, "POST", f"{other}/checks", readings(False))
+
+    assert [answer(connection)[0] for connection in [waiting, replacing]] == [201, 201]
+    assert [answer(connection)[0] for connection in too_late] == [401] * 20
+
+
 def results_that_wait_too_long_save_nothing():
     path = register("Stuck for long", 93600)
     with locked(path, 34):
@@ -43,4 +60,5 @@ def results_that_wait_too_long_save_nothing():
 with serving(DATABASE_URL, DATABASE_URL):
     technician, analyst, auditor = map(add_account, ["technician", "analyst", "auditor"])
     a_hundred_results_wait_and_hold_up_nobody()
+    nor_does_replacing_the_token_of_one_that_waits()
     results_that_wait_too_long_save_nothing()
