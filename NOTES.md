@@ -45,6 +45,7 @@ None.
 - `"now"` isn't refused while the database's clock is being set, so such a result may then be dated after a check that it was sent before. The owner has accepted that limit.
 - A copy that's full answers 503 at once, since a result that it queued would be dated late. It runs up to 10,000 requests at a time, or fewer if it's short of memory, CPU time or file descriptors.
 - A signed-in request that writes to a locked instrument waits in its line even if it's a retry, or will be refused.
+- A token's writes get 401 from when its replacement begins, though that first waits for the writes that the token has already let in.
 - Nobody can void a record, even one that was saved while the database's clock was far ahead by mistake.
 - A check gets 500, and isn't saved, if the database's clock moves on by over a minute while it's being saved, as when that clock jumps. It can be sent again.
 - A lapse shows the standards and the interval that the instrument had at its deadline.

@@ -59,18 +59,18 @@ pub fn sign_in(request: http.SignInRequest, admin_token: keys.Key) -> auth.SignI
 
 // A token may have been replaced since the sign-in. This fails if so, and otherwise keeps it from
 // being replaced until the commit. `for share` wouldn't do as the lock, since an account could then
-// put off its replacement for good by overlapping its writes.
+// put off its replacement for good by overlapping its writes. It doesn't wait for a replacement
+// that has begun, which may itself be waiting for a write to a stuck instrument.
 fn hold_token(edit tx: Tx, bearer: Bearer) {
   hash = bearer.token_hash else return
-  _ = tx.one<Text>("select pg_advisory_xact_lock_shared({token_lock(bearer.account_id)})::text")
+  is_free = tx.one<Bool>("select pg_try_advisory_xact_lock_shared({token_lock(bearer.account_id)})")
   held = tx.one<Int>(
     "select id from {accounts()} where id = {bearer.account_id} and token_hash = {hash}"
   )
-  if held is none { fail error.new(401, code: "token_replaced") }
+  if is_free != true or held is none { fail error.new(401, code: "token_replaced") }
 }
 
-// Waits for the writes that the account's token has let in, and holds back any others until the
-// commit.
+// Waits for the writes that the account's token has let in, and shuts out any others.
 pub fn wait_for_token(_: Admin, edit tx: Tx, account_id: Int) {
   _ = tx.one<Text>("select pg_advisory_xact_lock({token_lock(account_id)})::text")
 }
