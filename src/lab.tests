@@ -32,6 +32,13 @@ pub fn with_token(name: Str, token: Str) -> TestClient {
   as_user(name).with_header("authorization", "Bearer {token}")
 }
 
+// The client's request, for a connection that the test reads and writes by itself.
+pub fn as_http(client: TestClient, method: Str, path: Str, body: Str = "") -> Text {
+  headers = client.headers.map(((name, value)) => "{name}: {value}\r\n").join("")
+  "{method} {path} HTTP/1.1\r\nhost: 127.0.0.1\r\n{headers}content-type: application/json\r\n"
+    + "content-length: {body.size}\r\n\r\n{body}"
+}
+
 pub fn admin() -> TestClient { with_token("admin", admin_token) }
 
 pub fn add_account(name: Str, role: Str) -> TestClient {

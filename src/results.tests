@@ -1,6 +1,6 @@
 import json
 import tasks
-import server/scenarios { Reply, TestClient, move_clock, set_peer, wait }
+import server/scenarios { Reply, move_clock, set_peer, wait }
 import ./lab { Bench, admin, bad_absorbance, bad_peak, good, moment_at, with_server }
 
 with scenarios
@@ -301,12 +301,6 @@ test "nor is it left clear if a failure turns up on the side of a pass that it a
   })
 }
 
-fn as_http(client: TestClient, path: Str, body: Str) -> Text {
-  headers = client.headers.map(((name, value)) => "{name}: {value}\r\n").join("")
-  "POST {path} HTTP/1.1\r\nhost: 127.0.0.1\r\n{headers}content-type: application/json\r\n"
-    + "content-length: {body.size}\r\n\r\n{body}"
-}
-
 // The server can't see how long they've waited there, so README.md tells such clients to send a
 // time.
 test "a result that's behind another on its connection arrives once that has been answered" {
@@ -323,7 +317,7 @@ test "a result that's behind another on its connection arrives once that has bee
       () => {
         wait(500ms)
         bodies = [lab.sample(), lab.sample(), lab.sample(), lab.sample(lab.now())]
-        requests = bodies.map(body => as_http(bench.analyst, "{bench.path}/results", body))
+        requests = bodies.map(body => lab.as_http(bench.analyst, "POST", "{bench.path}/results", body))
         var replies = scenarios.write("pipe", requests.join(""), 5s)
         while replies.size < 4 { replies.append(scenarios.write("pipe", "", 5s)) }
         replies
