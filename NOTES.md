@@ -23,6 +23,7 @@ None.
 17. No saved flag ever changes, and no result that has left `clear` returns to it.
 18. A slow database never lets a pass clear a `"now"` result that arrived before that pass was sent. A pipelined request arrives once the one ahead of it on its connection is answered, here and in rule 3.
 19. One instrument that's locked holds up no other's writes. Its own are still saved if the lock ends within 10 seconds.
+20. flags.csv shows all of its results as they stood at one moment, and no download holds up a write.
 
 ## Other rules
 - A result from an instrument that was never checked is flagged.

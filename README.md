@@ -80,7 +80,7 @@ The server only knows when a result arrived, by the database's clock, to within 
 | `GET /instruments`, `GET /instruments/:id` | any account | Shows instruments, each with its pending check |
 | `GET /instruments/:id/checks`, `GET /instruments/:id/results` | any account | Lists them, newest first |
 | `GET /results` | any account | Lists every instrument's results, newest first |
-| `GET /instruments/:id/flags.csv` | auditor | Every result, with its flag, the check that decided it, its `status` and its `doubted_by` |
+| `GET /instruments/:id/flags.csv` | auditor | Every result, with its flag, the check that decided it, its `status` and its `doubted_by`, all as they stood when the download began |
 | `GET /instruments/:id/decisions.csv` | auditor | Each result of each decision, even one that's been revised, oldest first |
 | `GET /instruments/:id/checks.csv` | auditor | Every lapse, and every reading beside its standard, with `measured_at` last |
 | `GET /healthz` | anyone | Says that the server is up |

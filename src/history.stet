@@ -12,7 +12,7 @@ import ./access { Auditor, Bearer, Instruments }
 import ./checks { Check }
 import ./decisions { Decision }
 import ./instruments
-import ./reviews { Standing }
+import ./reviews { Cut, Standing }
 
 pub fn add_routes(edit router: http.Router<Bearer>) {
   router.stream("GET /instruments/:id/flags.csv", send_flags)
@@ -27,8 +27,10 @@ const decisions_per_batch = 200
 data ResultLine is Row { standing: Standing, analyst: Text }
 
 // A row for each result, flagged or not, since a lab has to show that the others were qualified.
+// They're all as they stood when the download began.
 fn send_flags(_: Auditor, edit out: http.Stream, id: Id<Instruments>) {
   _ = instruments.find(id)
+  cut = Cut.now(id)
   header: List<Text> = [
     "result_id", "sample", "taken_at", "posted_at", "analyst", "wavelength_pm", "absorbance",
     "flagged", "reason", "check_id", "analyst_id", "status", "doubted_by",
@@ -38,31 +40,34 @@ fn send_flags(_: Auditor, edit out: http.Stream, id: Id<Instruments>) {
     lines = db.all<ResultLine>("""
       select standing.*, account.name as analyst
       from {reviews.standings()} standing join {access.accounts()} on account.id = analyst_id
-      where instrument_id = {id} and standing.id > {after}
+      where instrument_id = {id} and standing.id > {after} and standing.id <= {cut.result_id}
       order by standing.id limit {results_per_batch}
       """)
 
-    for line in lines { sheet.write_row(result_cells(line)) }
+    for i, standing in cut.rewind(lines.map(line => line.standing)) {
+      sheet.write_row(result_cells(standing, lines[i].analyst))
+    }
+
     lines.last()?.standing.result.id.value
   })
 }
 
-fn result_cells(line: ResultLine) -> List<Text> {
-  posted = line.standing.result
+fn result_cells(standing: Standing, analyst: Str) -> List<Text> {
+  posted = standing.result
   [
     "{posted.id}",
     posted.sample,
     "{posted.taken_at}",
     "{posted.posted_at}",
-    line.analyst,
+    analyst,
     "{posted.wavelength_pm}",
     "{posted.absorbance}",
     yes_or_no(posted.flag is not none),
     if posted.flag is some(flag) { "{flag}" } else { "" },
     if posted.check_id is some(check_id) { "{check_id}" } else { "" },
     "{posted.analyst_id}",
-    "{line.standing.status}",
-    if line.standing.doubted_by is some(check_id) { "{check_id}" } else { "" },
+    "{standing.status}",
+    if standing.doubted_by is some(check_id) { "{check_id}" } else { "" },
   ]
 }
 
@@ -173,7 +178,7 @@ fn yes_or_no(is_so: Bool) -> Text {
 
 // `write_batch` writes some of the rows after an id, and returns the last one's id, or none at the
 // end. That misses no row, since an instrument's rows are never removed, and are committed in the
-// order of their ids (turns.stet). A result's status is as it was when its batch was read.
+// order of their ids (turns.stet).
 fn send_sheet(
   edit out: http.Stream,
   file_name: Str,

@@ -317,7 +317,8 @@ test "a result that's behind another on its connection arrives once that has bee
       () => {
         wait(500ms)
         bodies = [lab.sample(), lab.sample(), lab.sample(), lab.sample(lab.now())]
-        requests = bodies.map(body => lab.as_http(bench.analyst, "POST", "{bench.path}/results", body))
+        requests =
+          bodies.map(body => lab.as_http(bench.analyst, "POST", "{bench.path}/results", body))
         var replies = scenarios.write("pipe", requests.join(""), 5s)
         while replies.size < 4 { replies.append(scenarios.write("pipe", "", 5s)) }
         replies
