@@ -2,7 +2,7 @@
 import tasks
 import server/access_test { Customer }
 import server/request_search
-import server/scenarios { anonymous, served_routes, wait }
+import server/scenarios { anonymous, served_routes, set_peer, wait }
 import server/test_db
 import ./lab { Bench, admin, with_server }
 
@@ -127,4 +127,12 @@ test "an admin who races to renew their own token is still shut out" {
 
 test "a stranger may ask whether the server is up" {
   with_server(() => { expect anonymous().get("/healthz").status() == 200 })
+}
+
+test "/healthz fails while the database is down" {
+  with_server(() => {
+    set_peer("sql", :down)
+    wait(10s)
+    expect anonymous().get("/healthz").status() == 503
+  })
 }
