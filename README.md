@@ -83,7 +83,7 @@ The server only knows when a result arrived, by the database's clock, to within 
 | `GET /instruments/:id/flags.csv` | auditor | Every result, with its flag, the check that decided it, its `status` and its `doubted_by`, all as they stood when the download began |
 | `GET /instruments/:id/decisions.csv` | auditor | Each result of each decision, even one that's been revised, oldest first |
 | `GET /instruments/:id/checks.csv` | auditor | Every lapse, and every reading beside its standard, with `measured_at` last |
-| `GET /healthz` | anyone | Says that the server is up |
+| `GET /healthz` | anyone | 200 if the database answers within 5 seconds, and otherwise 503 |
 
 Names may be shared, so each row of flags.csv has an `analyst_id`, each row of decisions.csv a `reviewer_id`, and each row of checks.csv a `technician_id`, which is empty for a lapse. Those are the ids that `GET /accounts` shows.
 

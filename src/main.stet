@@ -6,6 +6,7 @@ import cores
 import keys
 import settings
 import system
+import tasks
 import server/config
 import server/db { Db }
 import server/http
@@ -69,7 +70,13 @@ fn add_routes(edit router: http.Router<Bearer>, mailer: Mailer, for_lapses: db.D
   router.background(deadlines.watch_idle)
   router.background(() => deadlines.watch_busy(for_lapses))
   router.background(() => mailer.run())
-  router.health("/healthz", () => true)
+  router.health("/healthz", database_answers)
+}
+
+// A database that's only far away may need several round trips for a new connection.
+fn database_answers() -> Bool {
+  answer = tasks.limit_waits(5s, () => db.one<Int>("select 1")) catch _ { return false }
+  answer is not none
 }
 
 pub fn main() {

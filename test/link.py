@@ -1,4 +1,4 @@
-"""A link to the database that a script can slow down."""
+"""A link to the database that a script can slow down or cut."""
 import contextlib, queue, socket, threading, time, urllib.parse
 
 
@@ -7,12 +7,16 @@ def in_background(work, *arguments):
 
 
 class Link:
-    """Give a copy `url`, and set `delays` to the seconds that it takes there and back."""
+    """Give a copy `url`, and set `delays` to the seconds that it takes there and back.
+
+    Once `is_silent` is set, the connections that are used never carry anything again.
+    """
 
     def __init__(self, database_url):
         address = urllib.parse.urlsplit(database_url)
         self.database = (address.hostname, address.port)
         self.delays = (0, 0)
+        self.is_silent = False
         self.listener = socket.create_server(("127.0.0.1", 0))
         login = address.netloc.rpartition("@")[0]
         self.url = address._replace(netloc=f"{login}@127.0.0.1:{self.listener.getsockname()[1]}").geturl()
@@ -30,6 +34,8 @@ class Link:
     def receive(self, source, way, on_the_way):
         with contextlib.suppress(OSError):
             while data := source.recv(65536):
+                if self.is_silent:
+                    threading.Event().wait()
                 on_the_way.put((time.monotonic() + self.delays[way], data))
         on_the_way.put(None)
 
