@@ -561,25 +561,22 @@ pub Migrations is db.Schema {
               and ended_at >= sample_result.taken_at
             order by ended_at limit 1) first_doubt on true
           where flag is not null or doubted_by is not null;
-        create or replace function review_before_failure() returns trigger
+        create function review_doubted_by(failure_id bigint) returns void
         language plpgsql set search_path from current set jit = off as $$
         begin
-          perform 1 from instrument where id = new.instrument_id for no key update;
           insert into review (result_id, instrument_id, doubted_by)
-            select result_id, instrument_id, check_id from doubt where check_id = new.id
+            select result_id, instrument_id, check_id from doubt where check_id = failure_id
             on conflict do nothing;
+        end $$;
+        create or replace function review_before_failure() returns trigger
+        language plpgsql set search_path from current as $$
+        begin
+          perform 1 from instrument where id = new.instrument_id for no key update;
+          perform review_doubted_by(new.id);
           return null;
         end $$;
-        set local jit = off;
-        do $$
-        declare failure_id bigint;
-        begin
-          for failure_id in select id from daily_check where outcome = 'failed' order by ended_at loop
-            insert into review (result_id, instrument_id, doubted_by)
-              select result_id, instrument_id, check_id from doubt where check_id = failure_id
-              on conflict do nothing;
-          end loop;
-        end $$
+        select review_doubted_by(id)
+        from (select id from daily_check where outcome = 'failed' order by ended_at) oldest_first
         """,
     ).ignorable(),
   ]
