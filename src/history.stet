@@ -37,13 +37,16 @@ fn send_flags(_: Auditor, edit out: http.Stream, id: Id<Instruments>) {
   ]
 
   send_sheet(edit out, "instrument-{id}-flags.csv", header, [:general, :words], (sheet, after) => {
-    lines = db.all<ResultLine>("""
+    batch = db.all<ResultLine>("""
       select standing.*, account.name as analyst
       from {reviews.standings()} standing join {access.accounts()} on account.id = analyst_id
-      where instrument_id = {id} and standing.id > {after} and standing.id <= {cut.result_id}
+      where instrument_id = {id} and standing.id > {after}
       order by standing.id limit {results_per_batch}
       """)
 
+    // With this bound in the statement, Postgres was four times slower on a table without
+    // statistics.
+    lines = batch.filter(line => line.standing.result.id.value <= cut.result_id)
     for i, standing in cut.rewind(lines.map(line => line.standing)) {
       sheet.write_row(result_cells(standing, lines[i].analyst))
     }
