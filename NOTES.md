@@ -1,7 +1,7 @@
 # Notes
 
 ## Open questions
-None.
+- Should a `"now"` result that raced a pass be in doubt on both sides of it? The ticket only says to flag it if either order would. Between two passes neither does, and then either date could leave it `clear` beside a failure, against rule 16 or 18. So a failure on either side reaches it, even though its `taken_at` shows it just after the pass.
 
 ## Rules that must always hold
 1. A wavelength check passes exactly when every measured peak is within its tolerance of the reference, in whole picometres. The same goes for the absorbances, and no reading can be left out.

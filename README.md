@@ -172,6 +172,8 @@ The database doesn't check that another program's numbers are in the server's ra
 
 The database's own triggers open a review for each result that's flagged or in doubt, whichever program saves the result or the check. That they pick the right results is only tested, as is the mail's count. The database doesn't check that another program's repeat fits, or a row that it adds to the `review` table itself.
 
+flags.csv only shows one moment if any other program that writes an instrument's history first locks its row, as the server does.
+
 Another program can still hold back a lapse, by keeping its instrument's row locked. If it does that to four overdue instruments at once, the lapse of any other that's busy with refused requests waits too.
 
-The rest is only tested, including the locking and the downloads. The tests run the server on a simulated clock with crashes, outages and races, and race two real copies. They compare its checks, flags, statuses, decisions and mail with a plain model, as two instruments are used, changed, taken out of service and left through restarts. They time a lapse under streams of requests that are refused at each stage, and the lists among 300,000 results. They also find the routes by themselves, try each as each role, and search for a request that gets a 500. Their mail goes to a simulated relay, with no login.
+The rest is only tested, including the locking and the downloads. The tests run the server on a simulated clock with crashes, outages and races, and race two real copies. They compare its checks, flags, statuses, decisions and mail with a plain model, as two instruments are used, changed, taken out of service and left through restarts. They look for any result that's left clear beside a failure, race `"now"` results against checks over a slow link to the database, and change results during a download. They time a lapse under streams of requests that are refused at each stage, writes beside a locked instrument, /healthz through outages, and the lists among 300,000 results. They also find the routes by themselves, try each as each role, and search for a request that gets a 500. Their mail goes to a simulated relay, with no login.

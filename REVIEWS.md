@@ -1,4 +1,5 @@
 # Reviews
+A ticket has since dealt with both reviews' bugs and settled their questions. README.md and NOTES.md say what holds today.
 
 ## 2027-01-07, at 39452e7
 One bug, in a narrow race. The first question below is likelier to hurt a laboratory.
