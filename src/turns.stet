@@ -2,6 +2,7 @@
 // So they commit in the order of their times, and a check can never turn up before a result that
 // was judged without it. `now()` wouldn't do for this, as it's the time that a transaction began.
 import error
+import sql { Row }
 import server/db { Tx }
 import server/row
 import server/row_ids { Id }
@@ -18,13 +19,19 @@ pub check Turn {
   clock: ClockReading,
 }
 
-// What the database's clock said, at some point between this server's asking and its answer.
-data ClockReading { time: Moment, asked: MonotonicTime, answered: MonotonicTime }
+// The database's clock said `time` at some point from `asked` to `by`, which are this server's
+// times.
+data ClockReading { time: Moment, asked: MonotonicTime, by: MonotonicTime }
 
-fn read_clock(edit tx: Tx) -> ClockReading {
-  asked = Clock.monotonic()
-  time = instruments.database_time(edit tx)
-  ClockReading { time, asked, answered: Clock.monotonic() }
+// The clock had already said `just_now` by `asked`. Either answer shows how far it has got, so one
+// that's slow to come doesn't make the reading vague, and get a result flagged for nothing.
+fn ClockReading.new(
+  just_now: Moment,
+  asked: MonotonicTime,
+  time: Moment,
+  answered: MonotonicTime,
+) -> ClockReading {
+  ClockReading { time, asked, by: min(answered, asked + max(time - just_now, 0s)) }
 }
 
 // Every turn first saves any lapses, so that no write gets ahead of one. Fails with 404 if there's
@@ -56,11 +63,19 @@ pub fn begin(edit tx: Tx, id: Id<Instruments>) -> Turn {
   Turn { instrument, now: locked.now, clock: locked.clock }
 }
 
+data Times is Row { last: Moment, just_now: Moment }
+
 fn lock(edit tx: Tx, id: Id<Instruments>) -> Turn {
   rows = access.instruments_for_turn()
   instrument = error.found(tx.find_for_update<instruments.Stored>(rows, id)).instrument()
-  last = row.required(tx.one<Moment>("select last_turn_at from {rows} where id = {id}"))
-  clock = read_clock(edit tx)
+  Times { last, just_now } = row.required(
+    tx.one<Times>(
+      "select last_turn_at as last, clock_timestamp() as just_now from {rows} where id = {id}"
+    )
+  )
+  asked = Clock.monotonic()
+  time = instruments.database_time(edit tx)
+  clock = ClockReading(just_now, asked, time, answered: Clock.monotonic())
   now = next_time(last, clock.time)
     else fail error.unavailable("the database's clock has gone back", code: "clock_went_back")
   tx.must_change("update {rows} set last_turn_at = {now} where id = {id}")
@@ -74,10 +89,7 @@ pub fn Turn.time_of(self, event: MonotonicTime) -> Span {
   claim result.latest <= @now
 
   if @now != @clock.time { return Span { earliest: @now, latest: @now } }
-  Span {
-    earliest: @now - max(@clock.answered - event, 0s),
-    latest: @now - max(@clock.asked - event, 0s),
-  }
+  Span { earliest: @now - max(@clock.by - event, 0s), latest: @now - max(@clock.asked - event, 0s) }
 }
 
 pub fn Turn.set_pending_check(self, edit tx: Tx, window: Window?) {
