@@ -420,7 +420,7 @@ test "results that are refused, nonstop, don't hold back a lapse" {
   })
 }
 
-test "nor do checks and changes that are refused" {
+test "checks and changes that are refused, nonstop, don't hold back a lapse" {
   with_server(() => {
     bench = Bench.new("UV-1")
     move_clock(1h)
@@ -436,7 +436,7 @@ test "nor do checks and changes that are refused" {
   })
 }
 
-test "nor do decisions that are refused" {
+test "decisions that are refused, nonstop, don't hold back a lapse" {
   with_server(() => {
     (bench, reviewer) = (Bench.new("UV-1"), lab.add_account("Rev", "reviewer"))
     expect_lapse_despite(bench, 24, _ => {

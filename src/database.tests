@@ -518,7 +518,7 @@ fn pass_measured_after_check_1(by: Duration) -> Sql {
     """
 }
 
-test "nor can that check be slipped in before the pass" {
+test "the database refuses a check that's slipped in before a pass that was measured earlier" {
   with_server(() => {
     _ = Bench.new("UV-1")
     expect_accepted(CheckRow { age: -30s, measured_ago: 1h }.insert())

@@ -324,7 +324,7 @@ test "flags.csv shows one moment, whatever changes during the download" (
   expect_one_moment(before, during)
 }
 
-test "it does when a failure opens results, and when decisions are made and revised" {
+test "flags.csv shows one moment as a failure opens results, and decisions are made and revised" {
   set_time_limit(5m)
   (accept, withdraw) = (Change.decide(:flagged, :accepted), Change.decide(:flagged, :withdrawn))
   (before, during): (List<Change>, List<Change>) = each(

@@ -282,7 +282,7 @@ test "however slow the database is, a result that arrives during a failure is fl
 }
 
 // The failure is either measured between the two passes, or after both.
-test "nor is it left clear if a failure turns up on the side of a pass that it arrived on" {
+test "a result that raced a pass isn't left clear by a failure on the side that it arrived on" {
   set_time_limit(5m)
   (delay, is_between) = (each(20ms, 250ms), each(true, false))
   with_server(() => {

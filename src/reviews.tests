@@ -18,7 +18,7 @@ test "a failure puts in doubt its own instrument's results since the last pass" 
   })
 }
 
-test "only the next check counts, to the microsecond, even for a result that's posted later" {
+test "a failure reaches back to the last pass, to the microsecond, even for a result posted later" {
   with_server(() => {
     bench = Bench.new("UV-1")
     _ = (bench.check(good), bench.post())

@@ -51,7 +51,7 @@ fn Lab.expect_prompt_writes(self, id: Int) {
   }
 }
 
-test "each route that writes to an instrument is tried below" {
+test "the table of writes has each route that writes to an instrument" {
   with_server(() => {
     writes = served_routes()
       .filter(((method, pattern)) => method != "GET" and pattern.starts_with("/instruments/:id"))
@@ -82,7 +82,7 @@ test "whichever writes wait for stuck instruments, they're saved, and hold up no
   })
 }
 
-test "nor do they if each spells the instrument's id in its own way" {
+test "writes that each spell a stuck instrument's id in their own way hold up no other's" {
   with_server(() => {
     busy = Lab.new(2)
     _ = tasks.all(

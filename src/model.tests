@@ -1,5 +1,5 @@
-// Compares the server with a plain model of SPEC.md and NOTES.md, which calls none of the server's
-// code. The model only takes times and ids from the server's replies.
+// Compares the server with a plain model of SPEC.md, README.md and NOTES.md, which calls none of
+// the server's code. The model only takes times and ids from the server's replies.
 import json { Json }
 import server/scenarios {
   Checkpoint, TestClient, becomes_true, checkpoint, kill, last_as_reply, move_clock, start, wait,
@@ -529,7 +529,7 @@ test "no result is left clear beside a failure, whenever each was typed" (entrie
 }
 
 // Generated steps seldom line up like this.
-test "they agree over a week of checks, changes and restarts" {
+test "the server agrees with the model over a week of checks, changes and restarts" {
   set_time_limit(5m)
   (near, far) = (Spread { peak: 1, level: 1 }, Spread { peak: 2, level: 1 })
   compare_with_model([
@@ -563,7 +563,7 @@ test "they agree over a week of checks, changes and restarts" {
   ])
 }
 
-test "they agree as results fall into doubt, and are decided and revised" {
+test "the server agrees with the model as results fall into doubt, and are decided and revised" {
   set_time_limit(5m)
   (near, far) = (Spread { peak: 1, level: 1 }, Spread { peak: 2, level: 1 })
   compare_with_model([
@@ -590,7 +590,7 @@ test "they agree as results fall into doubt, and are decided and revised" {
   ])
 }
 
-test "they agree when checks are typed hours after they were measured" {
+test "the server agrees with the model when checks are typed hours after they were measured" {
   set_time_limit(5m)
   (near, far) = (Spread { peak: 1, level: 1 }, Spread { peak: 2, level: 1 })
   compare_with_model([
