@@ -33,6 +33,15 @@ test "an admin finds an account and replaces its token, which ends the last one"
   })
 }
 
+test "ADMIN_TOKEN still signs in, beside the latest token that account 1 was given" {
+  with_server(() => {
+    tokens = List.filled_by(2, _ => admin().post("/accounts/1/token", "").text_at("token"))
+    expect lab.with_token("first", tokens[0]).get("/accounts").status() == 401
+    expect lab.with_token("second", tokens[1]).get("/accounts").status() == 200
+    expect admin().get("/accounts").status() == 200
+  })
+}
+
 test "an admin who is shut out can't add an account by a request that's under way" {
   with_server(() => {
     eve = lab.add_account("Eve", "admin").with_slow_body(500ms)

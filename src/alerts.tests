@@ -26,6 +26,31 @@ test "the lead is told which readings failed, and hears nothing of a pass" {
   })
 }
 
+test "a failure's mail has its time, its count of results in doubt, and each bad reading" {
+  with_server(() => {
+    (bench, since) = (Bench.new("UV-1"), checkpoint())
+    _ = (bench.check(good), bench.post())
+    readings = `{"holmium_pm":[243000,536640],"dichromate":[0.7]}`
+    failure = bench.record(lab.dated(readings, `"2026-01-01T07:00:00.1234569+01:00"`))
+    expect failure.json_at("wavelength_passed") == "false"
+    expect failure.json_at("photometric_passed") == "false"
+    expect failure.text_at("measured_at") == "2026-01-01T06:00:00.123456Z"
+
+    expect becomes_true(5s, () => since.outgoing_calls(to_lead).size == 1)
+    expect last_as_reply(since.outgoing_calls(to_lead)).body.lines() == [
+      "Check {failure.int_at("id")} of UV-1 failed at {failure.text_at("ended_at")}.",
+      "Results that are taken from then until a check passes are flagged.",
+      "Results put in doubt: 1",
+      "",
+      "holmium at 241130 pm: measured 243000",
+      "  (expected 241130, within 1000)",
+      "",
+      "dichromate at 235000 pm: measured 0.700000",
+      "  (expected 0.748000, within 0.010000)",
+    ]
+  })
+}
+
 test "the lead is mailed once for each window that closes, even if a late check follows" {
   with_server(() => {
     (bench, since) = (Bench.new("UV-1"), checkpoint())

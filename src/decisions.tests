@@ -193,6 +193,23 @@ test "a repeat that falls into doubt needs its own review, and the original stay
   })
 }
 
+test "a result stays repeated when its repeat is withdrawn" {
+  with_server(() => {
+    bench = Bench.new("UV-1")
+    desk = Desk { bench: copy bench, reviewer: lab.add_account("Rev", "reviewer") }
+    (original, _, repeat) =
+      (bench.post().int_at("id"), bench.check(good), bench.post().int_at("id"))
+    expect desk.send(repeated(original, repeat)).status() == 201
+    _ = bench.record_failure()
+    expect desk.send(decision([repeat], "withdrawn")).status() == 201
+    expect bench.statuses() == ["repeated", "withdrawn"]
+    expect ids_in(desk.reviewer.get("{bench.path}/results?status=open")).is_empty()
+
+    refused = desk.send(decision([original], "accepted", "\u{200b}", revise))
+    expect refused.status() == 400 and refused.text_at("field") == "reason"
+  })
+}
+
 test "a bad repeat is the last thing to be refused" {
   with_desk(desk => {
     expect desk.send(repeated(99, 99)).status() == 404

@@ -189,6 +189,29 @@ test "a sample's name can't run as a formula in the auditor's spreadsheet" {
   })
 }
 
+test "the downloads mark a sample that a spreadsheet would convert, and the list doesn't" {
+  with_server(() => {
+    bench = Bench.new("UV-1")
+    samples: List<Text> = ["2027-001", "007", "'007", "S-1", "12345"]
+    ids = samples.map(sample => {
+      bench.analyst.post("{bench.path}/results", lab.sample().replace("S-1", sample)).int_at("id")
+    })
+
+    reviewer = lab.add_account("Rev", "reviewer")
+    expect reviewer.post("{bench.path}/decisions", lab.decision(ids, "accepted")).status() == 201
+
+    auditor = lab.add_account("Aud", "auditor")
+    for (file, column) in [("flags.csv", 1), ("decisions.csv", 2)] {
+      lines = lines_of(auditor.get("{bench.path}/{file}"))[1..]
+      expect lines.map(line => copy line.split(',').list()[column])
+        == ["'2027-001", "'007", "''007", "S-1", "12345"]
+    }
+
+    listed = auditor.get("{bench.path}/results")
+    expect List.filled_by(5, i => listed.text_at("items.{4 - i}.sample")) == samples
+  })
+}
+
 test "the decisions' history has each result of each decision, even one that's been revised" {
   with_server(() => {
     (bench, other) = (Bench.new("UV-1"), Bench.new("UV-2"))

@@ -359,6 +359,29 @@ test "only an analyst posts a result, and not from the future" {
   })
 }
 
+test "a result's fields are taken up to their limits, and refused by name beyond them" {
+  with_server(() => {
+    bench = Bench.new("UV-1")
+    path = "{bench.path}/results"
+    cases: List<(Text, Text, List<Text>, List<Text>)> = [
+      ("sample", "S-1", ["é".repeat(200)], ["é".repeat(201)]),
+      ("absorbance", "0.4312", ["-100", "100"], ["100.000001"]),
+      ("wavelength_pm", "260000", ["1", "1000000000"], ["0", "1000000001"]),
+    ]
+
+    for (field, usual, within, beyond) in cases {
+      for value in within {
+        expect bench.analyst.post(path, lab.sample().replace(usual, value)).status() == 201
+      }
+
+      for value in beyond {
+        refused = bench.analyst.post(path, lab.sample().replace(usual, value))
+        expect refused.status() == 400 and refused.text_at("field") == field
+      }
+    }
+  })
+}
+
 test "a result that races a failing check is flagged exactly if it's timed after it" {
   with_server(() => {
     bench = Bench.new("UV-1")
@@ -382,5 +405,31 @@ test "a retry doesn't post twice, even if a reply is lost" {
     _ = simulate(only: [:lost_reply], () => analyst.post(path, lab.sample()))
     expect analyst.post(path, lab.sample()).status() == 201
     expect analyst.get(path).int_at("items.size") == 1
+  })
+}
+
+test "an idempotency key is for one request, and each analyst has their own keys" {
+  with_server(() => {
+    bench = Bench.new("UV-1")
+    (ana, path) = (bench.analyst.with_header("idempotency-key", "k"), "{bench.path}/results")
+    expect ana.post(path, lab.sample()).status() == 201
+    reused = ana.post(path, lab.sample().replace("S-1", "S-2"))
+    expect reused.status() == 409 and reused.text_at("code") == "key_reused"
+
+    al = lab.add_account("Al", "analyst").with_header("idempotency-key", "k")
+    expect al.post(path, lab.sample()).status() == 201
+    expect bench.analyst.get(path).int_at("items.size") == 2
+  })
+}
+
+test "an idempotency key lasts a day" {
+  with_server(() => {
+    bench = Bench.new("UV-1")
+    keyed = Bench { ..bench, analyst: bench.analyst.with_header("idempotency-key", "k") }
+    expect keyed.post().int_at("id") == 1
+    move_clock(23h + 59m)
+    expect keyed.post().int_at("id") == 1
+    move_clock(2m)
+    expect keyed.post().int_at("id") == 2
   })
 }
