@@ -34,7 +34,7 @@ fn Bearer.name(self) -> Text { "{@account_id}" }
 data TokenOwner is Row { id: Int, role: Role }
 
 pub fn sign_in(request: http.SignInRequest, admin_token: keys.Key) -> auth.SignIn<Bearer> {
-  arrived = Clock.monotonic()  // This is before any wait for the database.
+  arrived = Clock.monotonic()  // It dates a "now" result, so it comes before any wait.
   proof = auth.verify_key("ADMIN_TOKEN", request.bearer(), admin_token) catch e {
     return auth.key_unavailable(e)
   }

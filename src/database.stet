@@ -1,8 +1,15 @@
 // The tables, and the rules that the database enforces on them.
-import server/db
+import server/db { Tx }
 import server/db_rules
 import server/idempotency_sql
 import server/jobs_sql
+import server/row
+
+// What the database's clock says. It's never before the transaction began, even if the clock has
+// gone back since, because check_is_dated_by_clock would refuse a check with such a time.
+pub fn time(edit tx: Tx) -> Moment {
+  row.required(tx.one<Moment>("select greatest(now(), clock_timestamp())"))
+}
 
 pub type Migrations {}
 
@@ -143,7 +150,7 @@ pub Migrations is db.Schema {
     ),
 
     // Auditors are shown this check as the one that decided the flag. The rule says what "latest"
-    // means, and doesn't repeat the query in results.stet, so that one slip can't be in both.
+    // means, and doesn't repeat the query in dating.stet, so that one slip can't be in both.
     db_rules.on_insert(
       "result_names_latest_check",
       "sample_result",

@@ -48,40 +48,3 @@ pub fn flag_for(latest: RecordedCheck?, taken_at: Moment) -> Flag? {
 spec fn good_until(check: RecordedCheck) -> Int {
   check.measured_at.micros() + check.allowed_seconds * 1_000_000
 }
-
-// A result was taken at one of these moments, or at either end.
-pub data Span { earliest: Moment, latest: Moment }
-
-// The time to give a result: the latest one in its span at which it's flagged, or else the span's
-// end. `checks` is newest first, and goes back to the last one before the span.
-pub fn strictest_moment(span: Span, checks: [RecordedCheck]) -> Moment {
-  // Whenever in its span the result was really taken, it's flagged if it should have been.
-  claim every taken_at: Moment {
-    if span.earliest <= taken_at <= span.latest and is_flagged(checks, taken_at) {
-      is_flagged(checks, result)
-    }
-  }
-
-  claim if span.earliest <= span.latest { span.earliest <= result <= span.latest }
-  claim result == span.latest or is_flagged(checks, result)
-
-  // A pass only gets older, so the last moment that it decides is the one to try.
-  var moment = span.latest
-  for i, check in checks {
-    invariant every newer in 0..i { checks[newer].recorded_at >= moment }
-    invariant every taken_at: Moment {
-      if moment < taken_at <= span.latest { not is_flagged(checks, taken_at) }
-    }
-
-    if check.recorded_at >= moment { continue }
-    if flag_for(check, moment) is not none { return moment }
-    if check.recorded_at < span.earliest { return span.latest }
-    moment = check.recorded_at
-  }
-
-  moment
-}
-
-spec fn is_flagged(checks: [RecordedCheck], taken_at: Moment) -> Bool {
-  flag_for(checks.first_where(check => check.recorded_at < taken_at), taken_at) is not none
-}

@@ -28,19 +28,3 @@ test "a pass that's typed late runs out no later for it" {
   expect flag_for(late, noon + 26h) is none
   expect flag_for(late, noon + 26h + 1us) == :check_expired
 }
-
-test "a result that may have come before or after a check gets a time at which it's flagged" {
-  (span, later) = (Span { earliest: noon + 1h, latest: noon + 2h }, noon + 90m)
-  late_pass = RecordedCheck { ..pass, measured_at: later, recorded_at: later }
-  late_failure = RecordedCheck { ..late_pass, passed: false }
-  expect strictest_moment(span, [late_pass, failure]) == later
-  expect strictest_moment(span, [late_pass, RecordedCheck { ..pass, allowed_seconds: 60 }]) == later
-  expect strictest_moment(span, [late_pass]) == later
-  expect strictest_moment(span, [late_failure, pass]) == span.latest
-  expect strictest_moment(span, [late_pass, pass]) == span.latest
-  expect strictest_moment(span, []) == span.latest
-
-  // A check at the very same microsecond isn't before it.
-  expect strictest_moment(Span { ..span, earliest: later }, [late_pass, failure]) == later
-  expect strictest_moment(Span { ..span, earliest: later + 1us }, [late_pass]) == span.latest
-}

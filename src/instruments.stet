@@ -11,6 +11,7 @@ import server/row
 import server/row_ids { Id }
 import server/verbs { Verbs }
 import ./access { Admin, Bearer, Instruments }
+import ./database
 import ./flags { IntervalSeconds }
 import ./schedule { Window }
 import ./standards { Standards }
@@ -55,14 +56,8 @@ pub fn Stored.instrument(self) -> Instrument {
   Instrument { id: @id, profile: @profile, pending_check }
 }
 
-// This is never before the transaction began, even if the clock has gone back since. The database
-// would take a check with such a time for a backdated one.
-pub fn database_time(edit tx: Tx) -> Moment {
-  row.required(tx.one<Moment>("select greatest(now(), clock_timestamp())"))
-}
-
 fn register(admin: Admin, edit tx: Tx, new: Profile) -> Created<Instrument> {
-  first = schedule.starting(database_time(edit tx), new.allowed_seconds)
+  first = schedule.starting(database.time(edit tx), new.allowed_seconds)
   added = tx.execute_one<Stored>("""
     insert into {access.instruments_for_admin(admin)}
       (name, lead_email, allowed_seconds, standards, due_at, closes_at)

@@ -90,7 +90,7 @@ pub fn main() {
 
   mailer = Mailer.from_settings()
 
-  // A result is dated as it signs in, so a request runs at once or gets 503, and is never queued.
+  // A request runs at once or gets 503, since a result that was queued would be dated late.
   http_config = http.Config {
     max_body: lines.max_body,
     staff_role: Int(Role.admin),

@@ -1,6 +1,5 @@
 // Sample results. Each is flagged as it's posted, and that's final: every check that could count
 // is already on record, since a check can't be backdated and a result can't be from the future.
-import error
 import format
 import json { Json }
 import sql { Row }
@@ -11,13 +10,13 @@ import server/row
 import server/row_ids { Id }
 import server/verbs { Verbs }
 import ./access { Analyst, Bearer, Checks, Instruments, Results }
-import ./checks
+import ./dating { TakenAt }
 import ./decisions { Decision }
-import ./flags { Flag, RecordedCheck, Span }
+import ./flags { Flag }
 import ./instruments
 import ./reviews { Standing, Status }
 import ./standards { Absorbance, Wavelength }
-import ./turns { Turn }
+import ./turns
 
 pub fn add_routes(edit router: http.Router<Bearer>) {
   router.change("POST /instruments/:id/results", post)
@@ -26,25 +25,6 @@ pub fn add_routes(edit router: http.Router<Bearer>) {
 }
 
 type SampleName = Text where 1 <= it.char_count() <= 200
-
-// Only the analyst knows when a sample was measured, so there's no default. "now" is for a result
-// that's sent as it's measured.
-type TakenAt = now | at(Moment)
-
-TakenAt is Shown, FromText {
-  misfit = `must be a date and time, such as 2026-01-02T03:04:05Z, or "now"`
-
-  fn text(self) -> Text {
-    match self {
-      :now => "now"
-      :at(moment) => "{moment}"
-    }
-  }
-
-  fn read(text: Str) -> TakenAt? {
-    if text == "now" { :now } else { :at(try json.try_decode<Moment>(json.quote(text))) }
-  }
-}
 
 data NewResult is Json {
   sample: SampleName,
@@ -90,51 +70,19 @@ fn view(standing: Standing, take decision: Decision?) -> ResultView {
 
 fn post(analyst: Analyst, edit tx: Tx, id: Id<Instruments>, new: NewResult) -> Created<ResultView> {
   turn = turns.begin(edit tx, id)
-  span = match new.taken_at {
-    :at(moment) => Span { earliest: moment, latest: moment }
-    // It was taken before it was sent, so a check that it has waited behind mustn't count.
-    :now => turn.time_of(analyst.arrived)
-  }
-
-  if span.latest > turn.now {
-    fail error.bad_request("taken_at is later than the database's clock.", code: "in_the_future")
-  }
-
-  deciding = checks_deciding(edit tx, turn, span)
-  taken_at = flags.strictest_moment(span, deciding.map(check => check.recorded))
-  latest = deciding.first_where(check => check.recorded.recorded_at < taken_at)
-  flag = flags.flag_for(latest?.recorded, taken_at)
-
-  // If it may have come before a check or after it, a failure on either side puts it in doubt.
-  has_raced = deciding.any(check => check.recorded.recorded_at >= span.earliest)
-  earliest_taken_at: Moment? = if has_raced { span.earliest } else { none }
+  dated = dating.date(edit tx, turn, new.taken_at, analyst.arrived)
+  flag = flags.flag_for(dated.latest_check?.recorded, dated.taken_at)
   result_id = row.required(tx.execute_one<Id<Results>>("""
     insert into {access.results_for_analyst(analyst, turn)} (
       instrument_id, sample, wavelength_pm, absorbance, taken_at, posted_at, analyst_id,
       flag, check_id, earliest_taken_at)
     values (
-      {id}, {new.sample}, {new.wavelength_pm}, {new.absorbance}, {taken_at}, {turn.now},
-      {analyst.account_id}, {flag}, {latest?.id}, {earliest_taken_at})
+      {id}, {new.sample}, {new.wavelength_pm}, {new.absorbance}, {dated.taken_at}, {turn.now},
+      {analyst.account_id}, {flag}, {dated.latest_check?.id}, {dated.earliest_taken_at})
     returning id
     """))
 
   Created(view(row.required(tx.find<Standing>(reviews.standings(), result_id)), decision: none))
-}
-
-data LatestCheck is Row { id: Id<Checks>, recorded: RecordedCheck }
-
-// Each check that's the latest one before some moment of the span, newest first.
-fn checks_deciding(edit tx: Tx, turn: Turn, span: Span) -> List<LatestCheck> {
-  recorded = checks.on_record()
-    .where("instrument_id = {turn.instrument.id} and outcome in ('passed', 'failed')")
-  tx.all<LatestCheck>("""
-    select id, outcome = 'passed' as passed, measured_at, ended_at as recorded_at, allowed_seconds
-    from {recorded} ended
-    where ended_at < {span.latest} and ended_at >= coalesce(
-      (select max(earlier.ended_at) from {recorded} earlier where earlier.ended_at < {span.earliest}),
-      '-infinity')
-    order by ended_at desc
-    """)
 }
 
 data Filter is http.Query { status: Status? }

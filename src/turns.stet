@@ -4,34 +4,19 @@
 import error
 import sql { Row }
 import server/db { Tx }
-import server/row
 import server/row_ids { Id }
 import ./access { Instruments }
 import ./checks
-import ./flags { Span }
+import ./dating { ClockReading }
 import ./instruments { Instrument }
 import ./schedule { Window }
 
-// Shows that this transaction has locked the instrument.
+// Shows that this transaction has locked the instrument. `now` is the time of `clock`, unless that
+// isn't after the instrument's last turn.
 pub check Turn {
   pub readonly instrument: Instrument,
   pub readonly now: Moment,
-  clock: ClockReading,
-}
-
-// The database's clock said `time` at some point from `asked` to `by`, which are this server's
-// times.
-data ClockReading { time: Moment, asked: MonotonicTime, by: MonotonicTime }
-
-// The clock had already said `just_now` by `asked`. Either answer shows how far it has got, so one
-// that's slow to come doesn't make the reading vague, and get a result flagged for nothing.
-fn ClockReading.new(
-  just_now: Moment,
-  asked: MonotonicTime,
-  time: Moment,
-  answered: MonotonicTime,
-) -> ClockReading {
-  ClockReading { time, asked, by: min(answered, asked + max(time - just_now, 0s)) }
+  pub readonly clock: ClockReading,
 }
 
 // Every turn first saves any lapses, so that no write gets ahead of one. Fails with 404 if there's
@@ -63,33 +48,16 @@ pub fn begin(edit tx: Tx, id: Id<Instruments>) -> Turn {
   Turn { instrument, now: locked.now, clock: locked.clock }
 }
 
-data Times is Row { last: Moment, just_now: Moment }
+data Locked is Row { stored: instruments.Stored, last_turn_at: Moment }
 
 fn lock(edit tx: Tx, id: Id<Instruments>) -> Turn {
   rows = access.instruments_for_turn()
-  instrument = error.found(tx.find_for_update<instruments.Stored>(rows, id)).instrument()
-  Times { last, just_now } = row.required(
-    tx.one<Times>(
-      "select last_turn_at as last, clock_timestamp() as just_now from {rows} where id = {id}"
-    )
-  )
-  asked = Clock.monotonic()
-  time = instruments.database_time(edit tx)
-  clock = ClockReading(just_now, asked, time, answered: Clock.monotonic())
-  now = next_time(last, clock.time)
+  locked = error.found(tx.find_for_update<Locked>(rows, id))
+  clock = dating.read_clock(edit tx)
+  now = next_time(locked.last_turn_at, clock.time)
     else fail error.unavailable("the database's clock has gone back", code: "clock_went_back")
   tx.must_change("update {rows} set last_turn_at = {now} where id = {id}")
-  Turn { instrument, now, clock }
-}
-
-// The instrument's time when something happened on this server, before the wait for this turn. It's
-// only known to within a round trip to the database. If the clock has gone back, it's just the
-// turn's own time, which is after all that's on record.
-pub fn Turn.time_of(self, event: MonotonicTime) -> Span {
-  claim result.latest <= @now
-
-  if @now != @clock.time { return Span { earliest: @now, latest: @now } }
-  Span { earliest: @now - max(@clock.by - event, 0s), latest: @now - max(@clock.asked - event, 0s) }
+  Turn { instrument: locked.stored.instrument(), now, clock }
 }
 
 pub fn Turn.set_pending_check(self, edit tx: Tx, window: Window?) {

@@ -4,13 +4,6 @@ import ./lab { Bench, admin, bad_peak, good, with_server }
 
 with scenarios
 
-test "one late answer from the database's clock doesn't make its reading vague" {
-  asked = Clock.monotonic()
-  expect ClockReading(noon - 1ms, asked, noon, answered: asked + 80ms).by == asked + 1ms
-  expect ClockReading(noon - 80ms, asked, noon, answered: asked + 1ms).by == asked + 1ms
-  expect ClockReading(noon + 30s, asked, noon, answered: asked + 1ms).by == asked
-}
-
 table Write | route: Str                              | status: Int {
   result    | "POST /instruments/:id/results"         | 201
   check     | "POST /instruments/:id/checks"          | 201
