@@ -1,5 +1,5 @@
 // Where each result stands. The database opens a review for each result that's flagged or in doubt,
-// as that result or a failure is saved (database.stet). A result with no review is clear.
+// as that result or a failure is saved (schema/review.stet). A result with no review is clear.
 import json { Json }
 import sql { Row }
 import server/db
