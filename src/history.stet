@@ -12,7 +12,7 @@ import ./access { Auditor, Bearer, Instruments }
 import ./checks { Check }
 import ./decisions { Decision }
 import ./instruments
-import ./reviews { Cut, Standing }
+import ./snapshot { ResultLine, Snapshot }
 
 pub fn add_routes(edit router: http.Router<Bearer>) {
   router.stream("GET /instruments/:id/flags.csv", send_flags)
@@ -24,45 +24,31 @@ const results_per_batch = 1_000
 const checks_per_batch = 50  // Each has up to 200 readings.
 const decisions_per_batch = 200
 
-data ResultLine is Row { standing: Standing, analyst: Text }
-
 // A row for each result, flagged or not, since a lab has to show that the others were qualified.
 // They're all as they stood when the download began.
 fn send_flags(_: Auditor, edit out: http.Stream, id: Id<Instruments>) {
   _ = instruments.find(id)
-  cut = Cut.now(id)
+  start = Snapshot.now(id)
   header: List<Text> = [
     "result_id", "sample", "taken_at", "posted_at", "analyst", "wavelength_pm", "absorbance",
     "flagged", "reason", "check_id", "analyst_id", "status", "doubted_by",
   ]
 
   send_sheet(edit out, "instrument-{id}-flags.csv", header, [:general, :words], (sheet, after) => {
-    batch = db.all<ResultLine>("""
-      select standing.*, account.name as analyst
-      from {reviews.standings()} standing join {access.accounts()} on account.id = analyst_id
-      where instrument_id = {id} and standing.id > {after}
-      order by standing.id limit {results_per_batch}
-      """)
-
-    // With this bound in the statement, Postgres was four times slower on a table without
-    // statistics.
-    lines = batch.filter(line => line.standing.result.id.value <= cut.result_id)
-    for i, standing in cut.rewind(lines.map(line => line.standing)) {
-      sheet.write_row(result_cells(standing, lines[i].analyst))
-    }
-
+    lines = start.results_after(after, results_per_batch)
+    for line in lines { sheet.write_row(result_cells(line)) }
     lines.last()?.standing.result.id.value
   })
 }
 
-fn result_cells(standing: Standing, analyst: Str) -> List<Text> {
-  posted = standing.result
+fn result_cells(line: ResultLine) -> List<Text> {
+  (standing, posted) = (line.standing, line.standing.result)
   [
     "{posted.id}",
     posted.sample,
     "{posted.taken_at}",
     "{posted.posted_at}",
-    analyst,
+    line.analyst,
     "{posted.wavelength_pm}",
     "{posted.absorbance}",
     yes_or_no(posted.flag is not none),
