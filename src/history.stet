@@ -52,25 +52,25 @@ fn result_cells(line: ResultLine) -> List<Text> {
     "{posted.wavelength_pm}",
     "{posted.absorbance}",
     yes_or_no(posted.flag is not none),
-    if posted.flag is some(flag) { "{flag}" } else { "" },
-    if posted.check_id is some(check_id) { "{check_id}" } else { "" },
+    or_empty(posted.flag),
+    or_empty(posted.check_id),
     "{posted.analyst_id}",
     "{standing.status}",
-    if standing.doubted_by is some(check_id) { "{check_id}" } else { "" },
+    or_empty(standing.doubted_by),
   ]
 }
+
+const checks_header: List<Text> = [
+  "check_id", "outcome", "ended_at", "technician", "allowed_seconds", "standard", "wavelength_pm",
+  "expected", "tolerance", "measured", "within_tolerance", "technician_id", "measured_at",
+]
 
 data CheckLine is Row { check: Check, technician: Text? }
 
 // A row for each reading, and one for each check that lapsed.
 fn send_checks(_: Auditor, edit out: http.Stream, id: Id<Instruments>) {
   _ = instruments.find(id)
-  header: List<Text> = [
-    "check_id", "outcome", "ended_at", "technician", "allowed_seconds", "standard", "wavelength_pm",
-    "expected", "tolerance", "measured", "within_tolerance", "technician_id", "measured_at",
-  ]
-
-  send_sheet(edit out, "instrument-{id}-checks.csv", header, [], (sheet, after) => {
+  send_sheet(edit out, "instrument-{id}-checks.csv", checks_header, [], (sheet, after) => {
     lines = db.all<CheckLine>("""
       select ended.*, account.name as technician
       from {checks.on_record()} ended left join {access.accounts()} on account.id = technician_id
@@ -89,13 +89,16 @@ fn write_check(edit sheet: csv.Writer, line: CheckLine) {
     "{check.id}",
     "{check.outcome}",
     "{check.ended_at}",
-    line.technician else "",
+    or_empty(line.technician),
     "{check.allowed_seconds}",
   ]
 
-  technician_id: Text = if check.technician_id is some(id) { "{id}" } else { "" }
-  measured_at: Text = if check.measured_at is some(at) { "{at}" } else { "" }
-  if check.outcome is :lapsed { sheet.write_row(start + List<Text>.filled(8, "")) }
+  if check.outcome is :lapsed {
+    sheet.write_row(start + List<Text>.filled(checks_header.size - start.size, ""))
+    return
+  }
+
+  (technician_id, measured_at) = (or_empty(check.technician_id), or_empty(check.measured_at))
   for compared in check.comparisons() {
     sheet.write_row(
       copy start + [
@@ -154,11 +157,15 @@ fn decision_cells(line: DecisionLine) -> List<Text> {
     line.sample,
     "{decision.outcome}",
     decision.reason,
-    if decision.repeat_id is some(repeat_id) { "{repeat_id}" } else { "" },
+    or_empty(decision.repeat_id),
     "{decision.decided_at}",
     line.reviewer,
     "{decision.reviewer_id}",
   ]
+}
+
+fn or_empty<T: Shown>(value: T?) -> Text {
+  if value is some(present) { "{present}" } else { "" }
 }
 
 fn yes_or_no(is_so: Bool) -> Text {
