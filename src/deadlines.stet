@@ -21,27 +21,27 @@ fn pass_deadline(_: Text, edit tx: Tx, key: Str) {
 pub const connections = 6
 
 // The overdue instruments that a task is already waiting for.
-shared port InLine = Waits { join, leave }
+shared port Awaited = InstrumentIds { add, remove }
 
-type Waits { ids: Set<Int> = Set() }
+type InstrumentIds { ids: Set<Int> = Set() }
 
-fn Waits.join(edit self, id: Int) -> Bool { @ids.add(id) }
-fn Waits.leave(edit self, id: Int) { _ = @ids.swap_remove(id) }
+fn InstrumentIds.add(edit self, id: Int) -> Bool { @ids.add(id) }
+fn InstrumentIds.remove(edit self, id: Int) { _ = @ids.swap_remove(id) }
 
 // Runs until the server stops. Refused requests can keep an instrument locked for good, and their
-// lapses are rolled back with them. So this waits in line for each overdue instrument, in a task of
+// lapses are rolled back with them. So this waits for each overdue instrument's lock, in a task of
 // its own. It has its own pool too, since requests can take every connection in the server's.
 pub fn watch_busy(database: db.Database) {
-  with db.Pool = db.new_pool(), Db = database, InLine = Waits {} {
+  with db.Pool = db.new_pool(), Db = database, Awaited = InstrumentIds {} {
     queue.Queue<Int>.new(1).feed_workers(
       start => while tasks.sleep(500ms) is :woke {
         for id in find_overdue() {
-          if InLine.join(id) and not start(id) { return }
+          if Awaited.add(id) and not start(id) { return }
         }
       },
       id => {
         db.transaction(tx => { _ = turns.begin(edit tx, Id<Instruments>(id)) }) catch e { pause(e) }
-        InLine.leave(id)
+        Awaited.remove(id)
       },
     ) catch queue.Unfinished(_) {}  // The server is stopping.
   }

@@ -79,6 +79,8 @@ fn database_answers() -> Bool {
   answer is not none
 }
 
+const max_body = 65_536
+
 pub fn main() {
   system.private_file_modes()  // so that this machine's other users can't read what it saves
   host = settings.host("HOST") else "127.0.0.1"
@@ -92,7 +94,7 @@ pub fn main() {
 
   // A request runs at once or gets 503, since a result that was queued would be dated late.
   http_config = http.Config {
-    max_body: lines.max_body,
+    max_body,
     staff_role: Int(Role.admin),
     max_running: 10_000,
     max_queued: 0,
@@ -117,7 +119,7 @@ pub fn main() {
           request => access.sign_in(request, admin_token),
           http.json_errors,
           router => add_routes(edit router, mailer, for_lapses),
-          order: lines.InLine {},
+          order: lines.LineOrder { max_body },
         )
       }
     })
