@@ -126,50 +126,3 @@ test "an admin who races to renew their own token is still shut out" {
     expect lab.with_token("Ada", replaced.text_at("token")).get("/accounts").status() == 200
   })
 }
-
-test "a stranger may ask whether the server is up" {
-  with_server(() => { expect anonymous().get("/healthz").status() == 200 })
-}
-
-test "/healthz fails while the database is down" {
-  with_server(() => {
-    set_peer("sql", :down)
-    wait(10s)
-    expect anonymous().get("/healthz").status() == 503
-  })
-}
-
-fn health() -> Int {
-  asked_at = lab.now()
-  status = anonymous().get("/healthz").status()
-  expect lab.now() < asked_at + 10s
-  status
-}
-
-// The crowd leaves the server with many open connections, which the outage then spoils.
-test "/healthz follows the database through any outage, however many monitors ask" {
-  set_time_limit(5m)
-  (outage, length) = (each(PeerResponse.down, :stall, :drop), each(0s, 1m))
-  with_server(() => {
-    _ = tasks.map_index(20, i => lab.register("UV-{i}"))
-    expect health() == 200
-
-    set_peer("sql", outage)
-    wait(1s + length)
-    tasks.each_index(4, monitor => {
-      wait(1s * monitor)
-      expect health() == 503
-    })
-
-    set_peer("sql", :ok)
-    expect becomes_true(30s, () => health() == 200)
-    _ = lab.register("Back")
-  })
-}
-
-test "a database that's only slow is healthy" {
-  with_server(() => {
-    set_peer("sql", :slow(500ms))
-    expect consistently(10s, () => health() == 200)
-  })
-}

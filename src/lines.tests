@@ -12,18 +12,19 @@ table Write | route: Str                              | status: Int {
   retire    | "DELETE /instruments/:id/pending-check" | 204
 }
 
-// Each instrument has one open result, with the same id as its own.
-data Lab { bench: Bench, reviewer: TestClient }
+// The people who write to some instruments. Each instrument has one open result, with the same id
+// as its own.
+data Writers { bench: Bench, reviewer: TestClient }
 
-fn Lab.new(instruments: Int) -> Lab {
+fn Writers.new(instruments: Int) -> Writers {
   bench = Bench.new("UV-1")
   for id in 2..=instruments { _ = lab.register("UV-{id}") }
   for id in 1..=instruments { _ = Bench { ..bench, path: "/instruments/{id}" }.post() }
-  Lab { bench, reviewer: lab.add_account("Rev", "reviewer") }
+  Writers { bench, reviewer: lab.add_account("Rev", "reviewer") }
 }
 
 // `spelled` is how the path has the id.
-fn Lab.send(self, write: Write, id: Int, spelled: Str) -> Reply {
+fn Writers.send(self, write: Write, id: Int, spelled: Str) -> Reply {
   (client, body): (TestClient, Text) = match write {
     :result => (@bench.analyst, lab.sample())
     :check => (@bench.technician, bad_peak)
@@ -36,7 +37,7 @@ fn Lab.send(self, write: Write, id: Int, spelled: Str) -> Reply {
   client.call(method, pattern.replace(":id", spelled), body)
 }
 
-fn Lab.expect_prompt_writes(self, id: Int) {
+fn Writers.expect_prompt_writes(self, id: Int) {
   for write in Write.all {
     sent_at = lab.now()
     expect @send(write, id, "{id}").status() == write.status
@@ -58,16 +59,16 @@ test "whichever writes wait for stuck instruments, they're saved, and hold up no
   set_time_limit(5m)
   (write, stuck) = (each(Write.all), each(1, 6))
   with_server(() => {
-    busy = Lab.new(stuck + 1)
+    writers = Writers.new(stuck + 1)
     (_, statuses, _) = tasks.all(
       () => lab.execute_slowly("update instrument set name = name where id <= {stuck}", 3s),
       () => {
         wait(200ms)
-        tasks.map_index(30, i => busy.send(write, 1 + i % stuck, "{1 + i % stuck}").status())
+        tasks.map_index(30, i => writers.send(write, 1 + i % stuck, "{1 + i % stuck}").status())
       },
       () => {
         wait(1s)
-        busy.expect_prompt_writes(stuck + 1)
+        writers.expect_prompt_writes(stuck + 1)
       },
     )
 
@@ -77,18 +78,18 @@ test "whichever writes wait for stuck instruments, they're saved, and hold up no
 
 test "writes that each spell a stuck instrument's id in their own way hold up no other's" {
   with_server(() => {
-    busy = Lab.new(2)
+    writers = Writers.new(2)
     _ = tasks.all(
       () => lab.execute_slowly("update instrument set name = name where id = 1", 3s),
       () => {
         wait(200ms)
         tasks.map_index(30, i => {
-          busy.send(:result, 1, "{"0".repeat(i / 2)}{if i % 2 == 0 { "1" } else { "%31" }}")
+          writers.send(:result, 1, "{"0".repeat(i / 2)}{if i % 2 == 0 { "1" } else { "%31" }}")
         })
       },
       () => {
         wait(1s)
-        busy.expect_prompt_writes(2)
+        writers.expect_prompt_writes(2)
       },
     )
   })
@@ -96,13 +97,13 @@ test "writes that each spell a stuck instrument's id in their own way hold up no
 
 test "clients that are slow to send their bodies hold up no write to the same instrument" {
   with_server(() => {
-    busy = Lab.new(1)
-    slow = Bench { ..busy.bench, analyst: busy.bench.analyst.with_slow_body(5s) }
+    writers = Writers.new(1)
+    slow = Bench { ..writers.bench, analyst: writers.bench.analyst.with_slow_body(5s) }
     _ = tasks.all(
       () => tasks.each_index(30, _ => { expect slow.post().status() == 201 }),
       () => {
         wait(1s)
-        busy.expect_prompt_writes(1)
+        writers.expect_prompt_writes(1)
       },
     )
   })
