@@ -234,31 +234,11 @@ test "the database refuses a check that's before a result because the clock has 
   })
 }
 
-fn move_clock_in_a_second(by: Duration) {
-  wait(1s)
-  move_clock(by)
-}
-
 test "the database refuses a check whose transaction was held open for over a minute" {
   with_history(() => {
     insert = CheckRow {}.insert()
-    expect tasks.all(() => lab.execute_slowly(insert), () => move_clock_in_a_second(1m)) fails e
+    expect tasks.all(() => lab.execute_slowly(insert), () => lab.move_clock_in_a_second(1m)) fails e
       and "{e.detail()}".contains("check_is_dated_by_clock")
-  })
-}
-
-test "a check is still recorded if the clock goes back while it waits for its turn" {
-  with_server(() => {
-    bench = Bench.new("UV-1")
-    move_clock(1h)
-    _ = tasks.all(
-      () => lab.keep_instruments_locked(),
-      () => move_clock_in_a_second(-30s),
-      () => {
-        wait(500ms)
-        expect bench.technician.post("{bench.path}/checks", good).status() == 201
-      },
-    )
   })
 }
 

@@ -3,7 +3,9 @@ import json
 import sql
 import time
 import server/db { Db, Schema }
-import server/scenarios { Reply, TestClient, as_user, checkpoint, mail_relay_address }
+import server/scenarios {
+  Reply, TestClient, as_user, checkpoint, mail_relay_address, move_clock, wait,
+}
 import server/test_db
 import ./database
 import ./main
@@ -54,6 +56,11 @@ pub fn newest_account_id() -> Int {
 
 pub fn now() -> Moment { Moment.from_ms(checkpoint().at) }
 
+pub fn move_clock_in_a_second(by: Duration) {
+  wait(1s)
+  move_clock(by)
+}
+
 pub fn moment_at(reply: Reply, field: Str) -> Moment {
   time.parse(reply.text_at(field)) else panic("that isn't a time")
 }
@@ -93,6 +100,7 @@ pub fn register(name: Str) -> Text {
 pub const good: Str = `{"holmium_pm":[242130,533640],"dichromate":[0.758]}`
 pub const bad_peak: Str = `{"holmium_pm":[242130,533639],"dichromate":[0.758]}`
 pub const bad_absorbance: Str = `{"holmium_pm":[242130,533640],"dichromate":[0.758001]}`
+pub const one_peak: Str = `{"holmium_pm":[241130],"dichromate":[0.748]}`  // The other is left out.
 
 // Those readings, with this JSON as their `measured_at`.
 pub fn dated(readings: Str, measured_at: Str) -> Text {
