@@ -174,6 +174,8 @@ pub fn standing_of(reply: Reply, prefix: Str = "") -> Text {
   fields.join(" ").replace("\"", "")
 }
 
+pub const clear: Str = "clear null null"
+
 // Starts the server on a database that had these rows before there were any reviews.
 pub fn with_upgraded_server(inserts: [Sql], scene: fn()) {
   run_server(database.Migrations.steps[..steps_before_reviews], inserts, scene)
