@@ -146,9 +146,7 @@ test "each row names the account that did its work, whoever shares its name" (
 // A result that was posted with no `taken_at`, and so was dated just before its `posted_at`.
 const old_rows: Sql = """
   insert into account (name, role) values ('J. Smith', 'analyst'), ('J. Smith', 'analyst');
-  insert into instrument (name, lead_email, allowed_seconds, standards)
-  values ('UV-1', 'lead@lab.example', 93600, '\{"holmium":[\{"reference_pm":1,"tolerance_pm":1}],
-    "dichromate":[\{"wavelength_pm":1,"certified":1,"tolerance":1}]}');
+  {lab.old_instrument};
   insert into sample_result (
     instrument_id, sample, wavelength_pm, absorbance, taken_at, posted_at, analyst_id, flag)
   values (

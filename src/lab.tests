@@ -16,6 +16,23 @@ pub fn with_server(inserts: [Sql] = [], scene: fn()) {
   run_server(database.Migrations.steps, inserts, scene)
 }
 
+// The server finds a database that has these rows, and has run only the steps before `first_new`.
+pub fn with_upgraded_server(first_new: db.Step, inserts: [Sql], scene: fn()) {
+  steps = database.Migrations.steps
+  shipped = steps.find_where(step => step.statement() == first_new.statement())
+    else panic("it isn't one of the migrations")
+  run_server(steps[..shipped], inserts, scene)
+}
+
+// For `inserts`. The first use adds UV-1, and the next UV-2. Readings of 1 pass, and of 9 fail.
+pub const old_instrument: Sql = """
+  insert into instrument (name, lead_email, allowed_seconds, standards)
+  select 'UV-' || (count(*) + 1), 'lead@lab.example', 93600,
+    '\{"holmium":[\{"reference_pm":1,"tolerance_pm":1}],
+      "dichromate":[\{"wavelength_pm":1,"certified":1,"tolerance":1}]}'
+  from instrument
+  """
+
 fn run_server(migrated: [db.Step], inserts: [Sql], scene: fn()) {
   test_db.run(
     main.main,
@@ -175,27 +192,6 @@ pub fn standing_of(reply: Reply, prefix: Str = "") -> Text {
 }
 
 pub const clear: Str = "clear null null"
-
-// Starts the server on a database that had these rows before there were any reviews.
-pub fn with_upgraded_server(inserts: [Sql], scene: fn()) {
-  run_server(database.Migrations.steps[..steps_before_reviews], inserts, scene)
-}
-
-const steps_before_reviews = 27
-
-// The same, for a database from before a check had a `measured_at`.
-pub fn with_undated_checks(inserts: [Sql], scene: fn()) {
-  run_server(database.Migrations.steps[..steps_before_measured_at], inserts, scene)
-}
-
-const steps_before_measured_at = 45
-
-// The same, for a database in which only a result's next recorded check could put it in doubt.
-pub fn with_doubt_by_recording(inserts: [Sql], scene: fn()) {
-  run_server(database.Migrations.steps[..steps_before_doubt_by_measuring], inserts, scene)
-}
-
-const steps_before_doubt_by_measuring = 49
 
 // A decision's body. `more` has any other fields, each after a comma.
 pub fn decision(ids: [Int], outcome: Str, reason: Str = "It's too small.", more: Str = "") -> Text {

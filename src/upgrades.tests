@@ -1,7 +1,9 @@
 // The server's first start on a database that an older build left.
 import sql
 import server/scenarios { Checkpoint, move_clock, wait }
-import ./lab { Bench, admin, clear, ids_in, moment_at, standing_of }
+import ./lab { Bench, admin, clear, ids_in, moment_at, standing_of, with_upgraded_server }
+import ./schema/daily_check
+import ./schema/review
 
 with scenarios
 
@@ -10,9 +12,7 @@ with scenarios
 const old_checks: Sql = """
   alter table daily_check disable trigger user;
   insert into account (name, role) values ('Tess', 'technician'), ('Ana', 'analyst');
-  insert into instrument (name, lead_email, allowed_seconds, standards)
-  values ('UV-1', 'lead@lab.example', 93600, '\{"holmium":[\{"reference_pm":1,"tolerance_pm":1}],
-    "dichromate":[\{"wavelength_pm":1,"certified":1,"tolerance":1}]}');
+  {lab.old_instrument};
   insert into daily_check (
     instrument_id, outcome, due_at, closes_at, ended_at, technician_id, allowed_seconds,
     standards, readings, wavelength_passed, photometric_passed)
@@ -41,7 +41,7 @@ const old_results: Sql = """
   """
 
 test "the results that were on record before there were reviews are judged in the same way" {
-  lab.with_upgraded_server([old_checks, old_results], () => {
+  with_upgraded_server(review.create_review, [old_checks, old_results], () => {
     bench = Bench {
       path: "/instruments/1",
       technician: lab.add_account("Tom", "technician"),
@@ -77,7 +77,7 @@ const many_old_results: Sql = """
 
 test "an upgrade finds the 150 in doubt among 300,000 old results, and sends no mail" {
   set_time_limit(5m)
-  lab.with_upgraded_server([old_checks, many_old_results], () => {
+  with_upgraded_server(review.create_review, [old_checks, many_old_results], () => {
     first = admin().get("/results?status=open")
     second = admin().get("/results?status=open&after={first.text_at("next")}")
     expect ids_in(first).size == 100 and standing_of(first, "items.0.") == "open null 3"
@@ -96,7 +96,8 @@ const old_pending_check: Sql =
   "update instrument set due_at = '2027-03-02T07:00:00Z', closes_at = '2027-03-02T09:00:00Z'"
 
 test "a check from before measured_at was measured as it was recorded, and nothing else changes" {
-  lab.with_undated_checks([old_checks, old_pending_check, old_results], () => {
+  inserts = [old_checks, old_pending_check, old_results]
+  with_upgraded_server(daily_check.add_measured_at, inserts, () => {
     (auditor, path) = (lab.add_account("Aud", "auditor"), "/instruments/1")
     listed = auditor.get("{path}/checks")
     expect listed.int_at("items.size") == 4
@@ -139,10 +140,8 @@ const late_failures: Sql = """
   alter table daily_check disable trigger user;
   insert into account (name, role)
   values ('Tess', 'technician'), ('Ana', 'analyst'), ('Rev', 'reviewer');
-  insert into instrument (name, lead_email, allowed_seconds, standards)
-  select name, 'lead@lab.example', 93600, '\{"holmium":[\{"reference_pm":1,"tolerance_pm":1}],
-    "dichromate":[\{"wavelength_pm":1,"certified":1,"tolerance":1}]}'
-  from unnest(array['UV-1', 'UV-2']) name;
+  {lab.old_instrument};
+  {lab.old_instrument};
   insert into daily_check (
     instrument_id, outcome, due_at, closes_at, ended_at, measured_at, technician_id,
     allowed_seconds, standards, readings, wavelength_passed, photometric_passed)
@@ -174,7 +173,8 @@ const results_before_late_failures: Sql = """
   """
 
 test "an upgrade opens the old results that a late failure reaches, and changes nothing else" {
-  lab.with_doubt_by_recording([late_failures, results_before_late_failures], () => {
+  inserts = [late_failures, results_before_late_failures]
+  with_upgraded_server(daily_check.index_passes_by_measuring, inserts, () => {
     auditor = lab.add_account("Aud", "auditor")
     expected: List<Text> = [clear, "open null 5", "open null 5", clear, "accepted null 7"]
     (own, all) = (auditor.get("/instruments/1/results"), auditor.get("/results"))
