@@ -42,44 +42,33 @@ test "the database refuses to change or remove history" {
   })
 }
 
+// Adds a copy of a result. Any column that's passed replaces the original's.
+fn copy_of_result(
+  id: Int,
+  flag: Sql = "flag",
+  check_id: Sql = "check_id",
+  taken_at: Sql = "taken_at",
+  posted_at: Sql = "posted_at",
+) -> Sql {
+  """
+    insert into sample_result (
+      instrument_id, sample, wavelength_pm, absorbance, analyst_id, flag, check_id, taken_at,
+      posted_at)
+    select instrument_id, sample, wavelength_pm, absorbance, analyst_id, {flag}, {check_id},
+      {taken_at}, {posted_at}
+    from sample_result where id = {id}
+    """
+}
+
 test "the database refuses a result with the wrong flag" {
   with_history(() => {
-    for (id, flag) in [(1, some("check_failed")), (2, none)] {
-      expect_refused(
-        """
-          insert into sample_result
-          select 99, instrument_id, sample, wavelength_pm, absorbance, taken_at, posted_at,
-            analyst_id, {flag}::text, check_id
-          from sample_result where id = {id}
-          """,
-        "flag_follows_measured_check",
-      )
-    }
+    expect_refused(copy_of_result(1, flag: "'check_failed'"), "flag_follows_measured_check")
+    expect_refused(copy_of_result(2, flag: "null"), "flag_follows_measured_check")
   })
 }
 
 test "the database refuses the word none as a flag" {
-  with_history(() => {
-    expect_refused(
-      """
-        insert into sample_result
-        select 99, instrument_id, sample, wavelength_pm, absorbance, taken_at, posted_at,
-          analyst_id, 'none', check_id
-        from sample_result where id = 1
-        """,
-      "known_flag",
-    )
-  })
-}
-
-// A copy of a result that names another check.
-fn result_naming(id: Int, check_id: Int?) -> Sql {
-  """
-    insert into sample_result
-    select nextval('sample_result_id_seq'), instrument_id, sample, wavelength_pm, absorbance,
-      taken_at, posted_at, analyst_id, flag, {check_id}::bigint
-    from sample_result where id = {id}
-    """
+  with_history(() => expect_refused(copy_of_result(1, flag: "'none'"), "known_flag"))
 }
 
 test "the database refuses a result that names any check but the latest before it" {
@@ -99,7 +88,7 @@ test "the database refuses a result that names any check but the latest before i
     cases: List<(Reply, Int?)> = [(unchecked, none), (expired, 2), (tied, 2)]
     for (posted, latest) in cases {
       for check_id in [some(1), some(2), some(3), some(4), some(5), none] {
-        statement = result_naming(posted.int_at("id"), check_id)
+        statement = copy_of_result(posted.int_at("id"), check_id: "{check_id}::bigint")
         if check_id == latest {
           expect_accepted(statement)
         } else {
@@ -114,8 +103,10 @@ test "the database refuses a check that's dated before a result" {
   with_history(() => {
     expect_refused(
       """
-        insert into daily_check
-        select 99, instrument_id, outcome, due_at, closes_at, ended_at + interval '25 hours',
+        insert into daily_check (
+          instrument_id, outcome, due_at, closes_at, ended_at, technician_id, allowed_seconds,
+          standards, readings, wavelength_passed, photometric_passed)
+        select instrument_id, outcome, due_at, closes_at, ended_at + interval '25 hours',
           technician_id, allowed_seconds, standards, readings, true, true
         from daily_check where id = 1
         """,
@@ -245,16 +236,9 @@ test "the database refuses a check whose transaction was held open for over a mi
 test "the database refuses a check or a result from more than a minute in the future" {
   with_history(() => {
     expect_refused(CheckRow { age: -1m - 1us }.insert(), "check_is_dated_by_clock")
-    expect_refused(
-      """
-        insert into sample_result
-        select 99, instrument_id, sample, wavelength_pm, absorbance, now() + interval '61 seconds',
-          now() + interval '61 seconds', analyst_id, null, 3
-        from sample_result where id = 1
-        """,
-      "result_is_not_postdated",
-    )
-
+    ahead: Sql = "now() + interval '61 seconds'"
+    postdated = copy_of_result(1, check_id: "3", taken_at: ahead, posted_at: ahead)
+    expect_refused(postdated, "result_is_not_postdated")
     expect_accepted(CheckRow { age: -1m }.insert())
   })
 }
@@ -406,7 +390,7 @@ test "another program's failure puts results in doubt, and no check can then com
 }
 
 test "other programs' result and failure don't miss each other, whichever is first" {
-  result = result_naming(1, 1)
+  result = copy_of_result(1)
   failure = judged(bad_peak, false, true).insert()
   (first, second) = each((copy result, copy failure), (copy failure, copy result))
   with_server(() => {

@@ -12,9 +12,11 @@ type Changes = List<Change> where it.size <= 6
 
 // Makes results 1 and 2 the first of two batches' worth, with 1,001 and 1,002 as copies of them.
 const copies_to_1002: Sql = """
-  insert into sample_result
-  select nextval('sample_result_id_seq'), instrument_id, repeat('S', 200), wavelength_pm, absorbance,
-    taken_at, posted_at, analyst_id, flag, check_id
+  insert into sample_result (
+    instrument_id, sample, wavelength_pm, absorbance, taken_at, posted_at, analyst_id, flag,
+    check_id)
+  select instrument_id, repeat('S', 200), wavelength_pm, absorbance, taken_at, posted_at,
+    analyst_id, flag, check_id
   from (select * from sample_result, generate_series(1, 500) n order by n, id) copies
   """
 
