@@ -65,7 +65,7 @@ test "a token's replacement isn't answered until the writes that it let in are s
       () => lab.keep_instruments_locked(),
       () => {
         wait(500ms)
-        expect bench.technician.post("{bench.path}/checks", lab.good).status() == 201
+        expect bench.record(lab.good).status() == 201
       },
       () => {
         wait(1s)

@@ -161,7 +161,7 @@ test "whatever goes wrong, the lead hears of a failure if and only if it was sav
   with_server(() => {
     (bench, since) = (Bench.new("UV-1"), checkpoint())
     simulate(() => {
-      _ = bench.technician.post("{bench.path}/checks", bad_peak)
+      _ = bench.record(bad_peak)
       wait(1s)
     })
 

@@ -4,63 +4,62 @@ import server/scenarios {
   Reply, becomes_true, checkpoint, consistently, kill, move_clock, set_peer, start, wait,
 }
 import ./lab {
-  Bench, admin, bad_absorbance, bad_peak, good, measured, moment_at, one_peak, with_server,
+  Bench, admin, bad_absorbance, bad_peak, good, lines_of, measured, moment_at, one_peak, refused_as,
+  with_server,
 }
 
 with scenarios
 
 test "a pass schedules tomorrow's check, and a failure asks for another at once" {
   with_server(() => {
-    (path, tess) = (lab.register("UV-1"), lab.add_account("Tess", "technician"))
+    bench = Bench.new("UV-1")
     for (readings, outcome, halves, due_in) in [
       (good, "passed", "true true", 24h),
       (bad_peak, "failed", "false true", 0s),
       (bad_absorbance, "failed", "true false", 0s),
     ] {
       move_clock(1h)
-      closed_at = moment_at(tess.get(path), "pending_check.closes_at")
-      check = tess.post("{path}/checks", readings)
+      closed_at = moment_at(bench.technician.get(bench.path), "pending_check.closes_at")
+      check = bench.record(readings)
       expect check.status() == 201 and check.text_at("outcome") == outcome
       expect "{check.json_at("wavelength_passed")} {check.json_at("photometric_passed")}" == halves
       expect moment_at(check, "closes_at") == closed_at
 
-      (ended_at, shown) = (moment_at(check, "ended_at"), tess.get(path))
+      (ended_at, shown) = (moment_at(check, "ended_at"), bench.technician.get(bench.path))
       expect (lab.now() - ended_at).abs() < 1s and moment_at(check, "measured_at") == ended_at
       expect moment_at(shown, "pending_check.due_at") == ended_at + due_in
       expect moment_at(shown, "pending_check.closes_at") == ended_at + 26h
     }
 
-    expect tess.get("{path}/checks").text_at("items.2.outcome") == "passed"
-    expect tess.get("{lab.register("UV-2")}/checks").int_at("items.size") == 0
+    expect bench.technician.get("{bench.path}/checks").text_at("items.2.outcome") == "passed"
+    expect bench.technician.get("{lab.register("UV-2")}/checks").int_at("items.size") == 0
   })
 }
 
 test "only a technician records a check, with all of its readings and no ended_at of their own" {
   with_server(() => {
-    (path, tess) = (lab.register("UV-1"), lab.add_account("Tess", "technician"))
-    for other in [admin(), lab.add_account("Ana", "analyst"), lab.add_account("Aud", "auditor")] {
-      expect other.post("{path}/checks", good).status() == 403
+    bench = Bench.new("UV-1")
+    for other in [admin(), copy bench.analyst, lab.add_account("Aud", "auditor")] {
+      expect other.post("{bench.path}/checks", good).status() == 403
     }
 
-    expect tess.post("{path}/checks", one_peak).text_at("code") == "wrong_readings"
+    expect bench.record(one_peak).text_at("code") == "wrong_readings"
     backdated = good.replace("\{", `{"ended_at":"2027-02-01T00:00:00Z",`)
-    expect tess.post("{path}/checks", backdated).status() == 400
-    expect tess.post("/instruments/99/checks", good).status() == 404
-    expect tess.get("/instruments/99/checks").status() == 404
-    expect tess.get("{path}/checks").int_at("items.size") == 0
+    expect bench.record(backdated).status() == 400
+    expect bench.technician.post("/instruments/99/checks", good).status() == 404
+    expect bench.technician.get("/instruments/99/checks").status() == 404
+    expect bench.technician.get("{bench.path}/checks").int_at("items.size") == 0
   })
 }
 
 test "checks that are recorded at once each end the pending check that the one before left" {
   with_server(() => {
-    (path, tess) = (lab.register("UV-1"), lab.add_account("Tess", "technician"))
-    statuses = simulate(only: [], () => {
-      tasks.map_index(4, _ => tess.post("{path}/checks", good).status())
-    })
+    bench = Bench.new("UV-1")
+    statuses = simulate(only: [], () => { tasks.map_index(4, _ => bench.record(good).status()) })
 
     expect statuses.all(status => status == 201)
-    checks = tess.get("{path}/checks")
-    var closes_at = moment_at(tess.get(path), "pending_check.closes_at")
+    checks = bench.technician.get("{bench.path}/checks")
+    var closes_at = moment_at(bench.technician.get(bench.path), "pending_check.closes_at")
     for i in 0..4 {
       expect closes_at == moment_at(checks, "items.{i}.ended_at") + 26h
       closes_at = moment_at(checks, "items.{i}.closes_at")
@@ -92,13 +91,10 @@ fn pending(bench: Bench) -> (Moment, Moment) {
   (moment_at(shown, "pending_check.due_at"), moment_at(shown, "pending_check.closes_at"))
 }
 
-// As in "400 too_old".
-fn refused_as(reply: Reply) -> Text { "{reply.status()} {reply.text_at("code")}" }
-
 // The last cell of each of its rows in checks.csv.
 fn last_cells(bench: Bench) -> List<Text> {
-  lines = lab.add_account("Aud", "auditor").get("{bench.path}/checks.csv").body.lines()[1..]
-  lines.map(line => line.cut_last(',').1?.replace("\"", "") else panic("it has one cell"))
+  lines = lines_of(lab.add_account("Aud", "auditor").get("{bench.path}/checks.csv"))[1..]
+  lines.map(line => copy (line.cut_last(',').1 else panic("it has one cell")))
 }
 
 test "a pass that was measured 8 hours ago has 18 hours left" {

@@ -2,7 +2,7 @@ import json
 import tasks
 import server/scenarios { Reply, move_clock, set_peer, wait }
 import ./flags { RecordedCheck }
-import ./lab { Bench, bad_peak, good, moment_at, with_server }
+import ./lab { Bench, bad_peak, good, lines_of, moment_at, refused_as, with_server }
 
 with scenarios
 
@@ -83,7 +83,7 @@ test "a result is saved with the time that its analyst gave, or not at all" (say
         expect moment_at(reply, "taken_at") == at
         saved += 1
       } else if stated is not none {
-        expect reply.status() == 400 and reply.text_at("code") == "in_the_future"
+        expect refused_as(reply) == "400 in_the_future"
       } else {
         expect reply.status() == 400 and reply.text_at("field") == "taken_at"
       }
@@ -105,8 +105,8 @@ test "a result that's sent as now gets a time, which a retry doesn't change" {
 
     wait(3s)
     expect analyst.post(path, lab.sample_with(`"now"`)).body == posted.body
-    rows = lab.add_account("Aud", "auditor").get("{bench.path}/flags.csv").body.lines()
-    expect rows.size == 2 and rows[1].replace("\"", "").starts_with("1,S-1,{taken_at},")
+    rows = lines_of(lab.add_account("Aud", "auditor").get("{bench.path}/flags.csv"))
+    expect rows.size == 2 and rows[1].starts_with("1,S-1,{taken_at},")
   })
 }
 

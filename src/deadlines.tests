@@ -115,7 +115,7 @@ test "checks and changes that are refused, nonstop, don't hold back a lapse" {
     _ = lab.register("UV-2")
     expect_lapse_despite(bench, client => {
       if client < 6 {
-        refused = bench.technician.post("{bench.path}/checks", one_peak)
+        refused = bench.record(one_peak)
         expect refused.text_at("code") == "wrong_readings"
       } else {
         expect admin().patch(bench.path, `{"name":"UV-2"}`).status() == 409

@@ -2,7 +2,9 @@ import json
 import tasks
 import server/scenarios { Reply, TestClient, move_clock, wait }
 import server/test_db
-import ./lab { Bench, admin, decision, good, ids_in, moment_at, repeated, revise, with_server }
+import ./lab {
+  Bench, admin, decision, good, ids_in, moment_at, refused_as, repeated, revise, with_server,
+}
 
 with scenarios
 
@@ -21,13 +23,9 @@ fn with_desk(scene: fn(Desk)) {
 
 fn count_decisions() -> Int { test_db.rows("select id from decision").size }
 
-fn is_conflict(reply: Reply, code: Str) -> Bool {
-  reply.status() == 409 and reply.text_at("code") == code
-}
-
 test "a decision covers all of its results or none, and changes no flag" {
   with_desk(desk => {
-    expect is_conflict(desk.send(decision([1, 2, 4], "accepted")), "not_in_review")
+    expect refused_as(desk.send(decision([1, 2, 4], "accepted"))) == "409 not_in_review"
     expect desk.bench.statuses() == ["open", "open", "open", "clear"]
 
     sent_at = lab.now()
@@ -59,8 +57,8 @@ test "a retry gets the same answer, and only revise replaces a decision" {
     first = keyed.send(accept)
     again = keyed.send(accept)
     expect again.status() == 201 and again.body == first.body
-    expect is_conflict(desk.send(accept), "already_decided")
-    expect is_conflict(desk.send(decision([3, 2], "withdrawn")), "already_decided")
+    expect refused_as(desk.send(accept)) == "409 already_decided"
+    expect refused_as(desk.send(decision([3, 2], "withdrawn"))) == "409 already_decided"
 
     revised = desk.send(decision([3, 2], "withdrawn", more: revise))
     expect keyed.send(accept).body == first.body and count_decisions() == 2
@@ -141,8 +139,8 @@ test "an unknown result is refused before a clear one, and that before one that'
     }
 
     expect desk.send(decision(List.filled_by(1_000, i => i + 1), "accepted")).status() == 404
-    expect is_conflict(desk.send(decision([2, 4], "accepted")), "not_in_review")
-    expect is_conflict(desk.send(decision([4], "accepted", more: revise)), "not_in_review")
+    expect refused_as(desk.send(decision([2, 4], "accepted"))) == "409 not_in_review"
+    expect refused_as(desk.send(decision([4], "accepted", more: revise))) == "409 not_in_review"
     expect count_decisions() == 1
   })
 }
@@ -170,7 +168,7 @@ test "a repeat is a clear, later result of the very same sample and wavelength" 
     expect desk.reviewer.post("{other.path}/decisions", decision([accepted], "accepted")).status()
       == 201
     for misfit in misfits + [doubted, accepted, id, 99, -1] {
-      expect is_conflict(desk.send(repeated(id, misfit)), "bad_repeat")
+      expect refused_as(desk.send(repeated(id, misfit))) == "409 bad_repeat"
     }
 
     expect count_decisions() == 1
@@ -213,10 +211,10 @@ test "a result stays repeated when its repeat is withdrawn" {
 test "a bad repeat is the last thing to be refused" {
   with_desk(desk => {
     expect desk.send(repeated(99, 99)).status() == 404
-    expect is_conflict(desk.send(repeated(4, 99)), "not_in_review")
+    expect refused_as(desk.send(repeated(4, 99))) == "409 not_in_review"
     expect desk.send(repeated(1, 4)).status() == 201
-    expect is_conflict(desk.send(repeated(1, 99)), "already_decided")
-    expect is_conflict(desk.send(repeated(1, 99, revise)), "bad_repeat")
+    expect refused_as(desk.send(repeated(1, 99))) == "409 already_decided"
+    expect refused_as(desk.send(repeated(1, 99, revise))) == "409 bad_repeat"
   })
 }
 
@@ -248,10 +246,10 @@ test "of two reviewers who decide the same result at once, one is refused" {
 
     expect count_decisions() == 1
     if accepted.status() == 201 {
-      expect is_conflict(withdrawn, "already_decided")
+      expect refused_as(withdrawn) == "409 already_decided"
       expect desk.bench.statuses() == ["accepted", "accepted", "open", "clear"]
     } else {
-      expect is_conflict(accepted, "already_decided") and withdrawn.status() == 201
+      expect refused_as(accepted) == "409 already_decided" and withdrawn.status() == 201
       expect desk.bench.statuses() == ["open", "withdrawn", "withdrawn", "clear"]
     }
   })

@@ -1,13 +1,8 @@
 import json
 import server/scenarios { Reply, TestClient, anonymous, move_clock, wait }
-import ./lab { Bench, admin, bad_peak, good, moment_at, with_server }
+import ./lab { Bench, admin, bad_peak, good, lines_of, moment_at, with_server }
 
 with scenarios
-
-fn lines_of(download: Reply) -> List<Text> {
-  text = download.body.strip_prefix("\u{feff}") else panic("it has no byte-order mark")
-  text.lines().map(line => line.replace("\"", ""))
-}
 
 fn times_of(posted: Reply) -> Text {
   "{moment_at(posted, "taken_at")},{moment_at(posted, "posted_at")}"

@@ -92,10 +92,7 @@ test "a check that races new standards is judged by the ones that are saved with
     bench = Bench.new("UV-1")
     wider = "\{\"standards\":\{\"holmium\":{lab.holmium.replace("3000", "4000")}}}"
     (changed, check) = simulate(only: [], () => {
-      tasks.all(
-        () => admin().patch(bench.path, wider),
-        () => bench.technician.post("{bench.path}/checks", lab.bad_peak),
-      )
+      tasks.all(() => admin().patch(bench.path, wider), () => bench.record(lab.bad_peak))
     })
 
     expect changed.status() == 200 and check.status() == 201

@@ -181,6 +181,15 @@ pub fn Bench.standings(self) -> List<Text> {
   List.filled_by(listed.int_at("items.size"), i => standing_of(listed, "items.{i}.")).reversed()
 }
 
+// A download's lines, beginning with its header, and without their quotes.
+pub fn lines_of(download: Reply) -> List<Text> {
+  text = download.body.strip_prefix("\u{feff}") else panic("it has no byte-order mark")
+  text.lines().map(line => line.replace("\"", ""))
+}
+
+// A refusal's status and code, as in "400 too_old".
+pub fn refused_as(reply: Reply) -> Text { "{reply.status()} {reply.text_at("code")}" }
+
 pub fn ids_in(page: Reply) -> List<Int> {
   List.filled_by(page.int_at("items.size"), i => page.int_at("items.{i}.id"))
 }

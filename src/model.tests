@@ -4,7 +4,7 @@ import json { Json }
 import server/scenarios {
   Checkpoint, TestClient, becomes_true, checkpoint, kill, last_as_reply, move_clock, start, wait,
 }
-import ./lab { Bench, admin, moment_at, with_server }
+import ./lab { Bench, admin, lines_of, moment_at, refused_as, with_server }
 
 with scenarios
 
@@ -134,11 +134,11 @@ fn Model.record(edit self, id: Int, at: Moment, measured_at: Moment, errors: Spr
 fn Model.latest_measured(self) -> Moment? { @checks.filter_map(check => check.measured_at).max() }
 
 // The status and the code that a check gets for its `measured_at`. `now` is only roughly right.
-fn Model.check_refusal(self, errors: Spread, measured_at: Moment, now: Moment) -> (Int, Text)? {
-  if measured_at > now + 1s { return (400, "in_the_future") }
+fn Model.check_refusal(self, errors: Spread, measured_at: Moment, now: Moment) -> Text? {
+  if measured_at > now + 1s { return "400 in_the_future" }
   if not @passes(errors) { return none }
-  if measured_at + @interval <= now { return (400, "too_old") }
-  if measured_at <= (try @latest_measured()) { (409, "out_of_order") } else { none }
+  if measured_at + @interval <= now { return "400 too_old" }
+  if measured_at <= (try @latest_measured()) { "409 out_of_order" } else { none }
 }
 
 fn PastCheck.runs_out(self) -> Moment {
@@ -236,7 +236,7 @@ fn Model.check(edit self, errors: Spread, measured_at: Moment?) {
     """
   reply = @bench.record(if measured_at is some(at) { lab.measured(readings, at) } else { readings })
   if measured_at is some(at) and @check_refusal(errors, at, lab.now()) is some(refusal) {
-    expect (reply.status(), reply.text_at("code")) == refusal
+    expect refused_as(reply) == refusal
     return
   }
 
@@ -319,7 +319,7 @@ fn decide(edit models: List<Model>, which: Which, pick: Pick, verdict: Verdict, 
   body = lab.decision(result_ids, outcome, more: more)
   reply = model.reviewer.post("{model.bench.path}/decisions", body)
   if model.refusal(picked, repeat, revise) is some(code) {
-    expect reply.status() == 409 and reply.text_at("code") == code
+    expect refused_as(reply) == "409 {code}"
   } else {
     model.decisions.push(PastDecision {
       id: reply.int_at("id"),
@@ -415,13 +415,13 @@ fn Model.expect_same_flags(self, auditor: TestClient) {
     expect listed.json_at("items.{i}.decision") == (@decision(posted.id)?.reply else "null")
   }
 
-  lines = auditor.get("{@bench.path}/flags.csv").body.lines()[1..]
+  lines = lines_of(auditor.get("{@bench.path}/flags.csv"))[1..]
   expect lines.size == @results.size
   for i, posted in @results {
     (reason, check_id) = @flag(posted.taken_at)
     cells = "{if reason == "null" { "no" } else { "yes" }},{reason},{check_id},{@analyst_id},"
       + "{@status(posted)},{json.encode(@doubted_by(posted.taken_at))}"
-    expect lines[i].replace("\"", "").ends_with(cells.replace("\"", "").replace("null", ""))
+    expect lines[i].ends_with(cells.replace("\"", "").replace("null", ""))
   }
 }
 
@@ -437,13 +437,13 @@ fn Model.expect_none_clear_beside_a_failure(self) {
 }
 
 fn Model.expect_same_decisions(self, auditor: TestClient) {
-  lines = auditor.get("{@bench.path}/decisions.csv").body.lines()[1..]
+  lines = lines_of(auditor.get("{@bench.path}/decisions.csv"))[1..]
   starts = @decisions.flat_map(decision => {
     decision.result_ids.sorted().map(id => "{decision.id},{id},S-1,{decision.outcome},")
   })
 
   expect lines.size == starts.size
-  for i, line in lines { expect line.replace("\"", "").starts_with(starts[i]) }
+  for i, line in lines { expect line.starts_with(starts[i]) }
 }
 
 fn Model.ids_with(self, status: Str) -> List<Int> {

@@ -1,6 +1,6 @@
 import tasks
 import server/scenarios { Reply, move_clock, set_peer, wait }
-import ./lab { Bench, admin, bad_absorbance, bad_peak, good, moment_at, with_server }
+import ./lab { Bench, admin, bad_absorbance, bad_peak, good, moment_at, refused_as, with_server }
 
 with scenarios
 
@@ -56,7 +56,7 @@ test "a result that's posted after a late check has to say when it was taken" {
   with_server(() => {
     bench = Bench.new("UV-1")
     path = "{bench.path}/results"
-    failure = bench.technician.post("{bench.path}/checks", bad_peak)
+    failure = bench.record(bad_peak)
     move_clock(1h)
     taken_at = lab.now()
     move_clock(1h)
@@ -143,7 +143,7 @@ test "an idempotency key is for one request, and each analyst has their own keys
     (ana, path) = (bench.analyst.with_header("idempotency-key", "k"), "{bench.path}/results")
     expect ana.post(path, lab.sample()).status() == 201
     reused = ana.post(path, lab.sample().replace("S-1", "S-2"))
-    expect reused.status() == 409 and reused.text_at("code") == "key_reused"
+    expect refused_as(reused) == "409 key_reused"
 
     al = lab.add_account("Al", "analyst").with_header("idempotency-key", "k")
     expect al.post(path, lab.sample()).status() == 201

@@ -26,7 +26,7 @@ test "a failure reaches back to the last pass, to the microsecond, even for a re
     _ = (bench.check(good), bench.post())
     passed_at = bench.check(good)
     taken_at = moment_at(bench.post(), "taken_at")
-    failure = bench.technician.post("{bench.path}/checks", bad_peak)
+    failure = bench.record(bad_peak)
     _ = (bench.check(bad_peak), bench.check(good))
     (doubted, failed_at) = ("open null {failure.int_at("id")}", moment_at(failure, "ended_at"))
     expect bench.standings() == ["clear null null", doubted]

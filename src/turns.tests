@@ -1,19 +1,19 @@
 // An instrument's times when the database's clock goes back.
 import tasks
 import server/scenarios { move_clock, wait }
-import ./lab { Bench, admin, good, moment_at, with_server }
+import ./lab { Bench, admin, good, moment_at, refused_as, with_server }
 
 with scenarios
 
 test "no check is recorded while the clock is far behind the last one" {
   with_server(() => {
-    (path, tess) = (lab.register("UV-1"), lab.add_account("Tess", "technician"))
-    first = moment_at(tess.post("{path}/checks", good), "ended_at")
+    bench = Bench.new("UV-1")
+    first = bench.check(good)
     move_clock(-30s)
-    expect moment_at(tess.post("{path}/checks", good), "ended_at") == first + 1us
+    expect bench.check(good) == first + 1us
     move_clock(-1h)
-    refused = tess.post("{path}/checks", good)
-    expect refused.status() == 503 and refused.text_at("code") == "clock_went_back"
+    refused = bench.record(good)
+    expect refused_as(refused) == "503 clock_went_back"
   })
 }
 
@@ -42,7 +42,7 @@ test "a check is still recorded if the clock goes back while it waits for its tu
       () => lab.move_clock_in_a_second(-30s),
       () => {
         wait(500ms)
-        expect bench.technician.post("{bench.path}/checks", good).status() == 201
+        expect bench.record(good).status() == 201
       },
     )
   })

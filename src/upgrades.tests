@@ -1,7 +1,7 @@
 // The server's first start on a database that an older build left.
 import sql
 import server/scenarios { Checkpoint, move_clock, wait }
-import ./lab { Bench, admin, clear, ids_in, moment_at, standing_of, with_upgraded_server }
+import ./lab { Bench, admin, clear, ids_in, lines_of, moment_at, standing_of, with_upgraded_server }
 import ./schema/daily_check
 import ./schema/review
 
@@ -56,7 +56,7 @@ test "the results that were on record before there were reviews are judged in th
     ]
     expect bench.standings() == before + ["clear null null"]
     readings = `{"holmium_pm":[9],"dichromate":[9]}`
-    failure = bench.technician.post("{bench.path}/checks", readings).int_at("id")
+    failure = bench.record(readings).int_at("id")
     expect bench.standings() == before + ["open null {failure}"]
   })
 }
@@ -107,10 +107,10 @@ test "a check from before measured_at was measured as it was recorded, and nothi
         == if outcome == "lapsed" { "null" } else { listed.json_at("items.{i}.ended_at") }
     }
 
-    lines = auditor.get("{path}/checks.csv").body.lines()[1..]
+    lines = lines_of(auditor.get("{path}/checks.csv"))[1..]
     expect lines.size == 7
     for line in lines {
-      cells = line.replace("\"", "").split(',').map(cell => copy cell)
+      cells = line.split(',').map(cell => copy cell)
       expect cells.size == 13 and cells[12] == if cells[1] == "lapsed" { "" } else { cells[2] }
     }
 
@@ -184,7 +184,7 @@ test "an upgrade opens the old results that a late failure reaches, and changes 
       expect ids_in(auditor.get("{list}?status=open")) == [3, 2]
     }
 
-    lines = auditor.get("/instruments/1/flags.csv").body.replace("\"", "").lines()[1..]
+    lines = lines_of(auditor.get("/instruments/1/flags.csv"))[1..]
     for i, ending in ["1,3,clear,", "2,3,open,5", "2,3,open,5", "3,3,clear,"] {
       expect lines[i].ends_with(",no,,{ending}")
     }
