@@ -1,5 +1,5 @@
 """Helpers for the scripts that run two copies of the built server on one database."""
-import contextlib, csv, http.client, io, json, os, subprocess, time, urllib.error, urllib.request
+import contextlib, csv, http.client, io, json, os, subprocess, time
 from datetime import datetime, timezone
 
 ADMIN = "an-admin-token-for-this-script"
@@ -7,35 +7,44 @@ DATABASE_URL = os.environ["DATABASE_URL"]
 PORTS = [int(os.environ["PORT"]), int(os.environ["PORT"]) + 1]
 
 
-def call(token, method, path, body=None, copy=0):
-    request = urllib.request.Request(
-        f"http://127.0.0.1:{PORTS[copy % 2]}{path}",
-        data=None if body is None else json.dumps(body).encode(),
-        method=method,
-        headers={"authorization": f"Bearer {token}", "content-type": "application/json"},
-    )
-    with urllib.request.urlopen(request, timeout=60) as reply:
-        text = reply.read().decode("utf-8-sig")
-    return list(csv.DictReader(io.StringIO(text))) if path.endswith(".csv") else json.loads(text)
-
-
-def send(token, path, body, copy=0):
-    """Posts on a connection of its own, and leaves the reply for `answer`."""
-    connection = http.client.HTTPConnection("127.0.0.1", PORTS[copy], timeout=60)
-    headers = {"authorization": f"Bearer {token}", "content-type": "application/json"}
-    connection.request("POST", path, json.dumps(body).encode(), headers)
+def send(token, method, path, body=None, copy=0):
+    """Sends a request on a connection of its own, and leaves the reply for `answer`."""
+    connection = http.client.HTTPConnection("127.0.0.1", PORTS[copy % 2], timeout=60)
+    headers = {"content-type": "application/json", "connection": "close"}
+    if token:
+        headers["authorization"] = f"Bearer {token}"
+    connection.request(method, path, None if body is None else json.dumps(body).encode(), headers)
     return connection
 
 
 def answer(connection):
+    """Returns the reply's status, and its JSON or a download's rows."""
     with contextlib.closing(connection):
         reply = connection.getresponse()
-        return reply.status, json.load(reply)
+        is_download = reply.headers.get_content_type() == "text/csv"
+        return reply.status, rows_of(reply.read()) if is_download else json.load(reply)
+
+
+def rows_of(download):
+    return list(csv.DictReader(io.StringIO(download.decode("utf-8-sig"))))
+
+
+def call(token, method, path, body=None, copy=0):
+    """Returns the answer to a request that has to succeed."""
+    status, content = answer(send(token, method, path, body, copy))
+    assert status in (200, 201), (method, path, status, content)
+    return content
+
+
+def refusal(token, method, path, body=None, copy=0):
+    """Returns the status and the code of a request that has to be refused."""
+    status, content = answer(send(token, method, path, body, copy))
+    assert status >= 400, f"it was accepted: {content}"
+    return status, content.get("code")
 
 
 def health(copy=0):
-    with contextlib.closing(http.client.HTTPConnection("127.0.0.1", PORTS[copy], timeout=60)) as connection:
-        connection.request("GET", "/healthz")
+    with contextlib.closing(send(None, "GET", "/healthz", copy=copy)) as connection:
         return connection.getresponse().status
 
 
@@ -56,7 +65,7 @@ def wait_until(test):
 
 def is_up(copy):
     try:
-        return "items" in call(ADMIN, "GET", "/instruments", copy=copy)
+        return answer(send(ADMIN, "GET", "/instruments", copy=copy))[0] == 200
     except OSError:
         return False
 
@@ -90,15 +99,6 @@ def moment(text):
 SAMPLE = {"sample": "S-1", "wavelength_pm": 260000, "absorbance": 0.4312, "taken_at": "now"}
 
 
-def refusal(*request, copy):
-    """Returns the status and the code of a request that has to be refused."""
-    try:
-        saved = call(*request, copy=copy)
-    except urllib.error.HTTPError as reply:
-        return reply.code, json.load(reply).get("code")
-    raise AssertionError(f"it was accepted: {saved}")
-
-
 def now():
     return datetime.now(timezone.utc)
 
@@ -109,6 +109,19 @@ def measured(passing, at, size=1):
 
 def add_account(role):
     return call(ADMIN, "POST", "/accounts", {"name": role, "role": role})["token"]
+
+
+def execute(*statements):
+    """Runs them in one transaction, as another program would."""
+    subprocess.run(["psql", "-Xq", "-c", ";".join(statements), DATABASE_URL], check=True)
+
+
+def copies_of(result_id, count):
+    """Returns the statement that adds them."""
+    columns = "instrument_id, sample, wavelength_pm, absorbance, taken_at, posted_at, analyst_id, flag, check_id"
+    return f"""
+        insert into sample_result ({columns})
+        select {columns} from sample_result, generate_series(1, {count}) where id = {result_id}"""
 
 
 @contextlib.contextmanager

@@ -61,7 +61,7 @@ def a_later_pass_does_not_hide_it_from_a_failure(path):
     assert status_of_only_result(path) == "open"
 
 
-def nor_does_an_earlier_pass(path):
+def an_earlier_pass_does_not_hide_it_from_a_failure(path):
     check(path, True)
     time.sleep(1)
     check(path, True)
@@ -75,7 +75,7 @@ def a_pass_clears_none_of_a_crowd():
     path = register("Crowded", 93600)
     check(path, False)
     link.delays = (2, 2)
-    sent = [send(analyst, f"{path}/results", SAMPLE, SLOW) for _ in range(700)]
+    sent = [send(analyst, "POST", f"{path}/results", SAMPLE, SLOW) for _ in range(700)]
     time.sleep(0.5)
     check(path, True)
     link.delays = (0, 0)
@@ -99,7 +99,7 @@ with serving(DATABASE_URL, link.url):
             an_earlier_failure_flags_it,
             a_pass_that_the_same_copy_has_answered_clears_it,
             a_later_pass_does_not_hide_it_from_a_failure,
-            nor_does_an_earlier_pass,
+            an_earlier_pass_does_not_hide_it_from_a_failure,
         ]
     )
     a_pass_clears_none_of_a_crowd()

@@ -18,7 +18,7 @@ def locked(path, seconds):
 def a_hundred_results_wait_and_hold_up_nobody():
     stuck, other = register("Stuck", 93600), register("Other", 93600)
     with locked(stuck, 8):
-        sent = [send(analyst, f"{stuck}/results", SAMPLE | {"sample": f"S-{i}"}) for i in range(100)]
+        sent = [send(analyst, "POST", f"{stuck}/results", SAMPLE | {"sample": f"S-{i}"}) for i in range(100)]
         time.sleep(1)
         with within(2):
             assert call(technician, "POST", f"{other}/checks", readings(False))["outcome"] == "failed"
@@ -31,15 +31,15 @@ def a_hundred_results_wait_and_hold_up_nobody():
     assert sorted(saved) == sorted(f"S-{i}" for i in range(100))
 
 
-def nor_does_replacing_the_token_of_one_that_waits():
+def replacing_the_token_of_a_waiting_write_holds_up_nobody():
     stuck, other = register("Stuck again", 93600), register("Another", 93600)
     eve = call(ADMIN, "POST", "/accounts", {"name": "Eve", "role": "analyst"})
     with locked(stuck, 5):
-        waiting = send(eve["token"], f"{stuck}/results", SAMPLE)
+        waiting = send(eve["token"], "POST", f"{stuck}/results", SAMPLE)
         time.sleep(0.5)
-        replacing = send(ADMIN, f"/accounts/{eve['id']}/token", {})
+        replacing = send(ADMIN, "POST", f"/accounts/{eve['id']}/token", {})
         time.sleep(0.5)
-        too_late = [send(eve["token"], f"{other}/results", SAMPLE) for _ in range(20)]
+        too_late = [send(eve["token"], "POST", f"{other}/results", SAMPLE) for _ in range(20)]
         time.sleep(0.5)
         with within(2):
             call(technician, "POST", f"{other}/checks", readings(False))
@@ -51,7 +51,7 @@ def nor_does_replacing_the_token_of_one_that_waits():
 def results_that_wait_too_long_save_nothing():
     path = register("Stuck for long", 93600)
     with locked(path, 34):
-        sent = [send(analyst, f"{path}/results", SAMPLE) for _ in range(20)]
+        sent = [send(analyst, "POST", f"{path}/results", SAMPLE) for _ in range(20)]
         assert [answer(connection)[0] for connection in sent] == [503] * 20
     posted = call(analyst, "POST", f"{path}/results", SAMPLE)
     assert call(analyst, "GET", f"{path}/results")["items"] == [posted]
@@ -60,5 +60,5 @@ def results_that_wait_too_long_save_nothing():
 with serving(DATABASE_URL, DATABASE_URL):
     technician, analyst, auditor = map(add_account, ["technician", "analyst", "auditor"])
     a_hundred_results_wait_and_hold_up_nobody()
-    nor_does_replacing_the_token_of_one_that_waits()
+    replacing_the_token_of_a_waiting_write_holds_up_nobody()
     results_that_wait_too_long_save_nothing()

@@ -1,6 +1,6 @@
 #!/usr/bin/env python3
 """Runs two copies of the built server on one database, by the real clock."""
-import json, subprocess, time, urllib.error
+import time
 from concurrent.futures import ThreadPoolExecutor
 from datetime import datetime, timedelta, timezone
 
@@ -67,14 +67,14 @@ def a_busy_instrument_lapses_on_time(technician, analyst):
 
 
 def lapses_on_time_despite(name, refusals):
-    """For 10 seconds, twelve clients each repeat one of `refusals`, as (request, answer)."""
+    """For 10 seconds, twelve clients each repeat one of `refusals`, as (request, expected)."""
     path = register(name, 2)
     closes_at = moment(call(ADMIN, "GET", path)["pending_check"]["closes_at"])
 
     def repeat(client):
-        (token, method, route, body), answer = refusals[client % len(refusals)]
+        (token, method, route, body), expected = refusals[client % len(refusals)]
         while now() < closes_at + timedelta(seconds=8):
-            assert refusal(token, method, path + route, body, copy=client // 6) == answer
+            assert refusal(token, method, path + route, body, copy=client // 6) == expected
 
     def checks():
         listed = call(ADMIN, "GET", f"{path}/checks")["items"]
@@ -124,10 +124,10 @@ def racing_passes_are_saved_in_order(technician):
 
     # Each is sent to both copies at once.
     def record(i):
-        try:
-            return call(technician, "POST", f"{path}/checks", measured(True, times[i // 2]), i)["id"]
-        except urllib.error.HTTPError as reply:
-            assert (reply.code, json.load(reply)["code"]) == (409, "out_of_order")
+        status, reply = answer(send(technician, "POST", f"{path}/checks", measured(True, times[i // 2]), i))
+        if status == 201:
+            return reply["id"]
+        assert (status, reply["code"]) == (409, "out_of_order")
 
     with ThreadPoolExecutor(16) as pool:
         ids = [saved for saved in pool.map(record, range(120)) if saved]
@@ -147,10 +147,8 @@ def only_one_of_two_racing_decisions_is_saved(analyst, auditor, reviewers):
         def decide(copy):
             ids, outcome = [([a, b], "accepted"), ([c, b], "withdrawn")][copy]
             body = {"result_ids": ids, "outcome": outcome, "reason": "It's plain."}
-            try:
-                return call(reviewers[copy], "POST", f"{path}/decisions", body, copy)["outcome"]
-            except urllib.error.HTTPError as reply:
-                return reply.code, json.load(reply)["code"]
+            status, reply = answer(send(reviewers[copy], "POST", f"{path}/decisions", body, copy))
+            return reply["outcome"] if status == 201 else (status, reply["code"])
 
         with ThreadPoolExecutor(2) as pool:
             answers = list(pool.map(decide, range(2)))
@@ -184,20 +182,15 @@ def lists_are_quick_among_300_000_results(technician, analyst):
 
     # The rest are copies of a clear result, so the rules needn't check each.
     clear = call(analyst, "POST", f"{path}/results", SAMPLE)["id"]
-    copies = f"""
-        alter table sample_result disable trigger user;
-        insert into sample_result
-        select nextval('sample_result_id_seq'), instrument_id, sample, wavelength_pm, absorbance,
-          taken_at, posted_at, analyst_id, flag, check_id
-        from sample_result, generate_series(152, 300000) where id = {clear};
-        alter table sample_result enable trigger user"""
-    subprocess.run(["psql", "-Xq", "-c", copies, DATABASE_URL], check=True)
+    execute(
+        "alter table sample_result disable trigger user",
+        copies_of(clear, 300_000 - 151),
+        "alter table sample_result enable trigger user",
+    )
 
     def get(target):
-        began = time.monotonic()
-        page = call(analyst, "GET", target)
-        assert time.monotonic() - began < 1, f"{target} took over a second"
-        return page
+        with within(1):
+            return call(analyst, "GET", target)
 
     for results in ["/results", f"{path}/results"]:
         first = get(f"{results}?status=open")
