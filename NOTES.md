@@ -20,10 +20,10 @@
 ## Other rules
 
 ### Checks and their schedule
-- A check passes only if both its holmium and its dichromate readings do, and one half can't be repeated alone. A reading right at its tolerance passes.
+- A check has both the holmium and the dichromate readings, and one half can't be repeated alone. A reading right at its tolerance passes.
 - A check may be recorded before it's due, and any number of times a day. Each ends the pending one.
 - A pass that's typed late undoes no lapse, and may bring the deadline forward. One that's recorded at the very end of its interval is `too_old`, since it could qualify no result.
-- `measured_at` is kept to the microsecond, and finer digits are dropped. It's shown in UTC, and counts as badly formed unless its year there is from 0 to 9999.
+- `measured_at` is kept to the microsecond, and finer digits are dropped. It's shown in UTC, and counts as badly formed unless its year there is from 0 to 9999. Sending null is like leaving it out. A check from before there was such a field shows its `ended_at`, and a lapse has none.
 - After a failure is recorded, and for a new instrument, the next check is due at once, and lapses one interval later.
 - After a lapse, the next check is due at once, and lapses 24 hours later. So each missed day has its own lapse and its own mail, even a day when the service was down.
 - A lapse is saved, and its mail queued, within about a second of its deadline. It shows the standards and the interval that the instrument had then.
@@ -35,8 +35,10 @@
 - A result right at the end of a pass's interval isn't flagged.
 - A check at the very same microsecond as a result isn't before it, and so is its next check. A next check counts however long after the result it comes.
 - A result whose `taken_at` is ahead of the database's clock is refused, since a check could still come before it.
+- The server only knows when a `"now"` result arrived to within a round trip to the database. If a check was recorded in that span, the result is flagged if it would be on either side of that check. Its `taken_at` is the latest moment in the span that gives it a flag, or else the span's end.
 - A `"now"` result that raced a pass, and is unflagged either way, is reached by a failure on either side of that pass, even though its `taken_at` shows it just after the pass.
-- With `revise`, a decision may cover both results that have one and results that are `open`. Nothing makes a result `open` again, so one stays `repeated` even if its repeat is withdrawn.
+- With `revise`, a decision may cover both results that have one and results that are `open`. Nothing makes a result `open` again.
+- A repeat that falls into doubt needs its own review, and the original stays `repeated` even if the repeat is withdrawn.
 - A repeat may be named by several decisions. A failure on its instrument that's being saved just as it's named counts as coming later.
 - A reason is saved as it's sent. It can't have a NUL, and zero-width characters count as white space.
 - An empty `?status=` filters nothing. "Newest first" goes by when results were posted, and not by `taken_at`.
@@ -46,7 +48,7 @@
 - A failure's count of results in doubt is the same whenever its mail is sent, and whatever has been decided since. But a mail that's still unsent at an upgrade also counts the results that the upgrade finds.
 
 ### Accounts and requests
-- An account has one role, and no role includes another's work. ADMIN_TOKEN always signs in as account 1, even if that's given another token.
+- No role includes another's work. ADMIN_TOKEN always signs in as account 1, even if that's given another token.
 - A token's writes get 401 from when its replacement begins, though that first waits for the writes that the token has already let in.
 - A refused request saves nothing of what it asked for, so a retry under its `idempotency-key` is judged afresh.
 - A signed-in request that writes to a locked instrument waits in its line even if it's a retry, or will be refused.
